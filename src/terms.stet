@@ -1,0 +1,62 @@
+// A policy's terms, and what one of them removes from one claim.
+import ./claims { Item }
+import ./money { Amount, Money, Percent }
+import ./name { Name }
+
+// What a deductible or a ceiling is counted over. Claims share one that's per incident or per year.
+pub type Per = item | claim | incident | year
+
+pub data Allowance { amount: Amount, per: Per }
+pub data Wear { yearly: Percent, at_most: Percent }
+
+pub type Rule =
+  | wear(Wear)             // removes a percentage for each year of an item's age
+  | deductible(Allowance)  // removes the first so much
+  | ceiling(Allowance)     // removes what's over so much
+  | coinsurance(Percent)   // removes the policyholder's share
+  | exclusion              // removes everything
+
+// A term with no category applies to every item. Its id stays the same when it's revised or moved.
+pub data Term { id: Int, name: Name? = none, category: Name? = none, rule: Rule }
+
+pub fn Term.applies_to(self, item: Item) -> Bool {
+  claim result == (@category is none or @category?.key == item.category.key)
+
+  category = @category else return true
+  category.key == item.category.key
+}
+
+pub fn Wear.at_age(self, age: u16) -> Percent { min(@yearly * age, @at_most) }
+
+// Returns what this rule removes from each item. `reached` is how much of each is still to be paid,
+// or 0 if the term doesn't apply to it. `used` is how much of a deductible or a ceiling the earlier
+// claims have used up.
+pub fn Rule.cuts(self, items: [Item], reached: [Money], used: Money) -> List<Money> {
+  proved require reached.size == items.size and reached.all(amount => amount >= 0)
+  proved require if self is :deductible(allowance) | :ceiling(allowance) {
+    used <= allowance.amount
+  }
+
+  // No term adds money, or takes more than there is.
+  claim result.size == items.size and every i in 0..items.size { 0 <= result[i] <= reached[i] }
+  claim if self is :deductible(allowance) and allowance.per != :item {
+    result.sum() == min(reached.sum(), allowance.amount - used)
+  }
+
+  claim if self is :ceiling(allowance) and allowance.per != :item {
+    reached.sum() - result.sum() == min(reached.sum(), allowance.amount - used)
+  }
+
+  match self {
+    :wear(wear) =>
+      List.filled_by(items.size, i => money.portion(reached[i], wear.at_age(items[i].age)))
+    :deductible(Allowance { amount, per: :item }) => reached.map(each => min(each, amount))
+    :deductible(Allowance { amount, .. }) =>
+      money.spread(min(reached.sum(), amount - used), reached)
+    :ceiling(Allowance { amount, per: :item }) => reached.map(each => max(each - amount, 0))
+    :ceiling(Allowance { amount, .. }) =>
+      money.spread(max(reached.sum() - (amount - used), 0), reached)
+    :coinsurance(percent) => reached.map(each => money.portion(each, percent))
+    :exclusion => reached
+  }
+}
