@@ -28,14 +28,16 @@ pub fn Term.applies_to(self, item: Item) -> Bool {
 
 pub fn Wear.at_age(self, age: u16) -> Percent { min(@yearly * age, @at_most) }
 
+pub spec fn Rule.has_room_for(self, used: Money) -> Bool {
+  if self is :deductible(allowance) | :ceiling(allowance) { used <= allowance.amount } else { true }
+}
+
 // Returns what this rule removes from each item. `reached` is how much of each is still to be paid,
 // or 0 if the term doesn't apply to it. `used` is how much of a deductible or a ceiling the earlier
 // claims have used up.
 pub fn Rule.cuts(self, items: [Item], reached: [Money], used: Money) -> List<Money> {
   proved require reached.size == items.size and reached.all(amount => amount >= 0)
-  proved require if self is :deductible(allowance) | :ceiling(allowance) {
-    used <= allowance.amount
-  }
+  proved require @has_room_for(used)
 
   // No term adds money, or takes more than there is.
   claim result.size == items.size and every i in 0..items.size { 0 <= result[i] <= reached[i] }
