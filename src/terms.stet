@@ -28,6 +28,15 @@ pub fn Term.applies_to(self, item: Item) -> Bool {
 
 pub fn Wear.at_age(self, age: u16) -> Percent { min(@yearly * age, @at_most) }
 
+// Returns the deductible or ceiling, if it's one that claims share.
+pub fn Rule.shared(self) -> Allowance? {
+  if self is :deductible(allowance) | :ceiling(allowance) and allowance.per is :incident | :year {
+    allowance
+  } else {
+    none
+  }
+}
+
 pub spec fn Rule.has_room_for(self, used: Money) -> Bool {
   if self is :deductible(allowance) | :ceiling(allowance) { used <= allowance.amount } else { true }
 }
@@ -47,6 +56,10 @@ pub fn Rule.cuts(self, items: [Item], reached: [Money], used: Money) -> List<Mon
 
   claim if self is :ceiling(allowance) and allowance.per != :item {
     reached.sum() - result.sum() == min(reached.sum(), allowance.amount - used)
+  }
+
+  claim if self is :ceiling(allowance) and allowance.per == :item {
+    every i in 0..items.size { reached[i] - result[i] == min(reached[i], allowance.amount) }
   }
 
   match self {

@@ -1,0 +1,157 @@
+// Settles a year's claims in order, so that each meets what the earlier ones left of the
+// deductibles and ceilings that they share.
+import ./claims { Claim }
+import ./money { Money }
+import ./settlement { Settlement }
+import ./terms { Allowance, Term }
+
+pub fn replay(terms: [Term], claims: [Claim]) -> List<Settlement> {
+  // Every claim is settled, by every term in its stated order.
+  claim result.size == claims.size and every c in 0..claims.size { result[c].claim == claims[c] }
+  claim every settled in result { follows(settled, terms) }
+
+  // No ceiling is exceeded by the payments of the claims that share it.
+  claim every t in 0..terms.size {
+    if terms[t].rule is :ceiling(ceiling) and ceiling.per is :incident | :year {
+      every incident: Text { paid(result, terms[t], ceiling, incident) <= ceiling.amount }
+    }
+  }
+
+  // Nor is a ceiling that each claim has to itself.
+  claim every settled in result {
+    every term in terms {
+      if term.rule is :ceiling(ceiling) and ceiling.per == :claim {
+        settlement.total_for(term, settled.claim.items, settled.paid) <= ceiling.amount
+      }
+    }
+  }
+
+  // A deductible that claims share is taken exactly once, or as far as their losses go.
+  claim every t in 0..terms.size {
+    if terms[t].rule is :deductible(deductible) and deductible.per is :incident | :year {
+      every incident: Text {
+        removed(result, t, deductible, incident)
+          == min(deductible.amount, reached(result, t, deductible, incident))
+      }
+    }
+  }
+
+  var earlier = List<Settlement>()
+  for filed in claims {
+    invariant every settled in earlier { follows(settled, terms) }
+    invariant every t in 0..terms.size {
+      every incident: Text { is_kept(earlier, terms[t], t, incident) }
+    }
+
+    used = List.filled_by(terms.size, t => used_up(earlier, terms[t], t, filed))
+    next = settlement.settle(filed, terms, used)
+    prove every t in 0..terms.size {
+      every incident: Text { is_kept(earlier + [next], terms[t], t, incident) }
+    } by {
+      one_more(earlier, next, terms[t], t, incident)
+    }
+
+    earlier.push(next)
+  }
+
+  earlier
+}
+
+// Whether two claims draw on the same deductible or ceiling of this term.
+pub fn share(term: Term, one: Claim, other: Claim) -> Bool {
+  allowance = term.rule.shared() else return false
+  allowance.per == :year or one.incident.key == other.incident.key
+}
+
+// How much the earlier claims have used up, of what `filed` can draw on under the term at position
+// t.
+fn used_up(earlier: [Settlement], term: Term, t: Size, filed: Claim) -> Money {
+  proved require every settled in earlier {
+    t < settled.steps.size and settled.steps[t].term == term
+  }
+
+  claim result == used_in(earlier, term, t, filed.incident.key)
+
+  if term.rule.shared() is none { return 0 }
+  earlier.sum(settled => if share(term, settled.claim, filed) {
+    settled.steps[t].used()
+  } else {
+    Money(0)
+  })
+}
+
+// The rest is only for the claims above.
+
+spec fn follows(settled: Settlement, terms: [Term]) -> Bool {
+  settled.steps.size == terms.size
+    and every t in 0..terms.size { settled.steps[t].term == terms[t] }
+}
+
+// The three totals below are over the claims of one incident, or over all if the allowance is
+// yearly.
+spec fn counts(settled: Settlement, allowance: Allowance, incident: Str) -> Bool {
+  allowance.per == :year or settled.claim.incident.key == incident
+}
+
+// What was finally paid for the items that the term applies to.
+spec fn paid(year: [Settlement], term: Term, allowance: Allowance, incident: Str) -> Money {
+  year.sum(settled => if counts(settled, allowance, incident) {
+    settlement.total_for(term, settled.claim.items, settled.paid)
+  } else {
+    Money(0)
+  })
+}
+
+// What came up to the term at position t.
+spec fn reached(year: [Settlement], t: Int, allowance: Allowance, incident: Str) -> Money {
+  year.sum(
+    settled => if counts(settled, allowance, incident) and settled.steps.get(t) is some(step) {
+      step.reached.sum()
+    } else {
+      Money(0)
+    }
+  )
+}
+
+// What the term at position t removed.
+spec fn removed(year: [Settlement], t: Int, allowance: Allowance, incident: Str) -> Money {
+  year.sum(
+    settled => if counts(settled, allowance, incident) and settled.steps.get(t) is some(step) {
+      step.cuts.sum()
+    } else {
+      Money(0)
+    }
+  )
+}
+
+spec fn is_kept(year: [Settlement], term: Term, t: Int, incident: Str) -> Bool {
+  match term.rule {
+    :deductible(allowance) if allowance.per is :incident | :year => removed(
+      year, t, allowance, incident,
+    ) == min(allowance.amount, reached(year, t, allowance, incident))
+    :ceiling(allowance) if allowance.per is :incident | :year => {
+      let_through = reached(year, t, allowance, incident) - removed(year, t, allowance, incident)
+      let_through == min(allowance.amount, reached(year, t, allowance, incident))
+        and paid(year, term, allowance, incident) <= let_through
+    }
+    else => true
+  }
+}
+
+spec fn used_in(year: [Settlement], term: Term, t: Int, incident: Str) -> Money {
+  match term.rule {
+    :deductible(allowance) if allowance.per is :incident | :year =>
+      removed(year, t, allowance, incident)
+    :ceiling(allowance) if allowance.per is :incident | :year =>
+      reached(year, t, allowance, incident) - removed(year, t, allowance, incident)
+    else => Money(0)
+  }
+}
+
+proof fn one_more(year: [Settlement], next: Settlement, term: Term, t: Int, incident: Str) {
+  require 0 <= t < next.steps.size and next.steps[t].term == term
+  require next.steps[t].used_before == used_in(year, term, t, next.claim.incident.key)
+  require next.steps[t].keeps_its_term(next.claim.items, next.paid)
+  require is_kept(year, term, t, incident)
+  claim is_kept(year + [next], term, t, incident)
+}

@@ -1,0 +1,48 @@
+import ./samples { ceiling, claim_for, deductible, item, term }
+
+fn payments(terms: [Term], claims: [Claim]) -> List<Money> {
+  replay(terms, claims).map(settled => settled.payment())
+}
+
+fn three_floods_and_a_theft() -> List<Claim> {
+  [
+    claim_for(1, "Flood", [item("stock", 400)]),
+    claim_for(2, "Theft", [item("stock", 1500)]),
+    claim_for(3, "flood ", [item("stock", 2000)]),
+    claim_for(4, "FLOOD", [item("stock", 700), item("fixtures", 100)]),
+  ]
+}
+
+test "an incident's claims bear its deductible once between them" {
+  policy = [term(1, deductible(1000, :incident))]
+  expect payments(policy, three_floods_and_a_theft()) == [0, 500, 1400, 800]
+  expect replay(policy, three_floods_and_a_theft()).map(settled => settled.steps[0].used_before)
+    == [0, 0, 400, 1000]
+}
+
+test "other deductibles are taken from each claim, or once a year" {
+  expect payments([term(1, deductible(1000, :claim))], three_floods_and_a_theft())
+    == [0, 500, 1000, 0]
+  expect payments([term(1, deductible(1000, :year))], three_floods_and_a_theft())
+    == [0, 900, 2000, 800]
+}
+
+test "a shared ceiling runs out, but only for its category" {
+  expect payments([term(1, ceiling(3000, :year), "stock")], three_floods_and_a_theft())
+    == [400, 1500, 1100, 100]
+  expect payments([term(1, ceiling(2500, :incident))], three_floods_and_a_theft())
+    == [400, 1500, 2000, 100]
+}
+
+test "a ceiling is used up at its own step, whatever a later term takes" {
+  policy = [term(1, ceiling(1900, :year)), term(2, :coinsurance(50))]
+  expect payments(policy, three_floods_and_a_theft()) == [200, 750, 0, 0]
+}
+
+test "two terms that are alike are counted apart" {
+  policy = [term(1, deductible(300, :incident)), term(2, deductible(300, :incident))]
+  expect payments(policy, three_floods_and_a_theft()) == [0, 900, 1800, 800]
+}
+
+expect payments([term(1, ceiling(0, :year))], three_floods_and_a_theft()) == [0, 0, 0, 0]
+expect payments([term(1, :exclusion)], []).is_empty()
