@@ -1,0 +1,155 @@
+// Compares the replay with a slow model that's written from the rules in README.md. The model works
+// in whole cents, hands out odd cents one at a time, and calls nothing that the replay does.
+import ./claims { Claim }
+import ./money { Hundredths, Money }
+import ./replay
+import ./samples { ceiling, claim_for, deductible, item, term }
+import ./terms { Allowance, Per, Rule, Term, Wear }
+
+// With so few names and such small amounts, claims often share a term and use it up.
+type Category = stock | fixtures | cash
+type Incident = flood | theft | fire
+type Cents = Int where 0 <= it <= 2000
+type Whole = Int where 0 <= it <= 100
+type Age = u16 where it <= 12
+
+type Kind =
+  | wear(Whole, Whole)
+  | deductible(Cents, Per)
+  | ceiling(Cents, Per)
+  | share(Whole)
+  | exclusion
+
+pub type SmallTerm { kind: Kind, category: Category? }
+pub type SmallItem { category: Category, cents: Cents, age: Age }
+pub type SmallClaim { incident: Incident, items: List<SmallItem> }
+
+fn rule_of(kind: Kind) -> Rule {
+  match kind {
+    :wear(yearly, most) => :wear(Wear { yearly: Hundredths(yearly), at_most: Hundredths(most) })
+    :deductible(cents, per) => deductible(Money.units(cents), per)
+    :ceiling(cents, per) => ceiling(Money.units(cents), per)
+    :share(percent) => :coinsurance(Hundredths(percent))
+    :exclusion => :exclusion
+  }
+}
+
+pub fn real_terms(policy: [SmallTerm]) -> List<Term> {
+  List.filled_by(
+    policy.size,
+    t => term(t + 1, rule_of(policy[t].kind), policy[t].category?.name else ""),
+  )
+}
+
+pub fn real_claims(year: [SmallClaim]) -> List<Claim> {
+  List.filled_by(year.size, c => {
+    items = year[c].items.map(each => item(each.category.name, Money.units(each.cents), each.age))
+    claim_for(c + 1, year[c].incident.name, items)
+  })
+}
+
+fn shared_out(cents: Int, amounts: [Int]) -> List<Int> {
+  total = amounts.sum()
+  if total == 0 { return amounts }
+  var shares = amounts.map(amount => cents * amount / total)
+  while shares.sum() < cents {
+    var shortest = 0
+    for i in 0..amounts.size {
+      if cents * amounts[i] - shares[i] * total
+          > cents * amounts[shortest] - shares[shortest] * total {
+        shortest = i
+      }
+    }
+
+    shares[shortest] += 1
+  }
+
+  shares
+}
+
+// Returns the cents that each term removes from each item of each claim.
+fn model_cuts(policy: [SmallTerm], year: [SmallClaim]) -> List<List<List<Int>>> {
+  var balances = Map<Text, Int>(), all = List<List<List<Int>>>()
+  for c, filed in year {
+    var left: List<Int> = filed.items.map(each => each.cents), by_term = List<List<Int>>()
+    for t, stated in policy {
+      amounts = List.filled_by(left.size, i => {
+        if stated.category is none or stated.category == filed.items[i].category {
+          left[i]
+        } else {
+          0
+        }
+      })
+
+      cuts = match stated.kind {
+        :exclusion => amounts
+        :share(percent) => amounts.map(amount => amount * percent / 100)
+        :wear(yearly, most) => List.filled_by(left.size, i => {
+          amounts[i] * min(yearly * Int(filed.items[i].age), most) / 100
+        })
+        :deductible(cents, :item) =>
+          amounts.map(amount => if amount < cents { amount } else { cents })
+        :ceiling(cents, :item) =>
+          amounts.map(amount => if amount > cents { amount - cents } else { 0 })
+        :deductible(cents, per) | :ceiling(cents, per) => {
+          account = if per == :year {
+            "all"
+          } else if per == :claim {
+            "{c}"
+          } else {
+            filed.incident.name
+          }
+
+          edit balance = balances.get_or_insert("{t} {account}", cents)
+          drawn = min(balance, amounts.sum())
+          balance -= drawn
+          shared_out(
+            if stated.kind is :deductible(_, _) { drawn } else { amounts.sum() - drawn },
+            amounts,
+          )
+        }
+      }
+
+      left = List.filled_by(left.size, i => left[i] - cuts[i])
+      by_term.push(cuts)
+    }
+
+    all.push(by_term)
+  }
+
+  all
+}
+
+test "every cut is what the model says" (policy: List<SmallTerm>, year: List<SmallClaim>) {
+  settled = replay.replay(real_terms(policy), real_claims(year))
+  expect settled.map(each => each.steps.map(step => step.cuts.map(cut => cut.units)))
+    == model_cuts(policy, year)
+}
+
+test "a later claim never changes an earlier one" (
+  policy: List<SmallTerm>,
+  year: List<SmallClaim>,
+) {
+  (stated, filed) = (real_terms(policy), real_claims(year))
+  whole_year = replay.replay(stated, filed)
+  for count in 0..filed.size {
+    expect replay.replay(stated, filed[..count]) == whole_year[..count]
+  }
+}
+
+test "filing an incident's items one by one gains and loses nothing" (
+  stated: List<(Bool, Cents, Bool)>,
+  whole: SmallClaim,
+) {
+  policy = real_terms(stated.map(((is_ceiling, cents, is_yearly)) => {
+    per: Per = if is_yearly { :year } else { :incident }
+    SmallTerm {
+      kind: if is_ceiling { :ceiling(cents, per) } else { :deductible(cents, per) },
+      category: none,
+    }
+  }))
+
+  pieces = whole.items.map(each => SmallClaim { incident: whole.incident, items: [each] })
+  expect replay.replay(policy, real_claims(pieces)).sum(settled => settled.payment())
+    == replay.replay(policy, real_claims([whole]))[0].payment()
+}
