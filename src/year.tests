@@ -1,0 +1,75 @@
+import ./model { SmallClaim, SmallTerm }
+import ./samples { ceiling, claim_for, day, item, named, term }
+
+fn year_of(filed: [Claim], start: Str = "2026-01-01") -> Year {
+  var year = Year { policy: named("Shop"), start: day(start) }
+  for each in filed { year.put_claim(each) }
+  year
+}
+
+test "the flooded shop's payments match a separate calculation" {
+  expect example().settled.map(settled => settled.payment())
+    == [11581.21, 666.01, 0.00, 34105.76, 718.20]
+}
+
+test "claims are replayed by date, and on one day by number" {
+  var year = year_of([
+    claim_for(3, "c", [item("stock", 60)], "2026-03-01"),
+    claim_for(1, "a", [item("stock", 60)], "2026-11-01"),
+    claim_for(2, "b", [item("stock", 60)], "2026-03-01"),
+  ])
+  year.put_term(term(1, ceiling(100, :year)))
+  expect Books.of(year).settled.map(settled => (settled.claim.number, settled.payment()))
+    == [(2, 60), (3, 40), (1, 0)]
+}
+
+test "a year ends the day before its anniversary" {
+  spring = year_of([], start: "2026-04-06")
+  expect spring.has_day(day(each("2026-04-06", "2026-12-31", "2027-04-05")))
+  expect not spring.has_day(day(each("2026-04-05", "2027-04-06", "2062-05-01")))
+  leap = year_of([], start: "2028-02-29")
+  expect leap.has_day(day("2029-02-28")) and not leap.has_day(day("2029-03-01"))
+  expect year_of([], start: "0000-01-01").has_day(day("0000-01-01"))
+  expect year_of([], start: "9999-06-01").has_day(day("9999-12-31"))
+}
+
+test "a claim from another year is refused" {
+  expect Books.of(year_of([claim_for(7, "a", [], "2027-01-01")])) fails Problem.outside_year(
+    7,
+    _,
+    _,
+  )
+}
+
+test "the largest year is paid to the cent, and one cent more is refused" {
+  most = claim_for(1, "a", [item("stock", money.max_amount)])
+  expect Books.of(year_of([most])).payment() == money.max_amount
+  expect Books.of(year_of([most, claim_for(2, "a", [item("stock", 0.01)])])) fails Problem.too_large
+}
+
+test "a file whose numbers are mixed up is refused" {
+  (from, to) = each(
+    (`"number": 2`, `"number": 1`),
+    (`"number": 2`, `"number": 0`),
+    (`"id": 2`, `"id": 8`),
+    (`"last_term_id": 7`, `"last_term_id": 9223372036854775807`),
+  )
+  expect Books.from_json(flooded_shop.replace(from, to)) fails Problem.bad_numbers
+}
+
+test "a file with a value that can't be right is refused" {
+  (from, to) = each(
+    ("14000", "-14000"),
+    ("14000", "14000.005"),
+    (`"coinsurance": 10`, `"coinsurance": 101`),
+    ("Burst pipe", " "),
+    (`"age"`, `"aeg"`),
+  )
+  expect Books.from_json(flooded_shop.replace(from, to)) fails json.Error { .. }
+}
+
+test "a year reads back as it was saved" (policy: List<SmallTerm>, filed: List<SmallClaim>) {
+  var year = year_of(model.real_claims(filed))
+  for each in model.real_terms(policy) { year.put_term(each) }
+  expect Books.from_json(year.to_json()).year == year
+}
