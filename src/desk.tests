@@ -1,0 +1,31 @@
+// Runs the interface with no terminal, for the tests of its screens.
+import extra/term_ui as ui
+import extra/tui { Frame }
+import ./app { App }
+import ./view
+import ./year { Books }
+
+pub const up = "\x1b[A"
+pub const down = "\x1b[B"
+
+pub data Desk { state: App, session: ui.Session }
+
+pub fn Desk.new(take books: Books = year.example(), size: (Int, Int) = (80, 24)) -> Desk {
+  Desk { state: App.new(books), session: ui.Session.new(size) }
+}
+
+pub fn Desk.frame(edit self) -> Frame {
+  @session.render((edit provider) => with ui.View = edit provider { view.show(edit @state) })
+}
+
+// Returns the screen after these keys, with each run of spaces as one.
+pub fn Desk.press(edit self, keys: Str) -> Text {
+  @session.send_keys(keys)
+  @frame().text().lines().map(line => line.words().list().join(" ")).join("\n")
+}
+
+// The same, starting from the example.
+pub fn after(keys: Str) -> Text {
+  var desk = Desk.new()
+  desk.press(keys)
+}

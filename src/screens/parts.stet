@@ -1,0 +1,19 @@
+// Styles and pieces that several screens use.
+import extra/term_ui as ui
+import extra/tui { Style }
+import ../money { Money }
+
+pub const plain = Style {}
+pub const strong = Style { bold: true }
+pub const muted = Style { dim: true }
+pub const paid = Style { color: :green }
+pub const removed = Style { color: :red }
+
+// A column of amounts is as wide as the widest, so that no digit is cut off.
+pub fn number_column(title: Str) -> ui.TableColumn {
+  ui.TableColumn { title, width: :fit, align: :right }
+}
+
+pub fn amount(value: Money, style: Style = plain) {
+  ui.label(" " + money.text(value), style: style, align: :right)
+}
