@@ -1,0 +1,100 @@
+// Puts terms and steps into words that the processor can repeat to a policyholder.
+import ./money { Money }
+import ./replay
+import ./settlement { Settlement }
+import ./terms { Allowance, Term }
+
+// The name of a term's reduction, which is the policy's own if one was entered.
+pub fn title(term: Term) -> Text {
+  if term.name is some(name) { return name.text }
+  (kind, link) = match term.rule {
+    :wear(_) => ("Wear", "on")
+    :deductible(_) => ("Deductible", "on")
+    :ceiling(_) => ("Ceiling", "for")
+    :coinsurance(_) => ("Coinsurance", "on")
+    :exclusion => ("Exclusion", "of")
+  }
+
+  if term.category is some(category) { "{kind} {link} {category}" } else { kind }
+}
+
+// What a term says, in a few words.
+pub fn figures(term: Term) -> Text {
+  match term.rule {
+    :wear(wear) =>
+      "{money.percent_text(wear.yearly)} a year, up to {money.percent_text(wear.at_most)}"
+    :deductible(allowance) => "first {money.text(allowance.amount)} per {allowance.per.name}"
+    :ceiling(allowance) => "at most {money.text(allowance.amount)} per {allowance.per.name}"
+    :coinsurance(percent) => "{money.percent_text(percent)} off"
+    :exclusion => "not covered"
+  }
+}
+
+// What a term says, in a sentence.
+pub fn statement(term: Term) -> Text {
+  of = if term.category is some(category) { " for {category}" } else { "" }
+  match term.rule {
+    :wear(wear) =>
+      "Wear{of} takes {money.percent_text(wear.yearly)} for each year of an item's age, "
+        + "up to {money.percent_text(wear.at_most)}."
+    :deductible(_) => "The policyholder bears the {figures(term)}{of}."
+    :ceiling(_) => "The policy pays {figures(term)}{of}."
+    :coinsurance(percent) =>
+      "The policyholder bears {money.percent_text(percent)} of what's left{of}."
+    :exclusion => "The policy pays nothing{of}."
+  }
+}
+
+// Why the term at position t removed what it did from the claim at position c of the year.
+pub fn explain(year: [Settlement], c: Size, t: Size) -> Text {
+  step = year[c].steps[t]
+  var sentences: List<Text> = [statement(step.term)]
+  if not year[c].claim.items.any(item => step.term.applies_to(item)) {
+    return "{sentences[0]} This claim has no such item."
+  }
+
+  if step.term.rule.shared() is some(allowance) {
+    sentences.push(earlier_use(year, c, t, allowance))
+  }
+
+  removed = if step.removed() == 0 { "nothing" } else { money.text(step.removed()) }
+  sentences.push(
+    "Of the {money.text(step.reached.sum())} that comes to this term, it removes {removed}."
+  )
+  sentences.join(" ")
+}
+
+// What one claim used up of a shared deductible or ceiling.
+pub data Use { number: Int, amount: Money }
+
+// The claims before position c that used up some of what it can draw on under the term at position
+// t.
+pub fn earlier_uses(year: [Settlement], c: Size, t: Size) -> List<Use> {
+  year[..c].filter_map(earlier => {
+    step = earlier.steps[t]
+    if step.used() == 0 or not replay.share(step.term, earlier.claim, year[c].claim) { return none }
+    Use { number: earlier.claim.number, amount: step.used() }
+  })
+}
+
+fn earlier_use(year: [Settlement], c: Size, t: Size, allowance: Allowance) -> Text {
+  step = year[c].steps[t]
+  among = if allowance.per == :incident { " for {year[c].claim.incident}" } else { "" }
+  verb = if step.term.rule is :deductible(_) { "bore" } else { "used" }
+  room = allowance.amount - step.used_before
+  leaves = "which leaves {if room == 0 { "nothing" } else { money.text(room) }}."
+  match earlier_uses(year, c, t) {
+    [] => "No earlier claim{among} {verb} any of that."
+    [only] => "Claim {only.number}{among} already {verb} {money.text(only.amount)}, {leaves}"
+    several => {
+      each = several.map(use => "claim {use.number}: {money.text(use.amount)}").join("; ")
+      "Earlier claims{among} {verb} {money.text(step.used_before)} ({each}), {leaves}"
+    }
+  }
+}
+
+pub fn reconciliation(settled: Settlement) -> Text {
+  removed = settled.steps.sum(step => step.removed())
+  "{money.text(settled.payment())} paid + {money.text(removed)} removed"
+    + " = {money.text(settled.claim.loss())} claimed"
+}
