@@ -7,6 +7,10 @@ import ./year { Books }
 
 pub const up = "\x1b[A"
 pub const down = "\x1b[B"
+pub const right = "\x1b[C"
+pub const left = "\x1b[D"
+pub const end = "\x1b[F"
+pub const escape = "\x1b"
 
 pub data Desk { state: App, session: ui.Session }
 
@@ -18,10 +22,11 @@ pub fn Desk.frame(edit self) -> Frame {
   @session.render((edit provider) => with ui.View = edit provider { view.show(edit @state) })
 }
 
-// Returns the screen after these keys, with each run of spaces as one.
+// Returns the screen after these keys, as one line with single spaces and no side borders, so that
+// a sentence can be found wherever it wraps.
 pub fn Desk.press(edit self, keys: Str) -> Text {
   @session.send_keys(keys)
-  @frame().text().lines().map(line => line.words().list().join(" ")).join("\n")
+  @frame().text().replace("│", " ").replace("┃", " ").words().list().join(" ")
 }
 
 // The same, starting from the example.

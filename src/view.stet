@@ -1,18 +1,36 @@
 // The frame around the screens, and the keys that work on all of them.
 import extra/term_ui as ui
-import ./app { App }
+import extra/tui { Style }
+import ./app { App, Screen }
 import ./screens/claims_screen
 import ./screens/parts
+import ./screens/steps_screen
 
 // This runs again after every key, so it changes the state only inside a handler.
 pub fn show(edit state: App) {
-  year = state.books.year
-  ui.row(gap: 2, () => {
-    ui.label(year.policy.text, style: parts.strong, width: :fill)
-    ui.label("year from {year.start}", style: parts.muted)
-  })
+  header(edit state)
+  match state.screen {
+    :claims => claims_screen.show(edit state)
+    :steps => steps_screen.show(edit state)
+  }
 
-  claims_screen.show(edit state)
+  if state.screen != :claims and ui.is_pressed(:escape) { state.screen = :claims }
   if ui.is_pressed(:char('q'), help: "quit") { ui.quit() }
   ui.key_help()
+}
+
+const current_tab = Style { color: :cyan, bold: true, underline: true }
+
+fn header(edit state: App) {
+  ui.row(gap: 2, padding: (1, 0), () => {
+    for screen in Screen.all {
+      ui.row(() => {
+        style = if screen == state.screen { current_tab } else { parts.plain }
+        ui.label("{screen.key} {screen.title}", style: style)
+        if ui.is_pressed(:char(screen.key)) or ui.is_clicked() { state.screen = screen }
+      })
+    }
+
+    ui.label(state.books.year.policy.text, style: parts.strong, align: :right, width: :fill)
+  })
 }

@@ -8,6 +8,9 @@ import ./parts { number_column }
 pub fn show(edit state: App) {
   ui.panel("Claims, earliest first", height: :fill, () => claim_table(edit state))
   ui.panel(items_title(state), height: :fill, () => item_table(edit state))
+  if state.selected() is not none and ui.is_pressed(:enter, help: "steps") {
+    state.start_stepping()
+  }
 }
 
 fn claim_table(edit state: App) {

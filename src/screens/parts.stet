@@ -17,3 +17,13 @@ pub fn number_column(title: Str) -> ui.TableColumn {
 pub fn amount(value: Money, style: Style = plain) {
   ui.label(" " + money.text(value), style: style, align: :right)
 }
+
+// A label with amounts beside it, for tables that are mixed with prose.
+pub data Row { label: Text, cells: List<Text>, style: Style = plain }
+
+pub fn row(content: Row, cell_width: Size) {
+  ui.row(style: content.style, () => {
+    ui.label(content.label, width: :fill)
+    for cell in content.cells { ui.label(cell, align: :right, width: :fixed(cell_width)) }
+  })
+}

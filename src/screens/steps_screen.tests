@@ -1,0 +1,36 @@
+import ../desk { after, down, end, escape, left, right, up }
+
+// Opens the flooded shop floor.
+const flood = down + down + down + "\r"
+
+test "a step's amounts are hidden until it's reached" {
+  expect after(flood).contains("Claimed loss 62,669.50") and not after(flood).contains("-420.00")
+  expect after(flood + " ").contains("1. Exclusion of cash -420.00 62,249.50")
+  expect not after(flood + " " + up).contains("-420.00")
+}
+
+test "a step lists just the items that its term applies to" {
+  screen = after(flood + "  ")
+  expect screen.contains("Oak bookcases (6 years: 48%) 12,400.00 -5,952.00 6,448.00")
+  expect not screen.contains("Floorboards")
+}
+
+test "the last step adds up to the loss" {
+  screen = after(flood + each(end, " ".repeat(20)))
+  expect screen.contains("Payment 34,105.76")
+  expect screen.contains("34,105.76 paid + 28,563.74 removed = 62,669.50 claimed")
+}
+
+test "Left and Right show the same term for the neighboring claims" {
+  expect after(flood + "    " + left).contains("No earlier claim for River flood")
+  expect after(flood + "    " + right + right)
+    .contains("Earlier claims for River flood bore 2,500.00")
+  expect after("\r" + left).contains("Claim 1: Wet stockroom")
+}
+
+expect after(flood + escape).contains("Items of claim 4")
+
+test "the bar shrinks, but shows any amount that's left" {
+  expect bar(50, 25, 100, 8).map(run => run.text) == ["■■■■", "□□"]
+  expect bar(0.01, 0, 100, 8)[0].text == "■" and bar(0, 0, 0, 8).is_empty()
+}
