@@ -6,6 +6,7 @@ import ./year { Books }
 pub table Screen | title: Str | key: Char {
   claims         | "Claims"   | '1'
   steps          | "Steps"    | '2'
+  policy         | "Policy"   | '3'
 }
 
 // The interface copies this for every key, so what's large in it is Frozen.
@@ -14,6 +15,7 @@ pub data App {
   screen: Screen = :claims,
   claim_row: Size = 0,
   item_row: Size = 0,
+  term_row: Size = 0,
   // How far the selected claim has been stepped: 0 is its loss, and 1 is its first term.
   stage: Size = 0,
 }

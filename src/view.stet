@@ -4,6 +4,7 @@ import extra/tui { Style }
 import ./app { App, Screen }
 import ./screens/claims_screen
 import ./screens/parts
+import ./screens/policy_screen
 import ./screens/steps_screen
 
 // This runs again after every key, so it changes the state only inside a handler.
@@ -12,6 +13,7 @@ pub fn show(edit state: App) {
   match state.screen {
     :claims => claims_screen.show(edit state)
     :steps => steps_screen.show(edit state)
+    :policy => policy_screen.show(edit state)
   }
 
   if state.screen != :claims and ui.is_pressed(:escape) { state.screen = :claims }

@@ -27,3 +27,13 @@ pub fn row(content: Row, cell_width: Size) {
     for cell in content.cells { ui.label(cell, align: :right, width: :fixed(cell_width)) }
   })
 }
+
+// The width that fits every cell of these rows, with a gap before it.
+pub fn cell_width(rows: [Row]) -> Size {
+  var widest: Size = 0
+  for each in rows {
+    for cell in each.cells { widest = max(widest, cell.size) }
+  }
+
+  widest + 2
+}
