@@ -27,6 +27,10 @@ pub fn Year.has_day(self, date: Date) -> Bool {
     and (date.year - 1, date.month, date.day) < (Int(@start.year), @start.month, @start.day)
 }
 
+pub fn Year.claim(self, number: Int) -> read Claim {
+  @claims.first_where(filed => filed.number == number) else panic("that claim is in the year")
+}
+
 // Replaces the claim that has this one's number, or else adds it.
 pub fn Year.put_claim(edit self, take filed: Claim) {
   @last_claim_number = max(@last_claim_number, filed.number)

@@ -1,0 +1,66 @@
+import ./samples { day, named }
+
+fn shop() -> Year { year.example().year }
+
+// Returns the example year, after the form is filled in with these texts.
+fn submitted(take form: Form, texts: [(Field, Str)]) -> Year {
+  for (field, text) in texts { form.texts[field] = text }
+  var revised = shop()
+  _ = form.revise(edit revised)
+  revised
+}
+
+fn refused_field(form: Form, texts: [(Field, Str)]) -> Field? {
+  _ = submitted(form, texts) catch invalid { return invalid.field }
+  none
+}
+
+test "a new claim gets the next number" {
+  revised = submitted(for_new_claim(shop()), [
+    (:title, "Sign"),
+    (:date, " 2026-11-03"),
+    (:incident, "Gale"),
+  ])
+  expect revised.claims.last()
+    == Claim { number: 6, title: named("Sign"), date: day("2026-11-03"), incident: named("Gale") }
+  expect revised.last_claim_number == 6
+}
+
+test "a new item goes at the end of its claim, and needs no age" {
+  revised = submitted(for_new_item(shop().claim(2)), [
+    (:item, "Door"),
+    (:category, "building"),
+    (:loss, "1,200.5"),
+  ])
+  expect revised.claim(2).items.size == 4
+  expect revised.claim(2).items[3]
+    == Item { name: named("Door"), category: named("building"), loss: 1200.50 }
+}
+
+test "a claim's or an item's form changes nothing unless it's edited" {
+  for filed in shop().claims {
+    expect submitted(for_claim(filed), []) == shop()
+    for at in 0..filed.items.size { expect submitted(for_item(filed, at), []) == shop() }
+  }
+}
+
+test "a mistake in a claim is reported at its field" {
+  (field, text) = each(
+    (Field.title, " "),
+    (Field.date, "2026-02-30"),
+    (Field.date, "2062-02-09"),
+    (Field.incident, ""),
+  )
+  expect refused_field(for_claim(shop().claim(1)), [(field, text)]) == field
+}
+
+test "a mistake in an item is reported at its field" {
+  (field, text) = each(
+    (Field.category, ""),
+    (Field.loss, ""),
+    (Field.loss, "-1"),
+    (Field.age, "2.5"),
+    (Field.age, "65536"),
+  )
+  expect refused_field(for_item(shop().claim(1), 0), [(field, text)]) == field
+}
