@@ -1,7 +1,9 @@
 // The state of the interface, and what the user can do to it. This knows nothing about the
 // terminal.
+import ./form { Field, Form }
+import ./history { History }
 import ./settlement { Settlement }
-import ./year { Books }
+import ./year { Books, Year }
 
 pub table Screen | title: Str | key: Char {
   claims         | "Claims"   | '1'
@@ -18,6 +20,12 @@ pub data App {
   term_row: Size = 0,
   // How far the selected claim has been stepped: 0 is its loss, and 1 is its first term.
   stage: Size = 0,
+  history: History = History.new(),
+  // The dialog that's open, and why it was last refused.
+  form: Form? = none,
+  form_error: Text = "",
+  // What the last revision did.
+  notice: Text = "",
 }
 
 pub fn App.new(take books: Books) -> App { App { books: Frozen.of(books) } }
@@ -30,3 +38,93 @@ pub fn App.select_claim(edit self, row: Size) {
 }
 
 pub fn App.start_stepping(edit self) { (@screen, @stage) = (:steps, 0) }
+
+pub fn App.open(edit self, take opened: Form) { (@form, @form_error, @notice) = (opened, "", "") }
+
+// Makes the open form's revision and closes it. If it's refused, the form stays open, and this
+// returns the field to correct, if one is to blame.
+pub fn App.submit(edit self) -> Field? {
+  submitted = @form else return none
+  var revised = @books.year
+  what = submitted.revise(edit revised) catch invalid {
+    @form_error = "{invalid.field.label}: {invalid.message}"
+    return invalid.field
+  }
+
+  @revise(revised, what) catch problem {
+    @form_error = problem.message()
+    return none
+  }
+
+  @form = none
+  match submitted.subject {
+    :claim(number) => {
+      @follow_claim(number)
+      if submitted.is_new { @open(form.for_new_item(@books.year.claim(number))) }
+    }
+    :item(_, at) => @item_row = at
+  }
+
+  none
+}
+
+pub fn App.delete_claim(edit self) {
+  var revised = @books.year
+  deleted = revised.claims.remove(@claim_row)
+  @rearrange(revised, "Deleted claim {deleted.number}")
+}
+
+pub fn App.delete_item(edit self) {
+  var revised = @books.year
+  deleted = revised.claims[@claim_row].items.remove(@item_row)
+  @rearrange(revised, "Deleted {deleted.name} from claim {revised.claims[@claim_row].number}")
+}
+
+pub fn App.undo(edit self) {
+  if @history.undo(@books.year) is some(earlier) { @restore(earlier) }
+}
+
+pub fn App.redo(edit self) {
+  if @history.redo(@books.year) is some(later) { @restore(later) }
+}
+
+fn App.restore(edit self, take version: Year) {
+  @show(Books.of(version) catch _ { panic("that version was accepted before") })
+}
+
+// Makes a revision that only removes or reorders things.
+fn App.rearrange(edit self, take revised: Year, what: Str) {
+  @revise(revised, what) catch _ { panic("that can't make a year invalid") }
+}
+
+// Every new revision goes through here. One that's refused changes nothing.
+fn App.revise(edit self, take revised: Year, what: Str) {
+  books = Books.of(revised)
+  if books.year == @books.year { return }
+  @history.record(what, @books.year)
+  @show(books)
+}
+
+// Switches to the books that the history's last revision has led to.
+fn App.show(edit self, take books: Books) {
+  number = @selected()?.claim.number
+  @books = Frozen.of(books)
+  @claim_row = row_within(@claim_row, @books.settled.size)
+  if number is some(selected) { @follow_claim(selected) }
+  @item_row = row_within(@item_row, @selected()?.claim.items.size else 0)
+  @term_row = row_within(@term_row, @books.year.terms.size)
+
+  revision = @history.log.last() else panic("a revision was just logged")
+  @notice = "{revision.description()}."
+}
+
+// Keeps a claim selected when a new date moves it.
+fn App.follow_claim(edit self, number: Int) {
+  if @books.year.claims.find_where(filed => filed.number == number) is some(row) {
+    @select_claim(row)
+  }
+}
+
+fn row_within(row: Size, count: Size) -> Size {
+  if count == 0 { 0 } else { min(row, count - 1) }
+}

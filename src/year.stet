@@ -52,14 +52,12 @@ pub fn Year.put_term(edit self, take term: Term) {
 // Why a year can't be replayed.
 pub type Problem = outside_year(number: Int, date: Date, start: Date) | too_large | bad_numbers
 
-pub Problem is Shown {
-  fn text(self) -> Text {
-    match self {
-      :outside_year(number, date, start) =>
-        "Claim {number}'s date, {date}, isn't in the year that starts on {start}."
-      :too_large => "The year's losses can't come to more than {money.text(money.max_amount)}."
-      :bad_numbers => "Each claim and term needs its own number, from 1 to the last one given out."
-    }
+pub fn Problem.message(self) -> Text {
+  match self {
+    :outside_year(number, date, start) =>
+      "Claim {number}'s date, {date}, isn't in the year that starts on {start}."
+    :too_large => "The year's losses can't come to more than {money.text(money.max_amount)}."
+    :bad_numbers => "Each claim and term needs its own number, from 1 to the last one given out."
   }
 }
 
