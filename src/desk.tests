@@ -12,6 +12,9 @@ pub const left = "\x1b[D"
 pub const end = "\x1b[F"
 pub const escape = "\x1b"
 
+// Empties the field that is being typed in.
+pub const clear = "\x15"
+
 pub data Desk { state: App, session: ui.Session }
 
 pub fn Desk.new(take books: Books = year.example(), size: (Int, Int) = (80, 24)) -> Desk {

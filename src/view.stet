@@ -3,6 +3,7 @@ import extra/term_ui as ui
 import extra/tui { Style }
 import ./app { App, Screen }
 import ./screens/claims_screen
+import ./screens/form_dialog
 import ./screens/parts
 import ./screens/policy_screen
 import ./screens/steps_screen
@@ -17,8 +18,11 @@ pub fn show(edit state: App) {
   }
 
   if state.screen != :claims and ui.is_pressed(:escape) { state.screen = :claims }
+  if state.history.can_undo() and ui.is_pressed(:char('u'), help: "undo") { state.undo() }
+  if state.history.can_redo() and ui.is_pressed(:char('r'), help: "redo") { state.redo() }
   if ui.is_pressed(:char('q'), help: "quit") { ui.quit() }
-  ui.key_help()
+  if not state.notice.is_empty() { ui.text(state.notice, style: parts.hint) }
+  if state.form is none { ui.key_help() } else { form_dialog.show(edit state) }
 }
 
 const current_tab = Style { color: :cyan, bold: true, underline: true }

@@ -2,21 +2,28 @@
 import extra/term_ui as ui
 import extra/term_ui { TableColumn }
 import ../app { App }
+import ../form
 import ../money
 import ./parts { number_column }
 
+// The keys to edit and delete act on the panel that has the focus.
 pub fn show(edit state: App) {
   ui.panel("Claims, earliest first", height: :fill, () => claim_table(edit state))
   ui.panel(items_title(state), height: :fill, () => item_table(edit state))
-  if state.selected() is not none and ui.is_pressed(:enter, help: "steps") {
-    state.start_stepping()
+  if ui.is_pressed(:char('n'), help: "new claim") {
+    state.open(form.for_new_claim(state.books.year))
   }
+
+  books = state.books
+  settled = books.settled.get(state.claim_row) else return
+  if ui.is_pressed(:char('a'), help: "add item") { state.open(form.for_new_item(settled.claim)) }
+  if ui.is_pressed(:enter, help: "steps") { state.start_stepping() }
 }
 
 fn claim_table(edit state: App) {
   books = state.books
   if books.settled.is_empty() {
-    return ui.text("There are no claims yet.", style: parts.muted)
+    return ui.text("There are no claims yet. Press n to enter one.", style: parts.muted)
   }
 
   columns = [
@@ -47,6 +54,12 @@ fn claim_table(edit state: App) {
   state.select_claim(selected)
   totals = "The year: {money.text(books.loss())} claimed, {money.text(books.payment())} paid"
   ui.label(totals, style: parts.strong, align: :right)
+
+  if ui.is_pressed(:char('e'), help: "edit") {
+    state.open(form.for_claim(books.year.claims[selected]))
+  }
+
+  if ui.is_pressed(:char('d'), help: "delete") { state.delete_claim() }
 }
 
 fn items_title(state: App) -> Text {
@@ -55,12 +68,9 @@ fn items_title(state: App) -> Text {
 }
 
 fn item_table(edit state: App) {
-  settled = state.selected() else return
+  books = state.books
+  settled = books.settled.get(state.claim_row) else return
   items = settled.claim.items
-  if items.is_empty() {
-    return ui.text("There are no items yet.", style: parts.muted)
-  }
-
   columns = [
     TableColumn { title: "Item", width: :weighted(2) },
     TableColumn { title: "Category" },
@@ -68,14 +78,34 @@ fn item_table(edit state: App) {
     number_column("Loss"),
     number_column("Payment"),
   ]
-  state.item_row = ui.table_list("items", columns, items.size, state.item_row, (row, column) => {
-    item = items[row]
-    match column {
-      0 => ui.label(item.name.text)
-      1 => ui.label(item.category.text)
-      2 => ui.label("{item.age}", align: :right)
-      3 => parts.amount(item.loss)
-      else => parts.amount(settled.paid[row], parts.paid)
-    }
-  })
+
+  // An empty table stays, to keep the focus. Otherwise one d too many would delete the claim.
+  height: ui.Length = if items.is_empty() { :fixed(2) } else { :fill }
+  state.item_row = ui.table_list(
+    "items",
+    columns,
+    items.size,
+    state.item_row,
+    height: height,
+    (row, column) => {
+      item = items[row]
+      match column {
+        0 => ui.label(item.name.text)
+        1 => ui.label(item.category.text)
+        2 => ui.label("{item.age}", align: :right)
+        3 => parts.amount(item.loss)
+        else => parts.amount(settled.paid[row], parts.paid)
+      }
+    },
+  )
+
+  if items.is_empty() {
+    return ui.text("There are no items yet. Press a to add one.", style: parts.muted)
+  }
+
+  if ui.is_pressed(:char('e'), help: "edit") {
+    state.open(form.for_item(settled.claim, state.item_row))
+  }
+
+  if ui.is_pressed(:char('d'), help: "delete") { state.delete_item() }
 }

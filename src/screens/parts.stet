@@ -6,6 +6,7 @@ import ../money { Money }
 pub const plain = Style {}
 pub const strong = Style { bold: true }
 pub const muted = Style { dim: true }
+pub const hint = Style { color: :cyan }
 pub const paid = Style { color: :green }
 pub const removed = Style { color: :red }
 

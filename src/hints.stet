@@ -1,0 +1,56 @@
+// Says what a typed incident or category will be matched with. A misspelled one would otherwise
+// bear a second deductible, or slip past a ceiling, with nothing to show for it.
+import ./form { Field, Form }
+import ./name { Name }
+import ./wording
+import ./year { Year }
+
+// The names that the year already has for this field, each once.
+pub fn known_names(year: Year, field: Field) -> List<Name> {
+  all: List<Name> = match field {
+    :incident => year.claims.map(filed => filed.incident)
+    :category => year.terms.filter_map(term => term.category)
+      + year.claims.flat_map(filed => filed.items.map(item => item.category))
+    else => []
+  }
+
+  var seen = Set<Text>(), names = List<Name>()
+  for each in all {
+    if seen.add(each.key) { names.push(each) }
+  }
+
+  names
+}
+
+// The known name that comes after the typed one, or else the first.
+pub fn next_name(year: Year, field: Field, typed: Str) -> Text? {
+  names = known_names(year, field)
+  key = Name.read(typed)?.key
+  after = if names.find_where(each => each.key == key) is some(at) {
+    names.get(at + 1)
+  } else {
+    none
+  }
+
+  (after else names.first())?.text
+}
+
+pub fn hint(year: Year, open: Form, field: Field) -> Text? {
+  if field is not (:incident | :category) { return none }
+  typed = Name.read(open.typed(field)) else {
+    names = known_names(year, field).map(each => each.text)
+    return if names.is_empty() { "" } else { "Known: {names.join(", ")}" }
+  }
+
+  if field == :category {
+    titles =
+      year.terms.filter(term => term.category?.key == typed.key).map(term => wording.title(term))
+    return if titles.is_empty() { "No term names this category." } else { titles.join(", ") }
+  }
+
+  others = year.claims.filter(
+    filed => filed.incident.key == typed.key and open.subject != :claim(filed.number)
+  )
+  if others.is_empty() { return "No other claim has this incident." }
+  "The same incident as {others.map(filed => "claim {filed.number}").join(", ")}."
+}

@@ -1,0 +1,66 @@
+// The dialog in which things are entered and revised.
+import extra/term_ui as ui
+import ../app { App }
+import ../form { Field, Form }
+import ../hints
+import ../year { Year }
+import ./parts
+
+const label_width = 14
+
+pub fn show(edit state: App) {
+  heading = state.form?.heading() else return
+  books = state.books
+  ui.dialog(heading, heading, width: :fixed(66), () => {
+    var is_submitted = false
+    if edit state.form is some(open) {
+      for field in open.fields() {
+        if input(edit open, field, books.year) { is_submitted = true }
+      }
+    }
+
+    ui.text(state.form_error, style: parts.removed)
+    if ui.is_pressed(:enter) or is_submitted {
+      if state.submit() is some(wrong) { ui.focus(wrong.name) }
+    }
+
+    if ui.is_pressed(:escape) { state.form = none }
+
+    // `key_help` would leave out Enter, which the inputs handle themselves.
+    has_names = ui.has_focus(Field.incident.name) or ui.has_focus(Field.category.name)
+    more = if has_names { "  ctrl-n known names" } else { "" }
+    ui.label("enter save  tab next  escape cancel{more}", style: parts.muted)
+  })
+}
+
+// Returns true when Enter is pressed in it.
+fn input(edit open: Form, field: Field, year: Year) -> Bool {
+  var is_submitted = false
+  labeled(field, () => {
+    is_submitted = ui.text_input(
+      field.name,
+      edit open.texts.get_or_insert(field, ""),
+      placeholder: field.example,
+    )
+  })
+
+  hint = hints.hint(year, open, field) else return is_submitted
+  ui.row(() => {
+    ui.label("", width: :fixed(label_width))
+    ui.label(hint, style: parts.hint, width: :fill)
+  })
+
+  if ui.has_focus(field.name) and ui.is_pressed(:char('n'), mods: :ctrl) {
+    if hints.next_name(year, field, open.typed(field)) is some(next) { open.texts[field] = next }
+  }
+
+  is_submitted
+}
+
+fn labeled(field: Field, control: fn()) {
+  ui.row(() => {
+    style = if ui.has_focus(field.name) { parts.strong } else { parts.plain }
+    ui.label(field.label, style: style, width: :fixed(label_width))
+    control()
+  })
+}

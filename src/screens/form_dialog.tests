@@ -1,0 +1,53 @@
+import ../desk { Desk, after, clear, down, escape }
+
+const next_name = "\x0e"
+
+test "a new claim leads on to its first item" {
+  screen = after("nSign\t2026-11-03\tGale\r" + "Shop sign\tbuilding\t3,000\r")
+  expect screen.contains("6 2026-11-03 Sign Gale 3,000.00 450.00")
+  expect screen.contains("Added Shop sign in claim 6.")
+}
+
+test "a mistake keeps the dialog open, with the cursor at the mistake" {
+  var at = Desk.new()
+  expect at.press("aDoor\tbuilding\t12,50\t3\r").contains("Loss: Enter an amount")
+  expect at.session.focused_name() == "loss"
+  expect at.press(clear + "12.50\r").contains("Door building 3 12.50")
+}
+
+test "Escape discards what was typed, and letters in a dialog aren't shortcuts" {
+  var at = Desk.new()
+  _ = at.press("equd2" + escape)
+  expect at.state.form is none and at.state.history.log.is_empty() and not at.session.has_quit()
+}
+
+test "the dialog says whether an incident is one that's already known" {
+  expect after("n\t\t").contains("Known: Burst pipe, Break-in, River flood")
+  expect after("n\t\triver  FLOOD").contains("The same incident as claim 3, claim 4, claim 5.")
+  expect after("n\t\triver flod").contains("No other claim has this incident.")
+  expect after("e").contains("No other claim has this incident.")
+}
+
+test "the dialog says which terms name a category" {
+  expect after("a\tStock").contains("Ceiling for stock")
+  expect after("a\tstocks").contains("No term names this category.")
+}
+
+test "Ctrl-N goes round the known names" {
+  expect after("n\t\t" + next_name.repeat(2)).contains("The same incident as claim 2.")
+  expect after("n\t\t" + next_name.repeat(4)).contains("The same incident as claim 1.")
+}
+
+test "Delete acts on the claim or the item, whichever has the focus" {
+  expect after(down + "d").contains("Deleted claim 2.")
+  expect after(down + "\t" + down + "d").contains("Deleted Cash in the till from claim 2.")
+  expect after("ddddd").contains("There are no claims yet.")
+}
+
+test "deleting items one after another doesn't go on to their claim" {
+  var at = Desk.new()
+  _ = at.press("\tdd")
+  expect at.state.books.year.claims[0].items.is_empty()
+  _ = at.press("d")
+  expect at.state.books.year.claims.size == 5
+}
