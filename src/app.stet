@@ -3,6 +3,7 @@
 import ./form { Field, Form }
 import ./history { History }
 import ./settlement { Settlement }
+import ./wording
 import ./year { Books, Year }
 
 pub table Screen | title: Str | key: Char {
@@ -63,6 +64,8 @@ pub fn App.submit(edit self) -> Field? {
       if submitted.is_new { @open(form.for_new_item(@books.year.claim(number))) }
     }
     :item(_, at) => @item_row = at
+    :term(_) => if submitted.is_new { @term_row = @books.year.terms.size - 1 }
+    :policy => {}
   }
 
   none
@@ -78,6 +81,22 @@ pub fn App.delete_item(edit self) {
   var revised = @books.year
   deleted = revised.claims[@claim_row].items.remove(@item_row)
   @rearrange(revised, "Deleted {deleted.name} from claim {revised.claims[@claim_row].number}")
+}
+
+pub fn App.delete_term(edit self) {
+  var revised = @books.year
+  deleted = revised.terms.remove(@term_row)
+  @rearrange(revised, "Deleted the term {wording.title(deleted)}")
+}
+
+// Moves the selected term one step earlier or later, unless it's already first or last.
+pub fn App.move_term(edit self, is_earlier: Bool) {
+  to = if is_earlier { @term_row - 1 } else { @term_row + 1 }
+  if not (0 <= to < @books.year.terms.size) { return }
+  var revised = @books.year
+  revised.terms.swap(@term_row, to)
+  @rearrange(revised, "Moved the term {wording.title(revised.terms[to])} to step {to + 1}")
+  @term_row = to
 }
 
 pub fn App.undo(edit self) {

@@ -1,24 +1,45 @@
 // What's typed into a dialog, and how it revises the year. Nothing here draws anything.
 import time { Date }
 import ./claims { Claim, Item }
-import ./money { Amount }
+import ./money { Amount, Percent }
 import ./name { Name }
+import ./terms { Allowance, Per, Rule, Term, Wear }
+import ./wording
 import ./year { Year }
 
-pub table Field | label: Str     | example: Str {
-  title         | "Claim"        | "Flooded shop floor"
+pub table Field | label: Str     | placeholder: Str {
+  title         | "Claim"        | "such as Flooded shop floor"
   date          | "Date of loss" | "YYYY-MM-DD"
-  incident      | "Incident"     | "River flood"
-  item          | "Item"         | "Oak bookcases"
-  category      | "Category"     | "fixtures"
-  loss          | "Loss"         | "1,250.00"
+  incident      | "Incident"     | "such as River flood"
+  item          | "Item"         | "such as Oak bookcases"
+  category      | "Category"     | "such as fixtures"
+  loss          | "Loss"         | "such as 1,250.00"
   age           | "Age in years" | "0"
+  kind          | "Kind"         | ""
+  applies_to    | "Category"     | "blank for every item"
+  amount        | "Amount"       | "such as 2,500.00"
+  per           | "Per"          | ""
+  percent       | "Percent off"  | "such as 10"
+  yearly        | "% a year"     | "such as 8"
+  at_most       | "% at most"    | "100"
+  term_name     | "Name"         | "blank to name it for what it does"
+  policy        | "Policy"       | "such as Harbour Street Books"
+  start         | "Year starts"  | "YYYY-MM-DD"
 }
 
-// An item is known by its claim's number and its position in that claim.
-pub type Subject = claim(number: Int) | item(number: Int, at: Size)
+pub type Kind = deductible | ceiling | wear | coinsurance | exclusion
 
-pub data Form { subject: Subject, is_new: Bool, texts: Map<Field, Text> = Map() }
+// An item is known by its claim's number and its position in that claim.
+pub type Subject = claim(number: Int) | item(number: Int, at: Size) | term(id: Int) | policy
+
+pub data Form {
+  subject: Subject,
+  is_new: Bool,
+  texts: Map<Field, Text> = Map(),
+  // A term's two fields that are chosen and not typed.
+  kind: Kind = :deductible,
+  per: Per = :incident,
+}
 
 pub data Invalid { field: Field, message: Text }
 
@@ -48,10 +69,53 @@ pub fn for_item(filed: Claim, at: Size) -> Form {
   form
 }
 
+pub fn for_new_term(year: Year) -> Form {
+  Form { subject: :term(year.last_term_id + 1), is_new: true }
+}
+
+pub fn for_term(term: Term) -> Form {
+  var form = Form { subject: :term(term.id), is_new: false }
+  form.texts[:term_name] = term.name?.text else ""
+  form.texts[:applies_to] = term.category?.text else ""
+  match term.rule {
+    :deductible(allowance) | :ceiling(allowance) => {
+      form.kind = if term.rule is :ceiling(_) { :ceiling } else { :deductible }
+      form.texts[:amount] = money.text(allowance.amount)
+      form.per = allowance.per
+    }
+    :wear(wear) => {
+      form.kind = :wear
+      form.texts[:yearly] = money.percent_text(wear.yearly)
+      form.texts[:at_most] = money.percent_text(wear.at_most)
+    }
+    :coinsurance(percent) => {
+      form.kind = :coinsurance
+      form.texts[:percent] = money.percent_text(percent)
+    }
+    :exclusion => form.kind = :exclusion
+  }
+
+  form
+}
+
+pub fn for_policy(year: Year) -> Form {
+  var form = Form { subject: :policy, is_new: false }
+  form.texts[:policy] = year.policy.text
+  form.texts[:start] = "{year.start}"
+  form
+}
+
 pub fn Form.fields(self) -> List<Field> {
   match @subject {
     :claim(_) => [:title, :date, :incident]
     :item(_, _) => [:item, :category, :loss, :age]
+    :term(_) => match @kind {
+      :deductible | :ceiling => [:kind, :applies_to, :amount, :per, :term_name]
+      :wear => [:kind, :applies_to, :yearly, :at_most, :term_name]
+      :coinsurance => [:kind, :applies_to, :percent, :term_name]
+      :exclusion => [:kind, :applies_to, :term_name]
+    }
+    :policy => [:policy, :start]
   }
 }
 
@@ -63,6 +127,8 @@ pub fn Form.heading(self) -> Text {
     } else {
       "Revise an item of claim {number}"
     }
+    :term(_) => if @is_new { "New term" } else { "Revise a term" }
+    :policy => "The policy"
   }
 }
 
@@ -102,7 +168,38 @@ pub fn Form.revise(self, edit year: Year) -> Text {
       year.put_claim(filed)
       "{verb} {item.name} in claim {number}"
     }
+    :term(id) => {
+      category = @optional_name(:applies_to)
+      rule = @rule()
+      term = Term { id, name: @optional_name(:term_name), category, rule }
+      year.put_term(term)
+      "{verb} the term {wording.title(term)}"
+    }
+    :policy => {
+      (year.policy, year.start) = (@name(:policy), @date(:start))
+      "Revised the policy"
+    }
   }
+}
+
+fn Form.rule(self) -> Rule {
+  match @kind {
+    :deductible => :deductible(Allowance { amount: @amount(:amount), per: @per })
+    :ceiling => :ceiling(Allowance { amount: @amount(:amount), per: @per })
+    :wear => {
+      yearly = @percent(:yearly)
+      :wear(Wear {
+        yearly,
+        at_most: if @typed(:at_most).is_empty() { 100 } else { @percent(:at_most) },
+      })
+    }
+    :coinsurance => :coinsurance(@percent(:percent))
+    :exclusion => :exclusion
+  }
+}
+
+fn Form.optional_name(self, field: Field) -> Name? {
+  if @typed(field).is_empty() { none } else { @name(field) }
 }
 
 fn Form.name(self, field: Field) -> Name {
@@ -120,6 +217,11 @@ fn Form.amount(self, field: Field) -> Amount {
     field,
     message: "Enter an amount such as 1,250.00, up to {money.text(money.max_amount)}.",
   }
+}
+
+fn Form.percent(self, field: Field) -> Percent {
+  money.read_percent(@typed(field))
+    else fail Invalid { field, message: "Enter a percentage from 0 to 100." }
 }
 
 fn Form.age(self) -> u16 {

@@ -1,3 +1,4 @@
+import ./model { SmallTerm }
 import ./samples { day, named }
 
 fn shop() -> Year { year.example().year }
@@ -64,3 +65,21 @@ test "a mistake in an item is reported at its field" {
   )
   expect refused_field(for_item(shop().claim(1), 0), [(field, text)]) == field
 }
+
+test "a term's form gives back the term that it was opened on" (small: SmallTerm, is_named: Bool) {
+  term = Term {
+    ..model.real_terms([small])[0],
+    name: if is_named { named("Clause 4") } else { none },
+  }
+
+  expect submitted(for_term(term), []).terms[0] == term
+}
+
+test "a new term comes last, and wear can take everything unless it has a most" {
+  revised = submitted(Form { ..for_new_term(shop()), kind: :wear }, [(:yearly, "12.5%")])
+  expect revised.terms[7] == Term { id: 8, rule: :wear(Wear { yearly: 12.5, at_most: 100 }) }
+}
+
+expect refused_field(for_new_term(shop()), []) == :amount
+expect refused_field(for_term(shop().terms[1]), [(:at_most, "101")]) == :at_most
+expect refused_field(for_policy(shop()), [(:start, "1 Jan")]) == :start

@@ -9,7 +9,7 @@ import ./year { Year }
 pub fn known_names(year: Year, field: Field) -> List<Name> {
   all: List<Name> = match field {
     :incident => year.claims.map(filed => filed.incident)
-    :category => year.terms.filter_map(term => term.category)
+    :category | :applies_to => year.terms.filter_map(term => term.category)
       + year.claims.flat_map(filed => filed.items.map(item => item.category))
     else => []
   }
@@ -36,10 +36,15 @@ pub fn next_name(year: Year, field: Field, typed: Str) -> Text? {
 }
 
 pub fn hint(year: Year, open: Form, field: Field) -> Text? {
-  if field is not (:incident | :category) { return none }
+  if field is not (:incident | :category | :applies_to) { return none }
   typed = Name.read(open.typed(field)) else {
     names = known_names(year, field).map(each => each.text)
     return if names.is_empty() { "" } else { "Known: {names.join(", ")}" }
+  }
+
+  if field == :applies_to {
+    count = year.claims.sum(filed => filed.items.count(item => item.category.key == typed.key))
+    return "The year has {count.with_noun("item", "items")} in this category."
   }
 
   if field == :category {

@@ -1,8 +1,9 @@
 // The dialog in which things are entered and revised.
 import extra/term_ui as ui
 import ../app { App }
-import ../form { Field, Form }
+import ../form { Field, Form, Kind }
 import ../hints
+import ../terms { Per }
 import ../year { Year }
 import ./parts
 
@@ -11,11 +12,16 @@ const label_width = 14
 pub fn show(edit state: App) {
   heading = state.form?.heading() else return
   books = state.books
-  ui.dialog(heading, heading, width: :fixed(66), () => {
+  ui.dialog(heading, heading, width: :fixed(74), () => {
     var is_submitted = false
     if edit state.form is some(open) {
       for field in open.fields() {
-        if input(edit open, field, books.year) { is_submitted = true }
+        match field {
+          :kind =>
+            open.kind = Kind.all[choice(field, Kind.all.map(kind => kind.name), Int(open.kind))]
+          :per => open.per = Per.all[choice(field, Per.all.map(per => per.name), Int(open.per))]
+          else => if input(edit open, field, books.year) { is_submitted = true }
+        }
       }
     }
 
@@ -27,10 +33,23 @@ pub fn show(edit state: App) {
     if ui.is_pressed(:escape) { state.form = none }
 
     // `key_help` would leave out Enter, which the inputs handle themselves.
-    has_names = ui.has_focus(Field.incident.name) or ui.has_focus(Field.category.name)
-    more = if has_names { "  ctrl-n known names" } else { "" }
-    ui.label("enter save  tab next  escape cancel{more}", style: parts.muted)
+    ui.label("enter save  tab next  escape cancel{keys_of_field()}", style: parts.muted)
   })
+}
+
+fn keys_of_field() -> Str {
+  match Field.all.first_where(field => ui.has_focus(field.name)) {
+    some(:incident | :category | :applies_to) => "  ctrl-n known names"
+    some(:kind | :per) => "  left/right choose"
+    else => ""
+  }
+}
+
+// Returns the position of the option that's now chosen.
+fn choice(field: Field, options: [Str], chosen: Size) -> Size {
+  var selected = chosen
+  labeled(field, () => ui.tabs(field.name, options, edit selected))
+  selected
 }
 
 // Returns true when Enter is pressed in it.
@@ -40,7 +59,7 @@ fn input(edit open: Form, field: Field, year: Year) -> Bool {
     is_submitted = ui.text_input(
       field.name,
       edit open.texts.get_or_insert(field, ""),
-      placeholder: field.example,
+      placeholder: field.placeholder,
     )
   })
 

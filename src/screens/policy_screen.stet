@@ -2,6 +2,7 @@
 import extra/term_ui as ui
 import extra/term_ui { TableColumn }
 import ../app { App }
+import ../form
 import ../money
 import ../settlement { Settlement }
 import ../wording
@@ -16,14 +17,25 @@ pub fn show(edit state: App) {
       ui.text(wording.statement(term))
       year_of_term(books.settled, state.term_row)
     })
+
+    if ui.is_pressed(:char('e'), help: "edit") { state.open(form.for_term(term)) }
+    if ui.is_pressed(:char('d'), help: "delete") { state.delete_term() }
+    if ui.is_pressed(:char('['), help: "up") { state.move_term(is_earlier: true) }
+    if ui.is_pressed(:char(']'), help: "down") { state.move_term(is_earlier: false) }
   }
+
+  if ui.is_pressed(:char('n'), help: "new term") { state.open(form.for_new_term(books.year)) }
+  if ui.is_pressed(:char('p'), help: "policy") { state.open(form.for_policy(books.year)) }
 }
 
 fn term_table(edit state: App) {
   books = state.books
   terms = books.year.terms
   if terms.is_empty() {
-    return ui.text("There are no terms yet, so every loss is paid in full.", style: parts.muted)
+    return ui.text(
+      "There are no terms yet, so every loss is paid in full. Press n to enter one.",
+      style: parts.muted,
+    )
   }
 
   columns = [

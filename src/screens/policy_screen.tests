@@ -1,4 +1,4 @@
-import ../desk { after, down }
+import ../desk { Desk, after, clear, down, right }
 
 test "the terms are listed in order, with what each removed in the year" {
   expect after("3").contains(
@@ -14,3 +14,31 @@ test "a shared ceiling is shown running down" {
 }
 
 expect not after("3").contains("Room left")
+
+test "a term is entered by choosing its kind and what it's counted over" {
+  keys = "3n" + right + "\tBuilding"
+  expect after(keys).contains("The year has 2 items in this category.")
+  expect after(keys + "\t5000\t" + right + "\r")
+    .contains("8 Ceiling for Building Building at most 5,000.00 per year 2,374.53")
+}
+
+test "moving a term changes the order in which they apply" {
+  var at = Desk.new()
+  expect at.press("3" + down.repeat(4) + "[").contains("Moved the term Coinsurance to step 4.")
+  expect at.state.books.year.terms.map(term => term.id) == [1, 2, 3, 5, 4, 6, 7]
+  expect at.state.books.settled[1].payment() == 416  // 90% of 3,240, less 2,500
+  _ = at.press("[[[[[")
+  expect at.state.term_row == 0 and at.state.history.log.size == 4
+  _ = at.press("]".repeat(9))
+  expect at.state.books.year.terms.map(term => term.id) == [1, 2, 3, 4, 6, 7, 5]
+}
+
+test "with every term deleted, every loss is paid" {
+  expect after("3" + "d".repeat(8) + "1").contains("88,969.50 claimed, 88,969.50 paid")
+}
+
+test "the year can't be moved away from its claims" {
+  expect after("3p\t" + clear + "2026-03-01\r")
+    .contains("Claim 1's date, 2026-02-09, isn't in the year")
+  expect after("3p\t" + clear + "2026-02-01\r").contains("for the year from 2026-02-01")
+}
