@@ -1,0 +1,103 @@
+// Puts the differences between two replays into words and figures.
+import ./changes { Change, Pair }
+import ./money { Money }
+import ./settlement { Settlement }
+import ./wording
+import ./year { Books }
+
+// In a line of figures, `amounts` are what it adds to the payment, so a reduction's are negative.
+pub type Line =
+  | heading(Text)
+  | figures(label: Text, amounts: Pair)
+  | reason(Text)
+  | total(label: Text, amounts: Pair)
+
+pub data Breakdown {
+  // The numbers of the claims whose payments have changed.
+  changed_payments: List<Int>,
+  lines: List<Line>,
+  year_payment: Pair,
+}
+
+pub fn between(before: Books, after: Books) -> Breakdown {
+  found = changes.compare(before.settled, after.settled)
+  Breakdown {
+    changed_payments: found
+      .filter(change => change.payment.rise() != 0)
+      .map(change => change.number),
+    lines: found.flat_map(change => lines_of(change, before.settled, after.settled)),
+    year_payment: Pair { before: before.payment(), after: after.payment() },
+  }
+}
+
+fn lines_of(change: Change, before: [Settlement], after: [Settlement]) -> List<Line> {
+  was = before.find_where(settled => settled.claim.number == change.number)
+  now = after.find_where(settled => settled.claim.number == change.number)
+  title = match (was, now) {
+    (some(_), some(c)) => "{after[c].claim.title}"
+    (none, some(c)) => "{after[c].claim.title} (new)"
+    (some(c), none) => "{before[c].claim.title} (deleted)"
+    (none, none) => panic("a changed claim is in one of the replays")
+  }
+
+  var lines: List<Line> = [:heading("Claim {change.number}: {title}")]
+  if change.loss.rise() != 0 { lines.push(:figures("Claimed loss", change.loss)) }
+  for shift in change.shifts {
+    lines.push(:figures(wording.title(shift.term), Pair {
+      before: -shift.removed.before,
+      after: -shift.removed.after,
+    }))
+
+    if was is some(old_c) and now is some(new_c) {
+      lines.push(:reason(reason(shift.term.id, before[..=old_c], after[..=new_c])))
+    }
+  }
+
+  lines.push(:total("Payment", change.payment))
+  lines
+}
+
+// Why a term removes a different amount from a claim. Each replay is given as far as that claim.
+fn reason(id: Int, before: [Settlement], after: [Settlement]) -> Text {
+  (old_c, new_c) = (before.size - 1, after.size - 1)
+  old_t = before[old_c].steps.find_where(step => step.term.id == id) else return "The term is new."
+  new_t =
+    after[new_c].steps.find_where(step => step.term.id == id) else return "The term was deleted."
+  (was, now) = (before[old_c].steps[old_t], after[new_c].steps[new_t])
+
+  var reasons = List<Text>()
+  if was.term.rule != now.term.rule or was.term.category?.key != now.term.category?.key {
+    reasons.push("The term used to be: {wording.statement(was.term)}")
+  }
+
+  if was.used_before != now.used_before {
+    causes = changed_uses(
+      wording.earlier_uses(before, old_c, old_t),
+      wording.earlier_uses(after, new_c, new_t),
+    )
+    reasons.push(
+      "Earlier claims now use {money.text(now.used_before)} of it, not {money.text(was.used_before)} ({causes})."
+    )
+  }
+
+  if was.reached.sum() != now.reached.sum() {
+    reasons.push(
+      "{money.text(now.reached.sum())} now comes to it, not {money.text(was.reached.sum())}."
+    )
+  }
+
+  if reasons.is_empty() {
+    "The same total comes to it, but the items' ages or amounts differ."
+  } else {
+    reasons.join(" ")
+  }
+}
+
+// Names the claims that use up more or less than they did, as in "claim 1: +300.00".
+fn changed_uses(before: [wording.Use], after: [wording.Use]) -> Text {
+  var rises = Map<Int, Money>()
+  for use in after { rises[use.number] = use.amount }
+  for use in before { rises.get_or_insert(use.number, 0) -= use.amount }
+  rises.retain((_, rise) => rise != 0)
+  rises.map((number, rise) => "claim {number}: {money.signed_text(rise)}").join("; ")
+}

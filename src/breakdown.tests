@@ -1,0 +1,75 @@
+import ./model { SmallClaim, SmallTerm }
+import ./samples { ceiling, day, named, term }
+import ./year { Year }
+
+fn after_revising(revise: fn(edit Year)) -> Breakdown {
+  var revised = year.example().year
+  revise(edit revised)
+  between(year.example(), Books.of(revised) catch _ { panic("it's valid") })
+}
+
+fn Breakdown.says(self, text: Str) -> Bool {
+  @lines.any(line => line is :reason(said) | :heading(said) and said == text)
+}
+
+test "a later claim's reason names the earlier claim that now uses more of the ceiling" {
+  found = after_revising((edit shop) => shop.claims[0].items[0].loss = 16_000)
+  expect found.changed_payments == [1, 4]
+  expect found.says("Earlier claims now use 12,327.22 of it, not 10,550.29 (claim 1: +1,776.93).")
+}
+
+test "taking a claim out of an incident moves the deductible to the next one" {
+  found = after_revising((edit shop) => shop.claims[2].incident = named("Leak"))
+  expect found.changed_payments == [4]
+  expect found.says("Earlier claims now use 0.00 of it, not 1,425.00 (claim 3: -1,425.00).")
+}
+
+test "a change to the terms is given as the reason" {
+  expect after_revising((edit shop) => shop.terms[4].rule = :coinsurance(20))
+    .says("The term used to be: The policyholder bears 10% of what's left.")
+  expect after_revising((edit shop) => shop.terms.truncate(4)).says("The term was deleted.")
+  expect after_revising((edit shop) => shop.put_term(term(8, ceiling(1, :claim))))
+    .says("The term is new.")
+}
+
+expect after_revising((edit shop) => shop.claims.truncate(4))
+  .says("Claim 5: Mould in the maps (deleted)")
+
+expect after_revising((edit shop) => shop.claims[0].items[1].age = 4)
+  .says("The same total comes to it, but the items' ages or amounts differ.")
+
+expect after_revising((edit shop) => shop.claims[0].title = named("Damp")).lines.is_empty()
+
+fn books_of(policy: [SmallTerm], filed: [SmallClaim]) -> Books {
+  Books.of(Year {
+    policy: named("Shop"),
+    start: day("2026-01-01"),
+    terms: model.real_terms(policy),
+    claims: model.real_claims(filed),
+    last_term_id: policy.size,
+    last_claim_number: filed.size,
+  })
+}
+
+test "the figures that are shown add up to each change in payment" (
+  old_policy: List<SmallTerm>,
+  old_claims: List<SmallClaim>,
+  new_policy: List<SmallTerm>,
+  new_claims: List<SmallClaim>,
+) {
+  found = between(books_of(old_policy, old_claims), books_of(new_policy, new_claims))
+  var of_claim = Money(0), of_year = Money(0)
+  for line in found.lines {
+    match line {
+      :heading(_) => of_claim = 0
+      :figures(_, amounts) => of_claim += amounts.rise()
+      :reason(_) => {}
+      :total(_, amounts) => {
+        expect amounts.rise() == of_claim
+        of_year += of_claim
+      }
+    }
+  }
+
+  expect of_year == found.year_payment.rise()
+}
