@@ -1,5 +1,6 @@
 // The state of the interface, and what the user can do to it. This knows nothing about the
 // terminal.
+import ./breakdown { Breakdown }
 import ./form { Field, Form }
 import ./history { History }
 import ./settlement { Settlement }
@@ -10,6 +11,7 @@ pub table Screen | title: Str | key: Char {
   claims         | "Claims"   | '1'
   steps          | "Steps"    | '2'
   policy         | "Policy"   | '3'
+  changes        | "Changes"  | '4'
 }
 
 // The interface copies this for every key, so what's large in it is Frozen.
@@ -19,9 +21,14 @@ pub data App {
   claim_row: Size = 0,
   item_row: Size = 0,
   term_row: Size = 0,
+  // Whether the breakdown was opened by a revision of an item, so that the focus goes back there.
+  returns_to_items: Bool = false,
   // How far the selected claim has been stepped: 0 is its loss, and 1 is its first term.
   stage: Size = 0,
   history: History = History.new(),
+  // What the last `span` revisions have changed, once there has been one.
+  compared: Frozen<Breakdown>? = none,
+  span: Size = 0,
   // The dialog that's open, and why it was last refused.
   form: Form? = none,
   form_error: Text = "",
@@ -38,7 +45,15 @@ pub fn App.select_claim(edit self, row: Size) {
   if row != @claim_row { (@claim_row, @item_row) = (row, 0) }
 }
 
-pub fn App.start_stepping(edit self) { (@screen, @stage) = (:steps, 0) }
+pub fn App.go_to(edit self, screen: Screen) {
+  if @screen == :claims { @returns_to_items = false }
+  (@screen, @notice) = (screen, "")
+}
+
+pub fn App.start_stepping(edit self) {
+  @go_to(:steps)
+  @stage = 0
+}
 
 pub fn App.open(edit self, take opened: Form) { (@form, @form_error, @notice) = (opened, "", "") }
 
@@ -52,12 +67,18 @@ pub fn App.submit(edit self) -> Field? {
     return invalid.field
   }
 
-  @revise(revised, what) catch problem {
+  is_changed = @revise(revised, what) catch problem {
     @form_error = problem.message()
     return none
   }
 
   @form = none
+  if is_changed
+      and not submitted.is_new
+      and submitted.subject is :claim(number) | :item(number, _) {
+    @show_effect_on_others(number, is_item: submitted.subject is :item(_, _))
+  }
+
   match submitted.subject {
     :claim(number) => {
       @follow_claim(number)
@@ -75,12 +96,15 @@ pub fn App.delete_claim(edit self) {
   var revised = @books.year
   deleted = revised.claims.remove(@claim_row)
   @rearrange(revised, "Deleted claim {deleted.number}")
+  @show_effect_on_others(deleted.number, is_item: false)
 }
 
 pub fn App.delete_item(edit self) {
   var revised = @books.year
   deleted = revised.claims[@claim_row].items.remove(@item_row)
-  @rearrange(revised, "Deleted {deleted.name} from claim {revised.claims[@claim_row].number}")
+  number = revised.claims[@claim_row].number
+  @rearrange(revised, "Deleted {deleted.name} from claim {number}")
+  @show_effect_on_others(number, is_item: true)
 }
 
 pub fn App.delete_term(edit self) {
@@ -100,28 +124,26 @@ pub fn App.move_term(edit self, is_earlier: Bool) {
 }
 
 pub fn App.undo(edit self) {
-  if @history.undo(@books.year) is some(earlier) { @restore(earlier) }
+  if @history.undo(@books.year) is some(earlier) { @show(replayed(earlier)) }
 }
 
 pub fn App.redo(edit self) {
-  if @history.redo(@books.year) is some(later) { @restore(later) }
-}
-
-fn App.restore(edit self, take version: Year) {
-  @show(Books.of(version) catch _ { panic("that version was accepted before") })
+  if @history.redo(@books.year) is some(later) { @show(replayed(later)) }
 }
 
 // Makes a revision that only removes or reorders things.
 fn App.rearrange(edit self, take revised: Year, what: Str) {
-  @revise(revised, what) catch _ { panic("that can't make a year invalid") }
+  _ = @revise(revised, what) catch _ { panic("that can't make a year invalid") }
 }
 
-// Every new revision goes through here. One that's refused changes nothing.
-fn App.revise(edit self, take revised: Year, what: Str) {
+// Every new revision goes through here. One that's refused changes nothing. Returns false if the
+// year is as it was.
+fn App.revise(edit self, take revised: Year, what: Str) -> Bool {
   books = Books.of(revised)
-  if books.year == @books.year { return }
+  if books.year == @books.year { return false }
   @history.record(what, @books.year)
   @show(books)
+  true
 }
 
 // Switches to the books that the history's last revision has led to.
@@ -134,7 +156,38 @@ fn App.show(edit self, take books: Books) {
   @term_row = row_within(@term_row, @books.year.terms.size)
 
   revision = @history.log.last() else panic("a revision was just logged")
-  @notice = "{revision.description()}."
+  @compare(1)
+  count = @changed_payments().size
+  effect = if count == 0 {
+    "No payment changed."
+  } else {
+    "{count.with_noun("payment", "payments")} changed: press 4 for why."
+  }
+
+  @notice = "{revision.description()}. {effect}"
+}
+
+// Compares the year with how it was that many revisions ago.
+pub fn App.compare(edit self, span: Size) {
+  require 1 <= span <= @history.log.size
+
+  before = replayed(@history.log[@history.log.size - span].before)
+  (@compared, @span) = (Frozen.of(breakdown.between(before, @books.value)), span)
+}
+
+fn App.changed_payments(self) -> [Int] {
+  if @compared is some(found) { found.changed_payments } else { [] }
+}
+
+// Opens the breakdown if a revision of one claim has changed the payment of another.
+fn App.show_effect_on_others(edit self, revised: Int, is_item: Bool) {
+  if @changed_payments().all(number => number == revised) { return }
+  @go_to(:changes)
+  @returns_to_items = is_item
+}
+
+fn replayed(take version: Year) -> Books {
+  Books.of(version) catch _ { panic("that version was accepted before") }
 }
 
 // Keeps a claim selected when a new date moves it.

@@ -2,6 +2,7 @@
 import extra/term_ui as ui
 import extra/tui { Style }
 import ./app { App, Screen }
+import ./screens/changes_screen
 import ./screens/claims_screen
 import ./screens/form_dialog
 import ./screens/parts
@@ -15,9 +16,10 @@ pub fn show(edit state: App) {
     :claims => claims_screen.show(edit state)
     :steps => steps_screen.show(edit state)
     :policy => policy_screen.show(edit state)
+    :changes => changes_screen.show(edit state)
   }
 
-  if state.screen != :claims and ui.is_pressed(:escape) { state.screen = :claims }
+  if state.screen != :claims and ui.is_pressed(:escape) { state.go_to(:claims) }
   if state.history.can_undo() and ui.is_pressed(:char('u'), help: "undo") { state.undo() }
   if state.history.can_redo() and ui.is_pressed(:char('r'), help: "redo") { state.redo() }
   if ui.is_pressed(:char('q'), help: "quit") { ui.quit() }
@@ -33,7 +35,7 @@ fn header(edit state: App) {
       ui.row(() => {
         style = if screen == state.screen { current_tab } else { parts.plain }
         ui.label("{screen.key} {screen.title}", style: style)
-        if ui.is_pressed(:char(screen.key)) or ui.is_clicked() { state.screen = screen }
+        if ui.is_pressed(:char(screen.key)) or ui.is_clicked() { state.go_to(screen) }
       })
     }
 

@@ -10,6 +10,7 @@ import ./parts { number_column }
 pub fn show(edit state: App) {
   ui.panel("Claims, earliest first", height: :fill, () => claim_table(edit state))
   ui.panel(items_title(state), height: :fill, () => item_table(edit state))
+  if state.returns_to_items { ui.autofocus("items") }
   if ui.is_pressed(:char('n'), help: "new claim") {
     state.open(form.for_new_claim(state.books.year))
   }

@@ -41,13 +41,13 @@ test "Ctrl-N goes round the known names" {
 test "Delete acts on the claim or the item, whichever has the focus" {
   expect after(down + "d").contains("Deleted claim 2.")
   expect after(down + "\t" + down + "d").contains("Deleted Cash in the till from claim 2.")
-  expect after("ddddd").contains("There are no claims yet.")
+  expect after("d1".repeat(5)).contains("There are no claims yet.")
 }
 
 test "deleting items one after another doesn't go on to their claim" {
   var at = Desk.new()
-  _ = at.press("\tdd")
-  expect at.state.books.year.claims[0].items.is_empty()
+  _ = at.press(down + "\tddd")
+  expect at.state.books.year.claims[1].items.is_empty()
   _ = at.press("d")
   expect at.state.books.year.claims.size == 5
 }

@@ -1,0 +1,47 @@
+import ../desk { after, clear, down, escape, left, right }
+
+// Raises the burst pipe's loss of stock from 14,000.
+const revise_pipe = "\te\t\t" + clear + "16000\r"
+
+test "revising an earlier claim opens the breakdown of the later one" {
+  screen = after(revise_pipe)
+  expect screen.contains("Claim 1: Wet stockroom Claimed loss 15,800.00 17,800.00 +2,000.00")
+  expect screen.contains(
+    "Claim 4: Flooded shop floor Ceiling for stock -13,853.01 -15,629.94 -1,776.93"
+  )
+  expect screen.contains("(claim 1: +1,776.93). Payment 34,105.76 32,328.83 -1,776.93")
+}
+
+test "so does deleting it" {
+  expect after("d").contains("Claim 1: Wet stockroom (deleted)")
+}
+
+test "a revision that affects no other claim only says what it did" {
+  expect after(down + "d").contains("Deleted claim 2. 1 payment changed: press 4 for why.")
+  expect after("e!\r").contains("Revised claim 1. No payment changed.")
+  expect after("e!\r4").contains("No payment or reduction has changed.")
+}
+
+test "adding items doesn't leave the list, so that several can be typed in a row" {
+  screen = after("aAtlases\tstock\t500\r" + "aGlobes\tstock\t300\r")
+  expect screen.contains("Added Globes in claim 1. 2 payments changed")
+}
+
+test "a form that changes nothing doesn't reopen the last breakdown" {
+  expect after(revise_pipe + "1e\r").contains("Items of claim 1")
+}
+
+test "an undo has a breakdown too, and with its revision it comes to nothing" {
+  expect after(revise_pipe + "u").contains("Payment 32,328.83 34,105.76 +1,776.93")
+  expect after(revise_pipe + "u" + left + left).contains("The last 2 revisions together")
+  expect after(revise_pipe + "u" + left).contains("No payment or reduction has changed.")
+  expect after(revise_pipe + "u" + left + right + right).contains("Payment 32,328.83 34,105.76")
+}
+
+expect after("4").contains("Revise a claim or a term")
+expect after("4" + escape).contains("Items of claim 1")
+
+test "leaving the breakdown goes back to the item that was revised" {
+  expect after(revise_pipe + "1e").contains("Revise an item of claim 1")
+  expect after(revise_pipe + "1\r1e").contains("Revise claim 1")
+}
