@@ -34,9 +34,17 @@ pub data App {
   form_error: Text = "",
   // What the last revision did.
   notice: Text = "",
+  // The example is never saved. Any other year is, unless `unsaved` says why not.
+  is_example: Bool = false,
+  unsaved: Text? = none,
 }
 
 pub fn App.new(take books: Books) -> App { App { books: Frozen.of(books) } }
+
+pub fn App.example() -> App {
+  notice = "This is an example. To keep a year of your own, run: loss-to-payment FILE"
+  App { ..App.new(year.example()), is_example: true, notice }
+}
 
 // The selected claim, unless there are none.
 pub fn App.selected(self) -> read Settlement? { @books.settled.get(@claim_row) }

@@ -1,9 +1,11 @@
 // These tests run the real main on a fake terminal. Time is simulated, so waiting takes no time.
 import sockets { FakeSignals }
-import system { FakeEnv, FakeLog, FakeStdin, FakeStdout }
+import system { FakeDisk, FakeEnv, FakeLog, FakeStdin, FakeStdout }
+import tasks
 import unix { FakeTerminal }
 
 with Env = FakeEnv.new(),
+  Fs, Disk = FakeDisk.new(),
   Log = FakeLog.new(),
   Signals = FakeSignals.new(),
   Stdin = FakeStdin { input: [], stays_open: true },
@@ -34,4 +36,95 @@ test "the terminal is put back after SIGTERM" {
 test "it says so if there's no terminal" {
   Terminal.attached = false
   expect main() == 1 and Log.lines.any(line => line.contains("can't use the terminal"))
+}
+
+// Names a file on the command line, and puts the example in it.
+fn open_shop() {
+  run_as_written()
+  Env.arguments = ["shop.json"]
+  Fs.files["shop.json"] = year.example().year.to_json().into_bytes()
+}
+
+fn saved_year() -> year.Year { Books.from_json(Fs.files["shop.json"]).year }
+
+test "the example says that it isn't saved, and it isn't" {
+  run_as_written()
+  Stdin.after(1s, "dq")
+  expect main() == 0 and Stdout.out.contains("(not saved)") and Fs.files.is_empty()
+}
+
+test "a new year is entered, saved and opened again" {
+  run_as_written()
+  Env.arguments = ["shop.json"]
+  Stdin.after(1s, "\x15Corner Bakery\t\x152026-01-01\r" + "n\t\t500\r")
+  Stdin.after(2s, "1nOven fire\t2026-03-01\tFire\r" + "Oven\tequipment\t4,000\r" + "q")
+  expect main() == 0 and saved_year().policy.text == "Corner Bakery"
+  expect Books.of(saved_year()).payment() == 3500
+
+  Stdin.after(1s, "3dq")
+  expect main() == 0 and Books.of(saved_year()).payment() == 4000
+}
+
+test "a revision is saved at once, and not just at the end" {
+  open_shop()
+  Stdin.after(1s, "d")
+  Stdin.after(3s, "\x03")
+  (_, count) = tasks.all(
+    () => main(),
+    () => {
+      _ = tasks.sleep(2s)
+      saved_year().claims.size
+    },
+  )
+  expect count == 4
+}
+
+test "a file that isn't a year is left alone" {
+  open_shop()
+  Fs.files["shop.json"] = copy "shopping list".bytes
+  expect main() == 1 and Fs.files["shop.json"] == "shopping list"
+  expect Log.lines.any(line => line.contains("doesn't hold a valid year"))
+}
+
+test "a year that can't be saved says so, and is printed at the end" {
+  open_shop()
+  Fs.free_bytes = 0
+  Stdin.after(1s, "3d")
+  Stdin.after(2s, "q")
+  expect main() == 1 and saved_year().terms.size == 7
+  expect Stdout.out.contains("Not saved") and Stdout.out.contains(`"last_term_id": 7`)
+}
+
+test "a save that failed is tried again" {
+  open_shop()
+  Fs.free_bytes = 0
+  Stdin.after(1s, "3d")
+  Stdin.after(20s, "q")
+  (code, count) = tasks.all(
+    () => main(),
+    () => {
+      _ = tasks.sleep(2s)
+      Fs.free_bytes = 1 << 20
+      _ = tasks.sleep(10s)
+      saved_year().terms.size
+    },
+  )
+  expect code == 0 and count == 6
+}
+
+test "what another window saves meanwhile isn't overwritten" {
+  open_shop()
+  Stdin.after(2s, "3d")
+  Stdin.after(3s, "q")
+  (code, _) = tasks.all(
+    () => main(),
+    () => {
+      _ = tasks.sleep(1s)
+      var other = load("shop.json")
+      other.app.delete_claim()
+      save("shop.json", edit other)
+    },
+  )
+  expect code == 1 and Stdout.out.contains("something else has changed the file")
+  expect saved_year().claims.size == 4 and saved_year().terms.size == 7
 }

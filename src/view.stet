@@ -23,10 +23,12 @@ pub fn show(edit state: App) {
   if state.history.can_undo() and ui.is_pressed(:char('u'), help: "undo") { state.undo() }
   if state.history.can_redo() and ui.is_pressed(:char('r'), help: "redo") { state.redo() }
   if ui.is_pressed(:char('q'), help: "quit") { ui.quit() }
+  if state.unsaved is some(reason) { ui.text("Not saved: {reason}", style: warning) }
   if not state.notice.is_empty() { ui.text(state.notice, style: parts.hint) }
   if state.form is none { ui.key_help() } else { form_dialog.show(edit state) }
 }
 
+const warning = Style { color: :red, bold: true }
 const current_tab = Style { color: :cyan, bold: true, underline: true }
 
 fn header(edit state: App) {
@@ -40,5 +42,6 @@ fn header(edit state: App) {
     }
 
     ui.label(state.books.year.policy.text, style: parts.strong, align: :right, width: :fill)
+    if state.is_example { ui.label("(not saved)", style: parts.muted) }
   })
 }

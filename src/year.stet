@@ -99,6 +99,13 @@ pub fn Books.loss(self) -> Money { @year.claims.sum(filed => filed.loss()) }
 
 pub fn Books.payment(self) -> Money { @settled.sum(settled => settled.payment()) }
 
+// A policy with no terms or claims, for this calendar year.
+pub fn blank(today: Date) -> Books {
+  policy = Name.read("New policy") else panic("that's a name")
+  start = Date { ..today, month: 1, day: 1 }
+  Books.of(Year { policy, start }) catch _ { panic("an empty year is valid") }
+}
+
 const flooded_shop: [u8] = embed "../examples/flooded-shop.json"
 
 pub fn example() -> Books {
