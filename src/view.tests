@@ -1,6 +1,70 @@
-import ./desk { Desk }
+import ./desk { Desk, clear, down, end, escape, left, right, up }
+import ./samples { day }
+import ./year { Books }
 
-test "a screen of any size can be drawn" (columns: u8, rows: u8) {
+// Single keys would seldom fill in a form, so some of these are whole revisions.
+const moves: List<Text> = [
+  "1",
+  "2",
+  "3",
+  "4",
+  "a",
+  "d",
+  "e",
+  "n",
+  "p",
+  "u",
+  "r",
+  "[",
+  "]",
+  " ",
+  "\t",
+  "\r",
+  up,
+  down,
+  left,
+  right,
+  end,
+  escape,
+  clear,
+  "\x0e",
+  "7",
+  "é",
+  "1nSign\t2026-01-02\triver flood\r",
+  "1aAtlases\tstock\t9,000.01\t2\r",
+  "1aHoard\tcash\t999,999,000,000\r",
+  "1e\t" + clear + "2026-12-31\r",
+  "1\te\t\t" + clear + "0\r",
+  "3n" + right + "\t\t1,000\r",
+]
+
+fn Desk.play(edit self, choices: [u8]) {
+  for choice in choices { _ = @press(moves[choice % moves.size]) }
+}
+
+test "any screen can be drawn at any size" (columns: u8, rows: u8) {
   var at = Desk.new(size: (Int(columns), Int(rows)))
-  _ = at.frame()
+  for keys in ["d", "1", "2" + end, "3", "n"] { _ = at.press(keys) }
+}
+
+test "whatever is pressed, what's shown is what would be saved, and it can all be undone" (
+  is_blank: Bool,
+  choices: List<u8>,
+) {
+  first = if is_blank { year.blank(day("2026-06-01")) } else { year.example() }
+  var at = Desk.new(first)
+  at.play(choices)
+  books = at.state.books
+  expect Books.from_json(books.year.to_json()).settled == books.settled
+
+  while at.state.history.can_undo() { at.state.undo() }
+  expect at.state.books.settled == first.settled and at.state.books.year.terms == first.year.terms
+}
+
+test "the largest amounts are shown whole, on 80 columns" {
+  var at = Desk.new()
+  expect at.press("aHoard\tstock\t999,999,000,000\r").contains("999,999,015,800.00")
+  expect at.press("2" + " ".repeat(6)).contains("-899,999,080,350.00")
+  expect at.press("3").contains("899,999,116,442.72")
+  expect at.press("4").contains("15,800.00 999,999,015,800.00 +999,999,000,000.00")
 }

@@ -1,0 +1,42 @@
+import sim
+import system { FakeDisk }
+import tasks
+
+fn disk_with_a_year() -> FakeDisk {
+  var disk = FakeDisk.new()
+  disk.files["year"] = copy "first".bytes
+  disk
+}
+
+with Fs, Disk, FileInfo, FileControl = disk_with_a_year()
+
+test "a save that fails halfway isn't taken for someone else's" {
+  var file = YearFile.open("year").0
+  simulate(() => {
+    for version in ["second", "third"] {
+      file.save("year", version) catch io.Error(_) { continue }
+      expect Fs.files["year"] == version
+    }
+  })
+
+  expect ["first", "second", "third"].any(version => Fs.files["year"] == version)
+}
+
+test "of two windows that save at once, one wins and the other is told" {
+  opened = YearFile.open("year").0
+  winners = tasks
+    .map(["left", "right"], version => {
+      var file = copy opened
+      file.save("year", version) catch ChangedElsewhere(_) { return none }
+      some(Text(version))
+    })
+    .filter_map(winner => winner)
+  expect winners.size == 1 and Fs.files["year"] == winners[0]
+}
+
+test "a file that was deleted is made again" {
+  var file = YearFile.open("year").0
+  io.remove("year")
+  file.save("year", "second")
+  expect Fs.files["year"] == "second"
+}
