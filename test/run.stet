@@ -1,7 +1,7 @@
 // Types into the built program, PROGRAM, on a terminal of its own, and checks what it draws.
-//
-// Keep this to starting, a key or two and quitting. Test whole screens with a ui.Session.
+// The year is far larger than any that's typed in: 2,000 claims of 10 items, under 20 shared terms.
 import exec
+import io
 import net
 import settings
 import tasks
@@ -10,12 +10,45 @@ import extra/tui
 // Plays the program's output on `screen`, which is a terminal emulator, until that shows `text`.
 fn wait_for(terminal: net.Conn, edit screen: tui.Pane, text: Str) {
   while not screen.frame(0).text().contains(text) {
-    output = tasks.limit_waits(10s, () => terminal.next()) catch _ { none }
+    output = tasks.limit_waits(60s, () => terminal.next()) catch _ { none }
     _ = screen.push(output else panic("it didn't show {text}, but {screen.frame(0).text()}"))
   }
 }
 
+// Each incident has two claims of 1,000. The first term takes 50 an incident, the next 18 never
+// bite, and the last is a yearly ceiling that runs out just at the end of claim 1,000.
+fn large_year() -> Text {
+  terms = List.filled_by(20, t => {
+    rule = match t {
+      0 => `{"deductible": {"amount": 50, "per": "incident"}}`
+      19 => `{"ceiling": {"amount": 975000, "per": "year"}}`
+      else => `{"ceiling": {"amount": 99000000, "per": "year"}}`
+    }
+
+    `{"id": ` + "{t + 1}" + `, "rule": ` + rule + "}"
+  })
+
+  items = List.filled(10, Text(`{"name": "Box", "category": "stock", "loss": 100}`)).join(",")
+  claims = List.filled_by(2000, c => {
+    `{"number": `
+      + "{c + 1}"
+      + `, "title": "Loss", "date": "2026-06-01", "incident": "Storm `
+      + "{c / 2}"
+      + `", "items": [`
+      + items
+      + "]}"
+  })
+
+  `{"policy": "Chain", "start": "2026-01-01", "last_term_id": 20, "last_claim_number": 2000, `
+    + `"terms": [`
+    + terms.join(",")
+    + `], "claims": [`
+    + claims.join(",")
+    + "]}"
+}
+
 fn main() {
+  io.save("year.json", large_year())
   program = settings.program("PROGRAM") else panic("PROGRAM isn't set")
   options = exec.Start {
     input: :terminal,
@@ -25,16 +58,22 @@ fn main() {
     input_permit: exec.any_input(),
   }
 
-  // To pass arguments, write "{program} ARG" in place of `program`.
-  :started(child) = exec.start(program, options) else panic("it didn't start")
+  :started(child) = exec.start("{program} year.json", options) else panic("it didn't start")
   terminal = Exec.stream(child, :input) else panic("it has no terminal")
   var screen = tui.Pane.new(80, 24, 0)
-  wait_for(terminal, edit screen, "Items of claim 1")
-  terminal.add("\x1b[B".bytes)
-  wait_for(terminal, edit screen, "Items of claim 2")
+  wait_for(terminal, edit screen, "2,000,000.00 claimed, 975,000.00 paid")
+  terminal.add("\r ".bytes)
+  wait_for(terminal, edit screen, "-50.00")
+
+  // Without the first claim, the second bears the deductible and a later one gets under the
+  // ceiling.
+  terminal.add("1d".bytes)
+  wait_for(terminal, edit screen, "Claim 2: Loss")
+  wait_for(terminal, edit screen, "Claim 1001: Loss")
   terminal.add("q".bytes)
 
   // Read to the end, since it can't end while the terminal's buffer is full.
-  while tasks.limit_waits(10s, () => terminal.next()) is not none {}
+  while tasks.limit_waits(60s, () => terminal.next()) is not none {}
   if not exec.wait_for_end(child) is :exited(0) { panic("it didn't end cleanly") }
+  if io.read_text("year.json").count(`"number"`) != 1999 { panic("the revision wasn't saved") }
 }
