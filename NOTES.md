@@ -20,3 +20,22 @@
 5. A later claim never changes what an earlier one pays.
 6. After a revision I'm shown every payment that changed, with reasons that add up to the change.
 7. What I entered isn't lost or overwritten without my being told.
+
+## Other rules
+- A file holds one policy for one year. A date of loss outside that year is refused, and so is a new
+  first day that would leave a claim outside it.
+- Claims come from one incident if they name it alike, ignoring capitals and spacing. Categories are
+  matched the same way. The form says what a typed name matches.
+- If an incident's first claim is smaller than its deductible, its next claims bear the rest.
+- Amounts have no currency. Commas have to mark thousands, so 12,50 is refused. No amount, nor a
+  year's losses together, can pass 999,999,999,999.99.
+- A claim's number is never given out again, even after a deletion or an undo.
+- Editing or deleting a claim or an item opens the breakdown if another claim's payment changes.
+  Otherwise a line says how many payments changed, and the breakdown is on screen 4.
+- The breakdown also lists a claim whose loss or reductions changed while its payment didn't.
+- Deleting doesn't ask first, since it can be undone. Undo and the breakdown go back only as far as
+  when the program was started.
+- A new file is first written at the first revision. A file that isn't a valid year is left alone,
+  and the program exits with 1.
+- If a save fails, or something else has changed the file, the screen says so and the save is tried
+  every five seconds. If it still fails at the end, the year is printed and the exit code is 1.
