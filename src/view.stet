@@ -24,7 +24,10 @@ pub fn show(edit state: App) {
   if state.history.can_redo() and ui.is_pressed(:char('r'), help: "redo") { state.redo() }
   if ui.is_pressed(:char('q'), help: "quit") { ui.quit() }
   if state.unsaved is some(reason) { ui.text("Not saved: {reason}", style: warning) }
-  if not state.notice.is_empty() { ui.text(state.notice, style: parts.hint) }
+  if not state.notice.is_empty() and state.screen != :changes {
+    ui.text(state.notice, style: parts.hint)
+  }
+
   if state.form is none { ui.key_help() } else { form_dialog.show(edit state) }
 }
 
