@@ -26,6 +26,36 @@ pub fn replay(terms: [Term], claims: [Claim]) -> List<Settlement> {
     }
   }
 
+  // Nor one that each item has to itself.
+  claim every settled in result {
+    every term in terms {
+      if term.rule is :ceiling(ceiling) and ceiling.per == :item {
+        every i, item in settled.claim.items {
+          if term.applies_to(item) { settled.paid[i] <= ceiling.amount }
+        }
+      }
+    }
+  }
+
+  // Each claim or item bears its own deductible exactly once, or as far as its loss goes.
+  claim every settled in result {
+    every t, step in settled.steps {
+      if terms[t].rule is :deductible(deductible) and deductible.per == :claim {
+        step.cuts.sum() == min(deductible.amount, step.reached.sum())
+      }
+    }
+  }
+
+  claim every settled in result {
+    every t, step in settled.steps {
+      if terms[t].rule is :deductible(deductible) and deductible.per == :item {
+        every i in 0..settled.claim.items.size {
+          step.cuts[i] == min(deductible.amount, step.reached[i])
+        }
+      }
+    }
+  }
+
   // A deductible that claims share is taken exactly once, or as far as their losses go.
   claim every t in 0..terms.size {
     if terms[t].rule is :deductible(deductible) and deductible.per is :incident | :year {

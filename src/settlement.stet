@@ -31,8 +31,11 @@ pub spec fn total_for(term: Term, items: [Item], amounts: [Money]) -> Money {
 // `paid` in the end, after any later steps, is within a ceiling too.
 pub spec fn Step.keeps_its_term(self, items: [Item], paid: [Money]) -> Bool {
   match @term.rule {
-    :deductible(Allowance { amount, per }) => per == :item
-      or @reached.sum() >= 0 and @cuts.sum() == min(@reached.sum(), amount - @used_before)
+    :deductible(Allowance { amount, per: :item }) => every i in 0..min(@reached.size, @cuts.size) {
+      @cuts[i] == min(@reached[i], amount)
+    }
+    :deductible(Allowance { amount, .. }) =>
+      @reached.sum() >= 0 and @cuts.sum() == min(@reached.sum(), amount - @used_before)
     :ceiling(Allowance { amount, per: :item }) => every i in 0..min(items.size, paid.size) {
       if @term.applies_to(items[i]) { paid[i] <= amount }
     }
@@ -81,6 +84,9 @@ pub type Settlement {
   claim every step in @steps {
     every cut in step.cuts { cut >= 0 }
   }
+
+  // Every deductible and ceiling is kept, by its own step and by the final payment.
+  claim every step in @steps { step.keeps_its_term(@claim.items, @paid) }
 
 pub fn Settlement.payment(self) -> Money { @paid.sum() }
 

@@ -54,6 +54,10 @@ pub fn Rule.cuts(self, items: [Item], reached: [Money], used: Money) -> List<Mon
     result.sum() == min(reached.sum(), allowance.amount - used)
   }
 
+  claim if self is :deductible(allowance) and allowance.per == :item {
+    every i in 0..items.size { result[i] == min(reached[i], allowance.amount) }
+  }
+
   claim if self is :ceiling(allowance) and allowance.per != :item {
     reached.sum() - result.sum() == min(reached.sum(), allowance.amount - used)
   }
