@@ -58,8 +58,18 @@ pub fn spread(total: Money, amounts: [Money]) -> List<Money> {
   proved require amounts.all(amount => amount >= 0) and 0 <= total <= amounts.sum()
   claim result.size == amounts.size and result.sum() == total
   claim every i in 0..amounts.size { 0 <= result[i] <= amounts[i] }
+  claim are_in_proportion(result, amounts)
 
   if total == 0 { return List.filled(amounts.size, Money(0)) }
   total.split_by_weights(amounts.map(amount => amount.units))
     else panic("some amount is above zero")
+}
+
+// Each share is less than a cent from its exact part of their total.
+pub spec fn are_in_proportion(shares: [Money], amounts: [Money]) -> Bool {
+  opaque
+  whole = amounts.sum().units
+  whole == 0 or every i in 0..min(shares.size, amounts.size) {
+    -whole < shares[i].units * whole - shares.sum().units * amounts[i].units < whole
+  }
 }

@@ -87,6 +87,10 @@ pub type Settlement {
 
   // Every deductible and ceiling is kept, by its own step and by the final payment.
   claim every step in @steps { step.keeps_its_term(@claim.items, @paid) }
+  // Each item bears what the term says that it should.
+  claim every step in @steps {
+    step.term.rule.allows_cuts(@claim.items, step.reached, step.cuts)
+  }
 
 pub fn Settlement.payment(self) -> Money { @paid.sum() }
 
@@ -116,6 +120,7 @@ fn apply(term: Term, items: [Item], edit left: List<Money>, used: Money) -> Step
   proved require term.rule.has_room_for(used)
   claim result.term == term and result.used_before == used and left.size == items.size
   claim result.keeps_its_term(items, left)
+  claim term.rule.allows_cuts(items, result.reached, result.cuts)
   claim left.sum() + result.cuts.sum() == (old left).sum()
   claim every cut in result.cuts { cut >= 0 }
   claim result.cuts.size == items.size and result.reached.size == items.size

@@ -41,6 +41,24 @@ pub spec fn Rule.has_room_for(self, used: Money) -> Bool {
   if self is :deductible(allowance) | :ceiling(allowance) { used <= allowance.amount } else { true }
 }
 
+// What a percentage removes is rounded down to a cent, and a deductible or a ceiling that covers
+// several items is spread over them in proportion.
+pub spec fn Rule.allows_cuts(self, items: [Item], reached: [Money], cuts: [Money]) -> Bool {
+  opaque
+  reached.size == items.size and cuts.size == items.size and match self {
+    :wear(wear) => every i in 0..items.size {
+      cuts[i].units
+        == reached[i].units * min(wear.yearly.units * items[i].age, wear.at_most.units) / 10_000
+    }
+    :coinsurance(percent) => every i in 0..items.size {
+      cuts[i].units == reached[i].units * percent.units / 10_000
+    }
+    :exclusion => cuts == reached
+    :deductible(allowance) | :ceiling(allowance) =>
+      allowance.per == :item or money.are_in_proportion(cuts, reached)
+  }
+}
+
 // Returns what this rule removes from each item. `reached` is how much of each is still to be paid,
 // or 0 if the term doesn't apply to it. `used` is how much of a deductible or a ceiling the earlier
 // claims have used up.
@@ -50,6 +68,7 @@ pub fn Rule.cuts(self, items: [Item], reached: [Money], used: Money) -> List<Mon
 
   // No term adds money, or takes more than there is.
   claim result.size == items.size and every i in 0..items.size { 0 <= result[i] <= reached[i] }
+  claim @allows_cuts(items, reached, result)
   claim if self is :deductible(allowance) and allowance.per != :item {
     result.sum() == min(reached.sum(), allowance.amount - used)
   }
