@@ -10,3 +10,8 @@ pub data Item { name: Name, category: Name, loss: Amount, age: u16 = 0 }
 pub data Claim { number: Int, title: Name, date: Date, incident: Name, items: List<Item> = [] }
 
 pub fn Claim.loss(self) -> Money { @items.sum(item => item.loss) }
+
+// The earlier claim is the one with the earlier date of loss, and on one day the lower number.
+pub spec fn Claim.is_before(self, other: Claim) -> Bool {
+  @date < other.date or @date == other.date and @number < other.number
+}

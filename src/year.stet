@@ -61,9 +61,29 @@ pub fn Problem.message(self) -> Text {
   }
 }
 
+// Every claim is in the year, the losses can be added up, and no two claims or terms can be taken
+// for each other.
+spec fn Year.is_valid(self) -> Bool {
+  @claims.all(filed => @has_day(filed.date))
+    and @claims.sum(filed => filed.items.sum(item => item.loss)) <= money.max_amount
+    and are_given_out(@claims.map(filed => filed.number), @last_claim_number)
+    and are_given_out(@terms.map(term => term.id), @last_term_id)
+}
+
+spec fn are_given_out(numbers: [Int], last: Int) -> Bool {
+  0 <= last < Int.max_value()
+    and numbers.all(number => 1 <= number <= last)
+    and numbers.all_distinct(number => number)
+}
+
 fn Year.check(self) {
+  claim succeeds == @is_valid()
+
   var total = Money(0)
-  for filed in @claims {
+  for c, filed in @claims {
+    invariant total == @claims[..c].sum(each => each.items.sum(item => item.loss))
+    invariant total <= money.max_amount
+
     if not @has_day(filed.date) { fail Problem.outside_year(filed.number, filed.date, @start) }
     for item in filed.items {
       total += item.loss
@@ -76,6 +96,8 @@ fn Year.check(self) {
 }
 
 fn check_numbers(numbers: [Int], last: Int) {
+  claim succeeds == are_given_out(numbers, last)
+
   has_next = 0 <= last < Int.max_value()
   are_in_range = numbers.all(number => 1 <= number <= last)
   if not (has_next and are_in_range and Set.of(numbers).size == numbers.size) {
@@ -86,8 +108,26 @@ fn check_numbers(numbers: [Int], last: Int) {
 // A year that has been checked and replayed. Nothing can change one, so its settlements are never
 // stale. `year.claims` and `settled` are both in the order of the replay.
 pub type Books { pub readonly year: Year, pub readonly settled: List<Settlement> }
+  // The settlements are the replay of this year's own terms and claims.
+  claim @settled == replay.replay(@year.terms, @year.claims)
+  // The claims are in order of date, and then of number.
+  claim every later in 0..@year.claims.size {
+    every earlier in 0..later { @year.claims[earlier].is_before(@year.claims[later]) }
+  }
+
+  claim @year.claims.all_distinct(filed => filed.number)
+  claim @year.terms.all_distinct(term => term.id)
 
 pub fn Books.of(take year: Year) -> Books {
+  // Every valid year is accepted, and no other.
+  claim succeeds == (old year).is_valid()
+
+  // The books have exactly the claims that were entered, and only their order can differ.
+  claim if succeeds { is_permutation(result.year.claims, (old year).claims) }
+  claim if succeeds {
+    result.year == Year { ..old year, claims: result.year.claims }
+  }
+
   year.check()
   year.claims.sort_by(filed => (filed.date, filed.number))
   Books { settled: replay.replay(year.terms, year.claims), year }
