@@ -1,5 +1,5 @@
 import ./model { SmallClaim, SmallTerm }
-import ./samples { ceiling, day, named, term }
+import ./samples { ceiling, named, term }
 import ./year { Year }
 
 fn after_revising(revise: fn(edit Year)) -> Breakdown {
@@ -41,14 +41,7 @@ expect after_revising((edit shop) => shop.claims[0].items[1].age = 4)
 expect after_revising((edit shop) => shop.claims[0].title = named("Damp")).lines.is_empty()
 
 fn books_of(policy: [SmallTerm], filed: [SmallClaim]) -> Books {
-  Books.of(Year {
-    policy: named("Shop"),
-    start: day("2026-01-01"),
-    terms: model.real_terms(policy),
-    claims: model.real_claims(filed),
-    last_term_id: policy.size,
-    last_claim_number: filed.size,
-  })
+  Books.of(model.real_year(policy, filed))
 }
 
 test "the figures that are shown add up to each change in payment" (

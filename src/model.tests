@@ -3,8 +3,9 @@
 import ./claims { Claim }
 import ./money { Hundredths, Money }
 import ./replay
-import ./samples { ceiling, claim_for, deductible, item, term }
+import ./samples { ceiling, claim_for, day, deductible, item, named, term }
 import ./terms { Allowance, Per, Rule, Term, Wear }
+import ./year { Books, Year }
 
 // With so few names and such small amounts, claims often share a term and use it up.
 type Category = stock | fixtures | cash
@@ -12,6 +13,15 @@ type Incident = flood | theft | fire
 type Cents = Int where 0 <= it <= 2000
 type Whole = Int where 0 <= it <= 100
 type Age = u16 where it <= 12
+
+// These are in order, which they wouldn't be by their months or their days alone.
+table Day | text: Str {
+  first   | "2026-07-01"
+  july    | "2026-07-31"
+  october | "2026-10-02"
+  january | "2027-01-01"
+  last    | "2027-06-30"
+}
 
 type Kind =
   | wear(Whole, Whole)
@@ -22,7 +32,7 @@ type Kind =
 
 pub type SmallTerm { kind: Kind, category: Category? }
 pub type SmallItem { category: Category, cents: Cents, age: Age }
-pub type SmallClaim { incident: Incident, items: List<SmallItem> }
+pub type SmallClaim { day: Day, incident: Incident, items: List<SmallItem> }
 
 fn rule_of(kind: Kind) -> Rule {
   match kind {
@@ -44,8 +54,20 @@ pub fn real_terms(policy: [SmallTerm]) -> List<Term> {
 pub fn real_claims(year: [SmallClaim]) -> List<Claim> {
   List.filled_by(year.size, c => {
     items = year[c].items.map(each => item(each.category.name, Money.units(each.cents), each.age))
-    claim_for(c + 1, year[c].incident.name, items)
+    claim_for(c + 1, year[c].incident.name, items, year[c].day.text)
   })
+}
+
+// The claims are numbered as they come, whatever their dates.
+pub fn real_year(policy: [SmallTerm], filed: [SmallClaim]) -> Year {
+  Year {
+    policy: named("Shop"),
+    start: day(Day.first.text),
+    terms: real_terms(policy),
+    claims: real_claims(filed),
+    last_term_id: policy.size,
+    last_claim_number: filed.size,
+  }
 }
 
 fn shared_out(cents: Int, amounts: [Int]) -> List<Int> {
@@ -137,6 +159,22 @@ test "a later claim never changes an earlier one" (
   }
 }
 
+test "a claim with a later date never changes an earlier one, whichever was entered first" (
+  policy: List<SmallTerm>,
+  filed: List<SmallClaim>,
+) {
+  whole_year = real_year(policy, filed)
+  for settled in Books.of(whole_year).settled {
+    c = settled.claim.number - 1
+    var so_far = copy whole_year
+    so_far.claims.retain(each => {
+      (Int(filed[each.number - 1].day), each.number - 1) <= (Int(filed[c].day), c)
+    })
+
+    expect Books.of(so_far).settled.last() == settled
+  }
+}
+
 test "filing an incident's items one by one gains and loses nothing" (
   stated: List<(Bool, Cents, Bool)>,
   whole: SmallClaim,
@@ -149,7 +187,7 @@ test "filing an incident's items one by one gains and loses nothing" (
     }
   }))
 
-  pieces = whole.items.map(each => SmallClaim { incident: whole.incident, items: [each] })
+  pieces = whole.items.map(each => SmallClaim { ..whole, items: [each] })
   expect replay.replay(policy, real_claims(pieces)).sum(settled => settled.payment())
     == replay.replay(policy, real_claims([whole]))[0].payment()
 }

@@ -10,6 +10,9 @@ pub fn replay(terms: [Term], claims: [Claim]) -> List<Settlement> {
   claim result.size == claims.size and every c in 0..claims.size { result[c].claim == claims[c] }
   claim every settled in result { follows(settled, terms) }
 
+  // All that a claim gets from the others is what the ones before it have used up.
+  claim is_in_sequence(result, terms)
+
   // No ceiling is exceeded by the payments of the claims that share it.
   claim every t in 0..terms.size {
     if terms[t].rule is :ceiling(ceiling) and ceiling.per is :incident | :year {
@@ -69,12 +72,14 @@ pub fn replay(terms: [Term], claims: [Claim]) -> List<Settlement> {
   var earlier = List<Settlement>()
   for filed in claims {
     invariant every settled in earlier { follows(settled, terms) }
+    invariant is_in_sequence(earlier, terms)
     invariant every t in 0..terms.size {
       every incident: Text { is_kept(earlier, terms[t], t, incident) }
     }
 
     used = List.filled_by(terms.size, t => used_up(earlier, terms[t], t, filed))
     next = settlement.settle(filed, terms, used)
+    prove next.steps.map(step => step.used_before) == used
     prove every t in 0..terms.size {
       every incident: Text { is_kept(earlier + [next], terms[t], t, incident) }
     } by {
@@ -115,6 +120,19 @@ fn used_up(earlier: [Settlement], term: Term, t: Size, filed: Claim) -> Money {
 spec fn follows(settled: Settlement, terms: [Term]) -> Bool {
   settled.steps.size == terms.size
     and every t in 0..terms.size { settled.steps[t].term == terms[t] }
+}
+
+// Each claim is settled by these terms, from what the claims before it have used up of them.
+pub spec fn is_in_sequence(year: [Settlement], terms: [Term]) -> Bool {
+  every c in 0..year.size {
+    follows(year[c], terms)
+      and (every t in 0..terms.size {
+        year[c].steps[t].used_before == used_in(year[..c], terms[t], t, year[c].claim.incident.key)
+          and terms[t].rule.has_room_for(year[c].steps[t].used_before)
+      })
+      and year[c]
+        == settlement.settle(year[c].claim, terms, year[c].steps.map(step => step.used_before))
+  }
 }
 
 // The three totals below are over the claims of one incident, or over all if the allowance is
@@ -184,4 +202,24 @@ proof fn one_more(year: [Settlement], next: Settlement, term: Term, t: Int, inci
   require next.steps[t].keeps_its_term(next.claim.items, next.paid)
   require is_kept(year, term, t, incident)
   claim is_kept(year + [next], term, t, incident)
+}
+
+// Two years that begin with the same claims settle them alike, whatever follows.
+pub proof fn start_alike(terms: [Term], one: [Settlement], other: [Settlement], count: Int) {
+  require is_in_sequence(one, terms) and is_in_sequence(other, terms)
+  require 0 <= count <= min(one.size, other.size)
+  require every c in 0..count { one[c].claim == other[c].claim }
+  claim one[..count] == other[..count]
+
+  if count > 0 {
+    last = count - 1
+    start_alike(terms, one, other, last)
+    prove every t in 0..terms.size {
+      one[last].steps[t].used_before == other[last].steps[t].used_before
+    }
+
+    prove one[last].steps.map(step => step.used_before)
+      == other[last].steps.map(step => step.used_before)
+    prove one[last] == other[last]
+  }
 }

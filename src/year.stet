@@ -110,6 +110,9 @@ fn check_numbers(numbers: [Int], last: Int) {
 pub type Books { pub readonly year: Year, pub readonly settled: List<Settlement> }
   // The settlements are the replay of this year's own terms and claims.
   claim @settled == replay.replay(@year.terms, @year.claims)
+  claim @settled.size == @year.claims.size
+  claim every c in 0..@settled.size { @settled[c].claim == @year.claims[c] }
+  claim replay.is_in_sequence(@settled, @year.terms)
   // The claims are in order of date, and then of number.
   claim every later in 0..@year.claims.size {
     every earlier in 0..later { @year.claims[earlier].is_before(@year.claims[later]) }
@@ -131,6 +134,31 @@ pub fn Books.of(take year: Year) -> Books {
   year.check()
   year.claims.sort_by(filed => (filed.date, filed.number))
   Books { settled: replay.replay(year.terms, year.claims), year }
+}
+
+// A claim is settled alike in any two years that have the same terms and the same earlier claims.
+// So no later claim changes it, whether that's added, revised or deleted.
+pub proof fn later_claims_change_nothing(one: Books, other: Books, c: Size, d: Size) {
+  require one.year.terms == other.year.terms
+  require c < one.year.claims.size and d < other.year.claims.size
+  require one.year.claims[c] == other.year.claims[d]
+  require every filed in one.year.claims {
+    if filed.is_before(one.year.claims[c]) { other.year.claims.has(filed) }
+  }
+
+  require every filed in other.year.claims {
+    if filed.is_before(other.year.claims[d]) { one.year.claims.has(filed) }
+  }
+
+  claim one.settled[c] == other.settled[d]
+
+  (ours, theirs) = (one.year.claims[..c], other.year.claims[..d])
+  prove every filed in ours { theirs.has(filed) }
+  prove every filed in theirs { ours.has(filed) }
+  same_members_sorted(ours, theirs, (a, b) => a.is_before(b))
+  prove c == d
+  prove one.year.claims[..c + 1] == other.year.claims[..c + 1]
+  replay.start_alike(one.year.terms, one.settled, other.settled, c + 1)
 }
 
 pub fn Books.from_json(saved: [u8]) -> Books { Books.of(json.decode_saved<Year>(saved)) }

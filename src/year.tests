@@ -69,7 +69,6 @@ test "a file with a value that can't be right is refused" {
 }
 
 test "a year reads back as it was saved" (policy: List<SmallTerm>, filed: List<SmallClaim>) {
-  var year = year_of(model.real_claims(filed))
-  for each in model.real_terms(policy) { year.put_term(each) }
+  year = Books.of(model.real_year(policy, filed)).year
   expect Books.from_json(year.to_json()).year == year
 }
