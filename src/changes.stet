@@ -21,10 +21,16 @@ pub type Change {
   // The change in the payment is explained to the cent.
   claim @payment.after - @payment.before
     == @loss.after - @loss.before - @shifts.sum(shift => shift.removed.after - shift.removed.before)
+  // Something has changed, and each reduction that's named has, and is named once.
+  claim @loss.before != @loss.after or not @shifts.is_empty()
+  claim every shift in @shifts { shift.removed.before != shift.removed.after }
+  claim @shifts.all_distinct(shift => shift.term.id)
 
 // Returns a change for each claim whose loss or reductions differ, in the order of the new replay,
 // and then for the claims that were deleted.
 pub fn compare(before: [Settlement], after: [Settlement]) -> List<Change> {
+  proved require can_be_matched(before) and can_be_matched(after)
+
   // No changed payment is left out, even if its claim is new or has gone.
   claim every now in after {
     was = payment_of(before, now.claim.number)
@@ -37,13 +43,34 @@ pub fn compare(before: [Settlement], after: [Settlement]) -> List<Change> {
       or is_listed(result, was.claim.number, was.paid.sum(), 0)
   }
 
+  // Nor is a claim whose loss or reductions have changed.
+  claim every now in after { is_covered(result, before, after, now.claim.number) }
+  claim every was in before { is_covered(result, before, after, was.claim.number) }
+
+  // No claim is listed twice, and every figure is that claim's own in the two replays.
+  claim result.all_distinct(change => change.number)
+  claim are_true(result, before, after)
+
   var found = List<Change>()
-  for now in after {
+  for done, now in after {
+    invariant are_true(found, before, after) and found.all_distinct(change => change.number)
+    invariant every change in found {
+      after[..done].any(each => each.claim.number == change.number)
+    }
+
+    prove with_number(after, now.claim.number) == now
     was = before.first_where(each => each.claim.number == now.claim.number)
     if change_between(now.claim.number, was, now) is some(change) { found.push(change) }
   }
 
-  for was in before {
+  for done, was in before {
+    invariant are_true(found, before, after) and found.all_distinct(change => change.number)
+    invariant every change in found {
+      after.any(each => each.claim.number == change.number)
+        or before[..done].any(each => each.claim.number == change.number)
+    }
+
+    prove with_number(before, was.claim.number) == was
     if after.any(now => now.claim.number == was.claim.number) { continue }
     if change_between(was.claim.number, was, none) is some(change) { found.push(change) }
   }
@@ -51,12 +78,71 @@ pub fn compare(before: [Settlement], after: [Settlement]) -> List<Change> {
   found
 }
 
-spec fn payment_of(year: [Settlement], number: Int) -> Money {
-  if year.first_where(each => each.claim.number == number) is some(settled) {
-    settled.paid.sum()
-  } else {
-    0
+// No two claims have one number, and no two terms one id.
+pub spec fn can_be_matched(year: [Settlement]) -> Bool {
+  year.all_distinct(settled => settled.claim.number)
+    and every settled in year { settled.steps.all_distinct(step => step.term.id) }
+}
+
+spec fn with_number(year: [Settlement], number: Int) -> Settlement? {
+  year.first_where(each => each.claim.number == number)
+}
+
+pub spec fn payment_of(year: [Settlement], number: Int) -> Money {
+  paid_on(with_number(year, number))
+}
+
+spec fn paid_on(settled: Settlement?) -> Money {
+  if settled is some(each) { each.paid.sum() } else { 0 }
+}
+
+spec fn lost_on(settled: Settlement?) -> Money {
+  if settled is some(each) { each.claim.items.sum(item => item.loss) } else { 0 }
+}
+
+spec fn removed_on(settled: Settlement?, id: Int) -> Money {
+  if settled is some(each) { removed_in(each.steps, id) } else { 0 }
+}
+
+spec fn removed_in(steps: [Step], id: Int) -> Money {
+  if steps.first_where(step => step.term.id == id) is some(step) { step.cuts.sum() } else { 0 }
+}
+
+// The figures are those of these two settlements, and each term that differs is among the shifts.
+spec fn Change.is_between(self, was: Settlement?, now: Settlement?) -> Bool {
+  opaque
+  @loss.before == lost_on(was)
+    and @loss.after == lost_on(now)
+    and @payment.before == paid_on(was)
+    and @payment.after == paid_on(now)
+    and (every shift in @shifts {
+      shift.removed.before == removed_on(was, shift.term.id)
+        and shift.removed.after == removed_on(now, shift.term.id)
+    })
+    and every id: Int {
+      removed_on(was, id) == removed_on(now, id) or @shifts.any(shift => shift.term.id == id)
+    }
+}
+
+spec fn are_true(changes: [Change], before: [Settlement], after: [Settlement]) -> Bool {
+  every change in changes {
+    change.is_between(with_number(before, change.number), with_number(after, change.number))
   }
+}
+
+spec fn are_alike(was: Settlement?, now: Settlement?) -> Bool {
+  opaque
+  lost_on(was) == lost_on(now) and every id: Int { removed_on(was, id) == removed_on(now, id) }
+}
+
+spec fn is_covered(
+  changes: [Change],
+  before: [Settlement],
+  after: [Settlement],
+  number: Int,
+) -> Bool {
+  are_alike(with_number(before, number), with_number(after, number))
+    or changes.any(change => change.number == number)
 }
 
 spec fn is_listed(changes: [Change], number: Int, before: Money, after: Money) -> Bool {
@@ -66,6 +152,11 @@ spec fn is_listed(changes: [Change], number: Int, before: Money, after: Money) -
 }
 
 fn change_between(number: Int, was: read Settlement?, now: read Settlement?) -> Change? {
+  proved require steps_of(was).all_distinct(step => step.term.id)
+  proved require steps_of(now).all_distinct(step => step.term.id)
+  claim if result is some(change) { change.number == number and change.is_between(was, now) }
+  claim if result is none { are_alike(was, now) and paid_on(was) == paid_on(now) }
+
   loss = Pair { before: was?.claim.loss() else 0, after: now?.claim.loss() else 0 }
   payment = Pair { before: was?.payment() else 0, after: now?.payment() else 0 }
   shifts = shifts_between(steps_of(was), steps_of(now))
@@ -78,12 +169,34 @@ fn steps_of(settled: read Settlement?) -> [Step] {
 }
 
 fn shifts_between(before: [Step], after: [Step]) -> List<Shift> {
+  proved require before.all_distinct(step => step.term.id)
+  proved require after.all_distinct(step => step.term.id)
+  claim result.all_distinct(shift => shift.term.id)
+  claim every shift in result {
+    shift.removed.before == removed_in(before, shift.term.id)
+      and shift.removed.after == removed_in(after, shift.term.id)
+      and shift.removed.before != shift.removed.after
+  }
+
+  claim every id: Int {
+    removed_in(before, id) == removed_in(after, id) or result.any(shift => shift.term.id == id)
+  }
+
   claim result.sum(shift => shift.removed.after - shift.removed.before)
     == after.sum(step => step.cuts.sum()) - before.sum(step => step.cuts.sum())
 
   var shifts =
     after.map(step => Shift { term: step.term, removed: Pair { before: 0, after: step.removed() } })
-  for step in before {
+  for done, step in before {
+    invariant shifts.all_distinct(shift => shift.term.id)
+    invariant every shift in shifts {
+      shift.removed.before == removed_in(before[..done], shift.term.id)
+        and shift.removed.after == removed_in(after, shift.term.id)
+    }
+
+    invariant every each in after { shifts.any(shift => shift.term.id == each.term.id) }
+    invariant every each in before[..done] { shifts.any(shift => shift.term.id == each.term.id) }
+
     match shifts.find_where(shift => shift.term.id == step.term.id) {
       some(at) => shifts[at].removed.before += step.removed()
       none =>
