@@ -12,6 +12,14 @@ pub type Line =
   | reason(Text)
   | total(label: Text, amounts: Pair)
 
+spec fn Line.is_total_of(self, before: Money, after: Money) -> Bool {
+  self is :total(_, amounts) and amounts.before == before and amounts.after == after
+}
+
+spec fn Line.contribution(self) -> Money {
+  if self is :figures(_, amounts) { amounts.after - amounts.before } else { 0 }
+}
+
 pub data Breakdown {
   // The numbers of the claims whose payments have changed.
   changed_payments: List<Int>,
@@ -20,6 +28,26 @@ pub data Breakdown {
 }
 
 pub fn between(before: Books, after: Books) -> Breakdown {
+  // The payments that are counted as changed are just those that have.
+  claim result.changed_payments.all_distinct(number => number)
+  claim every number: Int {
+    result.changed_payments.has(number)
+      == (changes.payment_of(before.settled, number) != changes.payment_of(after.settled, number))
+  }
+
+  // Each of them has a line with what it was and what it is now.
+  claim every number in result.changed_payments {
+    any line in result.lines {
+      line.is_total_of(
+        changes.payment_of(before.settled, number),
+        changes.payment_of(after.settled, number),
+      )
+    }
+  }
+
+  claim result.year_payment.before == before.settled.sum(settled => settled.paid.sum())
+  claim result.year_payment.after == after.settled.sum(settled => settled.paid.sum())
+
   found = changes.compare(before.settled, after.settled)
   Breakdown {
     changed_payments: found
@@ -31,6 +59,11 @@ pub fn between(before: Books, after: Books) -> Breakdown {
 }
 
 fn lines_of(change: Change, before: [Settlement], after: [Settlement]) -> List<Line> {
+  // The lines end with the payment, and the figures above it add up to its change.
+  claim result.last() is some(line)
+    and line.is_total_of(change.payment.before, change.payment.after)
+  claim result.sum(line => line.contribution()) == change.payment.after - change.payment.before
+
   was = before.find_where(settled => settled.claim.number == change.number)
   now = after.find_where(settled => settled.claim.number == change.number)
   title = match (was, now) {
@@ -42,7 +75,12 @@ fn lines_of(change: Change, before: [Settlement], after: [Settlement]) -> List<L
 
   var lines: List<Line> = [:heading("Claim {change.number}: {title}")]
   if change.loss.rise() != 0 { lines.push(:figures("Claimed loss", change.loss)) }
-  for shift in change.shifts {
+  for done, shift in change.shifts {
+    invariant lines.sum(line => line.contribution())
+      == change.loss.after
+        - change.loss.before
+        - change.shifts[..done].sum(each => each.removed.after - each.removed.before)
+
     lines.push(:figures(wording.title(shift.term), Pair {
       before: -shift.removed.before,
       after: -shift.removed.after,
