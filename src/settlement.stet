@@ -47,7 +47,7 @@ pub spec fn Step.keeps_its_term(self, items: [Item], paid: [Money]) -> Bool {
 }
 
 // What's left of the item at position i after these steps.
-spec fn left_after(steps: [Step], item: Item, i: Int) -> Money {
+pub spec fn left_after(steps: [Step], item: Item, i: Int) -> Money {
   item.loss - steps.sum(step => step.cuts.get(i) else Money(0))
 }
 

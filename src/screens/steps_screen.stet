@@ -6,6 +6,7 @@ import extra/term_ui as ui
 import extra/tui { Run }
 import ../app { App }
 import ../claims { Item }
+import ../figures
 import ../money { Money }
 import ../settlement { Settlement, Step }
 import ../terms { Term }
@@ -71,7 +72,7 @@ fn stage_list(settled: Settlement, current: Size) -> Size {
     )
     if stage > current { return }
 
-    left = loss - settled.steps.first_items(stage).sum(done => done.removed())
+    left = figures.running_amount(settled, min(stage, settled.steps.size))
     removed = if step is some(this) { this.removed() } else { Money(0) }
     cut = if step is none { "" } else if removed == 0 { "·" } else { money.text(-removed) }
     ui.label(
