@@ -1,7 +1,7 @@
 // Puts the differences between two replays into words and figures.
 import ./changes { Change, Pair }
+import ./figures { Use }
 import ./money { Money }
-import ./settlement { Settlement }
 import ./wording
 import ./year { Books }
 
@@ -53,23 +53,23 @@ pub fn between(before: Books, after: Books) -> Breakdown {
     changed_payments: found
       .filter(change => change.payment.rise() != 0)
       .map(change => change.number),
-    lines: found.flat_map(change => lines_of(change, before.settled, after.settled)),
+    lines: found.flat_map(change => lines_of(change, before, after)),
     year_payment: Pair { before: before.payment(), after: after.payment() },
   }
 }
 
-fn lines_of(change: Change, before: [Settlement], after: [Settlement]) -> List<Line> {
+fn lines_of(change: Change, before: Books, after: Books) -> List<Line> {
   // The lines end with the payment, and the figures above it add up to its change.
   claim result.last() is some(line)
     and line.is_total_of(change.payment.before, change.payment.after)
   claim result.sum(line => line.contribution()) == change.payment.after - change.payment.before
 
-  was = before.find_where(settled => settled.claim.number == change.number)
-  now = after.find_where(settled => settled.claim.number == change.number)
+  was = before.settled.find_where(settled => settled.claim.number == change.number)
+  now = after.settled.find_where(settled => settled.claim.number == change.number)
   title = match (was, now) {
-    (some(_), some(c)) => "{after[c].claim.title}"
-    (none, some(c)) => "{after[c].claim.title} (new)"
-    (some(c), none) => "{before[c].claim.title} (deleted)"
+    (some(_), some(c)) => "{after.settled[c].claim.title}"
+    (none, some(c)) => "{after.settled[c].claim.title} (new)"
+    (some(c), none) => "{before.settled[c].claim.title} (deleted)"
     (none, none) => panic("a changed claim is in one of the replays")
   }
 
@@ -87,7 +87,7 @@ fn lines_of(change: Change, before: [Settlement], after: [Settlement]) -> List<L
     }))
 
     if was is some(old_c) and now is some(new_c) {
-      lines.push(:reason(reason(shift.term.id, before[..=old_c], after[..=new_c])))
+      lines.push(:reason(reason(shift.term.id, before, old_c, after, new_c)))
     }
   }
 
@@ -95,13 +95,11 @@ fn lines_of(change: Change, before: [Settlement], after: [Settlement]) -> List<L
   lines
 }
 
-// Why a term removes a different amount from a claim. Each replay is given as far as that claim.
-fn reason(id: Int, before: [Settlement], after: [Settlement]) -> Text {
-  (old_c, new_c) = (before.size - 1, after.size - 1)
-  old_t = before[old_c].steps.find_where(step => step.term.id == id) else return "The term is new."
-  new_t =
-    after[new_c].steps.find_where(step => step.term.id == id) else return "The term was deleted."
-  (was, now) = (before[old_c].steps[old_t], after[new_c].steps[new_t])
+// Why a term removes a different amount from the claim that was at position old_c, and is at new_c.
+fn reason(id: Int, before: Books, old_c: Size, after: Books, new_c: Size) -> Text {
+  old_t = before.year.terms.find_where(term => term.id == id) else return "The term is new."
+  new_t = after.year.terms.find_where(term => term.id == id) else return "The term was deleted."
+  (was, now) = (before.settled[old_c].steps[old_t], after.settled[new_c].steps[new_t])
 
   var reasons = List<Text>()
   if was.term.rule != now.term.rule or was.term.category?.key != now.term.category?.key {
@@ -110,8 +108,8 @@ fn reason(id: Int, before: [Settlement], after: [Settlement]) -> Text {
 
   if was.used_before != now.used_before {
     causes = changed_uses(
-      wording.earlier_uses(before, old_c, old_t),
-      wording.earlier_uses(after, new_c, new_t),
+      figures.earlier_uses(before, old_c, old_t),
+      figures.earlier_uses(after, new_c, new_t),
     )
     reasons.push(
       "Earlier claims now use {money.text(now.used_before)} of it, not {money.text(was.used_before)} ({causes})."
@@ -132,10 +130,7 @@ fn reason(id: Int, before: [Settlement], after: [Settlement]) -> Text {
 }
 
 // Names the claims that use up more or less than they did, as in "claim 1: +300.00".
-fn changed_uses(before: [wording.Use], after: [wording.Use]) -> Text {
-  var rises = Map<Int, Money>()
-  for use in after { rises[use.number] = use.amount }
-  for use in before { rises.get_or_insert(use.number, 0) -= use.amount }
-  rises.retain((_, rise) => rise != 0)
+fn changed_uses(before: [Use], after: [Use]) -> Text {
+  rises = figures.rises_in_use(before, after)
   rises.map((number, rise) => "claim {number}: {money.signed_text(rise)}").join("; ")
 }

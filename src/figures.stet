@@ -2,7 +2,10 @@
 // wording take them from here, where each is proved to agree with the settlements.
 import ./claims { Item }
 import ./money { Money }
+import ./replay
 import ./settlement { Settlement, Step }
+import ./terms { Term }
+import ./year { Books }
 
 // What's still to be paid after that many steps.
 pub fn running_amount(settled: Settlement, count: Size) -> Money {
@@ -20,6 +23,108 @@ pub fn running_amount(settled: Settlement, count: Size) -> Money {
 
   proof items_add_up(settled.steps[..count], settled.claim.items)
   settled.claim.loss() - settled.steps[..count].sum(step => step.removed())
+}
+
+// What's left of a shared deductible or ceiling before a claim's step, and after it.
+pub data Room { before: Money, after: Money }
+
+// The room for the claim at position c under the term at position t, unless claims don't share it.
+pub fn room(books: Books, c: Size, t: Size) -> Room? {
+  require c < books.settled.size and t < books.year.terms.size
+
+  spec term = books.year.terms[t]
+  spec incident = books.settled[c].claim.incident.key
+  claim (result is none) == (term.rule.shared() is none)
+  claim if result is some(left) and term.rule is :deductible(allowance) | :ceiling(allowance) {
+    left.before == allowance.amount - replay.used_in(books.settled[..c], term, t, incident)
+      and left.after == allowance.amount - replay.used_in(books.settled[..c + 1], term, t, incident)
+  }
+
+  // The claim takes all that it can of the room, and never more.
+  claim if result is some(left) {
+    left.before - left.after == min(books.settled[c].steps[t].reached.sum(), left.before)
+      and 0 <= left.after <= left.before
+  }
+
+  step = books.settled[c].steps[t]
+  allowance = try step.term.rule.shared()
+  before = allowance.amount - step.used_before
+  Room { before, after: before - step.used() }
+}
+
+// What one claim used up of a shared deductible or ceiling.
+pub data Use { number: Int, amount: Money }
+
+// The claims before position c that used up some of what it can draw on under the term at position
+// t.
+pub fn earlier_uses(books: Books, c: Size, t: Size) -> List<Use> {
+  require c < books.settled.size and t < books.year.terms.size
+
+  // The claims that are named add up to what was used.
+  claim result.sum(use => use.amount) == books.settled[c].steps[t].used_before
+
+  // Each is an earlier claim that shares the term, and is named once, with what it used.
+  claim result.all_distinct(use => use.number)
+  spec term = books.year.terms[t]
+  spec incident = books.settled[c].claim.incident.key
+  claim every use in result { use.is_among(books.settled[..c], term, t, incident) }
+
+  var uses = List<Use>()
+  for done, earlier in books.settled[..c] {
+    invariant uses.sum(use => use.amount)
+      == replay.used_in(books.settled[..done], term, t, incident)
+    invariant uses.all_distinct(use => use.number)
+    invariant every use in uses { use.is_among(books.settled[..done], term, t, incident) }
+
+    step = earlier.steps[t]
+    if step.used() != 0 and replay.share(step.term, earlier.claim, books.settled[c].claim) {
+      uses.push(Use { number: earlier.claim.number, amount: step.used() })
+    }
+  }
+
+  uses
+}
+
+// How much more each claim uses up than it did, by its number, for those where that differs.
+pub fn rises_in_use(before: [Use], after: [Use]) -> Map<Int, Money> {
+  claim result.values().sum() == after.sum(use => use.amount) - before.sum(use => use.amount)
+  claim every number: Int {
+    rise = use_by(after, number) - use_by(before, number)
+    if result.get(number) is some(listed) { listed == rise and rise != 0 } else { rise == 0 }
+  }
+
+  var rises = Map<Int, Money>()
+  for done, use in after {
+    invariant rises.values().sum() == after[..done].sum(each => each.amount)
+    invariant every number: Int { (rises.get(number) else 0) == use_by(after[..done], number) }
+
+    rises.get_or_insert(use.number, 0) += use.amount
+  }
+
+  for done, use in before {
+    invariant rises.values().sum()
+      == after.sum(each => each.amount) - before[..done].sum(each => each.amount)
+    invariant every number: Int {
+      (rises.get(number) else 0) == use_by(after, number) - use_by(before[..done], number)
+    }
+
+    rises.get_or_insert(use.number, 0) -= use.amount
+  }
+
+  rises.retain((_, rise) => rise != 0)
+  rises
+}
+
+// The rest is only for the claims above.
+
+spec fn Use.is_among(self, year: [Settlement], term: Term, t: Int, incident: Str) -> Bool {
+  @amount != 0 and any settled in year {
+    settled.claim.number == @number and @amount == replay.used_in([settled], term, t, incident)
+  }
+}
+
+spec fn use_by(uses: [Use], number: Int) -> Money {
+  uses.sum(use => if use.number == number { use.amount } else { Money(0) })
 }
 
 spec fn total_left(steps: [Step], items: [Item]) -> Money {

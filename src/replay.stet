@@ -186,7 +186,9 @@ spec fn is_kept(year: [Settlement], term: Term, t: Int, incident: Str) -> Bool {
   }
 }
 
-spec fn used_in(year: [Settlement], term: Term, t: Int, incident: Str) -> Money {
+// How much of a shared deductible or ceiling these claims have used up, of what this incident's can
+// draw on.
+pub spec fn used_in(year: [Settlement], term: Term, t: Int, incident: Str) -> Money {
   match term.rule {
     :deductible(allowance) if allowance.per is :incident | :year =>
       removed(year, t, allowance, incident)

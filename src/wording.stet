@@ -1,8 +1,9 @@
 // Puts terms and steps into words that the processor can repeat to a policyholder.
+import ./figures
 import ./money { Money }
-import ./replay
 import ./settlement { Settlement }
-import ./terms { Allowance, Term }
+import ./terms { Term }
+import ./year { Books }
 
 // The name of a term's reduction, which is the policy's own if one was entered.
 pub fn title(term: Term) -> Text {
@@ -46,15 +47,15 @@ pub fn statement(term: Term) -> Text {
 }
 
 // Why the term at position t removed what it did from the claim at position c of the year.
-pub fn explain(year: [Settlement], c: Size, t: Size) -> Text {
-  step = year[c].steps[t]
+pub fn explain(books: Books, c: Size, t: Size) -> Text {
+  step = books.settled[c].steps[t]
   var sentences: List<Text> = [statement(step.term)]
-  if not year[c].claim.items.any(item => step.term.applies_to(item)) {
+  if not books.settled[c].claim.items.any(item => step.term.applies_to(item)) {
     return "{sentences[0]} This claim has no such item."
   }
 
-  if step.term.rule.shared() is some(allowance) {
-    sentences.push(earlier_use(year, c, t, allowance))
+  if figures.room(books, c, t) is some(room) {
+    sentences.push(earlier_use(books, c, t, room.before))
   }
 
   removed = if step.removed() == 0 { "nothing" } else { money.text(step.removed()) }
@@ -64,26 +65,18 @@ pub fn explain(year: [Settlement], c: Size, t: Size) -> Text {
   sentences.join(" ")
 }
 
-// What one claim used up of a shared deductible or ceiling.
-pub data Use { number: Int, amount: Money }
+fn earlier_use(books: Books, c: Size, t: Size, room: Money) -> Text {
+  settled = books.settled[c]
+  step = settled.steps[t]
+  among = if step.term.rule.shared()?.per == :incident {
+    " for {settled.claim.incident}"
+  } else {
+    ""
+  }
 
-// The claims before position c that used up some of what it can draw on under the term at position
-// t.
-pub fn earlier_uses(year: [Settlement], c: Size, t: Size) -> List<Use> {
-  year[..c].filter_map(earlier => {
-    step = earlier.steps[t]
-    if step.used() == 0 or not replay.share(step.term, earlier.claim, year[c].claim) { return none }
-    Use { number: earlier.claim.number, amount: step.used() }
-  })
-}
-
-fn earlier_use(year: [Settlement], c: Size, t: Size, allowance: Allowance) -> Text {
-  step = year[c].steps[t]
-  among = if allowance.per == :incident { " for {year[c].claim.incident}" } else { "" }
   verb = if step.term.rule is :deductible(_) { "bore" } else { "used" }
-  room = allowance.amount - step.used_before
   leaves = "which leaves {if room == 0 { "nothing" } else { money.text(room) }}."
-  match earlier_uses(year, c, t) {
+  match figures.earlier_uses(books, c, t) {
     [] => "No earlier claim{among} {verb} any of that."
     [only] => "Claim {only.number}{among} already {verb} {money.text(only.amount)}, {leaves}"
     several => {

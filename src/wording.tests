@@ -1,7 +1,6 @@
-import ./model { SmallClaim, SmallTerm }
 import ./year
 
-fn explained(c: Size, t: Size) -> Text { explain(year.example().settled, c, t) }
+fn explained(c: Size, t: Size) -> Text { explain(year.example(), c, t) }
 
 test "terms are named for what they do, unless the policy names them" {
   expect year.example().year.terms.map(term => title(term)) == [
@@ -29,15 +28,3 @@ test "a ceiling's step says which claim used it up" {
 }
 
 expect explained(0, 0) == "The policy pays nothing for cash. This claim has no such item."
-
-test "the claims that are named account for all that was used up" (
-  policy: List<SmallTerm>,
-  filed: List<SmallClaim>,
-) {
-  settled = replay.replay(model.real_terms(policy), model.real_claims(filed))
-  for c, each in settled {
-    for t, step in each.steps {
-      expect earlier_uses(settled, c, t).sum(use => use.amount) == step.used_before
-    }
-  }
-}

@@ -2,10 +2,11 @@
 import extra/term_ui as ui
 import extra/term_ui { TableColumn }
 import ../app { App }
+import ../figures
 import ../form
 import ../money
-import ../settlement { Settlement }
 import ../wording
+import ../year { Books }
 import ./parts { Row, number_column }
 
 pub fn show(edit state: App) {
@@ -15,7 +16,7 @@ pub fn show(edit state: App) {
   if books.year.terms.get(state.term_row) is some(term) {
     ui.panel("{wording.title(term)}, claim by claim", height: :fill, () => {
       ui.text(wording.statement(term))
-      year_of_term(books.settled, state.term_row)
+      year_of_term(books.value, state.term_row)
     })
 
     if ui.is_pressed(:char('e'), help: "edit") { state.open(form.for_term(term)) }
@@ -58,21 +59,17 @@ fn term_table(edit state: App) {
 }
 
 // For a deductible or a ceiling that claims share, this also shows it running down.
-fn year_of_term(year: [Settlement], t: Size) {
-  first = year.first() else return
-  shared = first.steps[t].term.rule.shared()
+fn year_of_term(books: Books, t: Size) {
+  if books.settled.is_empty() { return }
   var heading = Row { label: "Claim", cells: ["Came to it", "Removed"], style: parts.muted }
-  if shared is not none { heading.cells.push("Room left") }
+  if books.year.terms[t].rule.shared() is not none { heading.cells.push("Room left") }
 
   var rows: List<Row> = [heading]
-  for settled in year {
+  for c, settled in books.settled {
     step = settled.steps[t]
     filed = settled.claim
     var cells: List<Text> = [money.text(step.reached.sum()), money.text(-step.removed())]
-    if shared is some(allowance) {
-      cells.push(money.text(allowance.amount - step.used_before - step.used()))
-    }
-
+    if figures.room(books, c, t) is some(room) { cells.push(money.text(room.after)) }
     rows.push(Row { label: "{filed.number}. {filed.title} ({filed.incident})", cells })
   }
 

@@ -11,6 +11,7 @@ import ../money { Money }
 import ../settlement { Settlement, Step }
 import ../terms { Term }
 import ../wording
+import ../year { Books }
 import ./parts
 
 pub fn show(edit state: App) {
@@ -30,7 +31,7 @@ pub fn show(edit state: App) {
     })
 
     ui.panel(stage_title(settled, state.stage), height: :fill, () => {
-      details(books.settled, state.claim_row, state.stage)
+      details(books.value, state.claim_row, state.stage)
     })
   })
 
@@ -103,13 +104,13 @@ fn bar_length(amount: Money, loss: Money, columns: Size) -> Int {
 }
 
 // Explains the stage, and lists the items that it concerns.
-fn details(year: [Settlement], c: Size, stage: Size) {
-  settled = year[c]
+fn details(books: Books, c: Size, stage: Size) {
+  settled = books.settled[c]
   items = settled.claim.items
   loss = money.text(settled.claim.loss())
   var explanation = "", headings = List<Text>(), rows = List<parts.Row>()
   if step_at(settled, stage) is some(step) {
-    (explanation, headings) = (wording.explain(year, c, stage - 1), ["Before", "Removed", "After"])
+    (explanation, headings) = (wording.explain(books, c, stage - 1), ["Before", "Removed", "After"])
     for i, item in items {
       if not step.term.applies_to(item) { continue }
       rows.push(shrinking(item_label(item, step.term), step.reached[i], step.cuts[i]))
