@@ -75,6 +75,11 @@ test "a term's form gives back the term that it was opened on" (small: SmallTerm
   expect submitted(for_term(term), []).terms[0] == term
 }
 
+test "so does that of a term with any amount or percentage" (rule: Rule) {
+  term = Term { id: 1, rule }
+  expect submitted(for_term(term), []).terms[0] == term
+}
+
 test "a new term comes last, and wear can take everything unless it has a most" {
   revised = submitted(Form { ..for_new_term(shop()), kind: :wear }, [(:yearly, "12.5%")])
   expect revised.terms[7] == Term { id: 8, rule: :wear(Wear { yearly: 12.5, at_most: 100 }) }

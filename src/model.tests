@@ -1,9 +1,10 @@
 // Compares the replay with a slow model that's written from the rules in README.md. The model works
 // in whole cents, hands out odd cents one at a time, and calls nothing that the replay does.
-import ./claims { Claim }
-import ./money { Hundredths, Money }
+import ./claims { Claim, Item }
+import ./money { Amount, Hundredths, Money }
 import ./replay
 import ./samples { ceiling, claim_for, day, deductible, item, named, term }
+import ./settlement { Settlement }
 import ./terms { Allowance, Per, Rule, Term, Wear }
 import ./year { Books, Year }
 
@@ -70,17 +71,49 @@ pub fn real_year(policy: [SmallTerm], filed: [SmallClaim]) -> Year {
   }
 }
 
+// These reach all that can be typed: any amount, age or fraction of a percent, and a name that's
+// spelled in two ways.
+table Spelling | text: Str {
+  plain        | "flood"
+  capitals     | "FLOOD"
+  other        | "fire"
+}
+
+pub type WideTerm { rule: Rule, category: Spelling? }
+type WideItem { category: Spelling, loss: Amount, age: u16 }
+pub type WideClaim { day: Day, incident: Spelling, items: List<WideItem> }
+
+// A loss that would take the year past its limit is cut to what's left of that.
+pub fn wide_year(policy: [WideTerm], filed: [WideClaim]) -> Year {
+  var wide = real_year([], []), room: Money = money.max_amount
+  for t, stated in policy {
+    wide.put_term(term(t + 1, stated.rule, stated.category?.text else ""))
+  }
+
+  for c, each in filed {
+    var items = List<Item>()
+    for lost in each.items {
+      loss = min(lost.loss, room)
+      room -= loss
+      items.push(item(lost.category.text, loss, lost.age))
+    }
+
+    wide.put_claim(claim_for(c + 1, each.incident.text, items, each.day.text))
+  }
+
+  wide
+}
+
 fn shared_out(cents: Int, amounts: [Int]) -> List<Int> {
   total = amounts.sum()
   if total == 0 { return amounts }
-  var shares = amounts.map(amount => cents * amount / total)
+  var shares = amounts.map(amount => Int(i128(cents) * amount / total))
   while shares.sum() < cents {
+    shortfalls =
+      List.filled_by(amounts.size, i => i128(cents) * amounts[i] - i128(shares[i]) * total)
     var shortest = 0
     for i in 0..amounts.size {
-      if cents * amounts[i] - shares[i] * total
-          > cents * amounts[shortest] - shares[shortest] * total {
-        shortest = i
-      }
+      if shortfalls[i] > shortfalls[shortest] { shortest = i }
     }
 
     shares[shortest] += 1
@@ -90,43 +123,40 @@ fn shared_out(cents: Int, amounts: [Int]) -> List<Int> {
 }
 
 // Returns the cents that each term removes from each item of each claim.
-fn model_cuts(policy: [SmallTerm], year: [SmallClaim]) -> List<List<List<Int>>> {
+pub fn model_cuts(policy: [Term], filed: [Claim]) -> List<List<List<Int>>> {
   var balances = Map<Text, Int>(), all = List<List<List<Int>>>()
-  for c, filed in year {
-    var left: List<Int> = filed.items.map(each => each.cents), by_term = List<List<Int>>()
+  for c, each in filed {
+    var left: List<Int> = each.items.map(lost => lost.loss.units), by_term = List<List<Int>>()
     for t, stated in policy {
-      amounts = List.filled_by(left.size, i => {
-        if stated.category is none or stated.category == filed.items[i].category {
-          left[i]
-        } else {
-          0
-        }
+      amounts = List.filled_by(left.size, i => match stated.category {
+        some(only) if not only.text.equals_no_case_ascii(each.items[i].category.text) => 0
+        else => left[i]
       })
 
-      cuts = match stated.kind {
+      cuts = match stated.rule {
         :exclusion => amounts
-        :share(percent) => amounts.map(amount => amount * percent / 100)
-        :wear(yearly, most) => List.filled_by(left.size, i => {
-          amounts[i] * min(yearly * Int(filed.items[i].age), most) / 100
+        :coinsurance(percent) => amounts.map(amount => amount * percent.units / 10_000)
+        :wear(wear) => List.filled_by(left.size, i => {
+          amounts[i] * min(wear.yearly.units * Int(each.items[i].age), wear.at_most.units) / 10_000
         })
-        :deductible(cents, :item) =>
-          amounts.map(amount => if amount < cents { amount } else { cents })
-        :ceiling(cents, :item) =>
-          amounts.map(amount => if amount > cents { amount - cents } else { 0 })
-        :deductible(cents, per) | :ceiling(cents, per) => {
-          account = if per == :year {
+        :deductible(Allowance { amount: first, per: :item }) =>
+          amounts.map(amount => if amount < first.units { amount } else { first.units })
+        :ceiling(Allowance { amount: most, per: :item }) =>
+          amounts.map(amount => if amount > most.units { amount - most.units } else { 0 })
+        :deductible(allowance) | :ceiling(allowance) => {
+          account = if allowance.per == :year {
             "all"
-          } else if per == :claim {
+          } else if allowance.per == :claim {
             "{c}"
           } else {
-            filed.incident.name
+            each.incident.text.lower_ascii()
           }
 
-          edit balance = balances.get_or_insert("{t} {account}", cents)
+          edit balance = balances.get_or_insert("{t} {account}", allowance.amount.units)
           drawn = min(balance, amounts.sum())
           balance -= drawn
           shared_out(
-            if stated.kind is :deductible(_, _) { drawn } else { amounts.sum() - drawn },
+            if stated.rule is :deductible(_) { drawn } else { amounts.sum() - drawn },
             amounts,
           )
         }
@@ -142,10 +172,28 @@ fn model_cuts(policy: [SmallTerm], year: [SmallClaim]) -> List<List<List<Int>>> 
   all
 }
 
+// Goes through the days in turn, and each day's claims as they were entered.
+pub fn model_order(filed: [Claim]) -> List<Claim> {
+  Day.all.flat_map(today => filed.filter(each => "{each.date}" == today.text))
+}
+
+fn cents_cut(settled: [Settlement]) -> List<List<List<Int>>> {
+  settled.map(each => each.steps.map(step => step.cuts.map(cut => cut.units)))
+}
+
 test "every cut is what the model says" (policy: List<SmallTerm>, year: List<SmallClaim>) {
-  settled = replay.replay(real_terms(policy), real_claims(year))
-  expect settled.map(each => each.steps.map(step => step.cuts.map(cut => cut.units)))
-    == model_cuts(policy, year)
+  (stated, filed) = (real_terms(policy), real_claims(year))
+  expect cents_cut(replay.replay(stated, filed)) == model_cuts(stated, filed)
+}
+
+test "the books agree with the model, for any amounts, percentages and dates" (
+  policy: List<WideTerm>,
+  filed: List<WideClaim>,
+) {
+  entered = wide_year(policy, filed)
+  (settled, in_order) = (Books.of(entered).settled, model_order(entered.claims))
+  expect settled.map(each => each.claim) == in_order
+  expect cents_cut(settled) == model_cuts(entered.terms, in_order)
 }
 
 test "a later claim never changes an earlier one" (

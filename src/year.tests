@@ -1,4 +1,4 @@
-import ./model { SmallClaim, SmallTerm }
+import ./model { SmallClaim, SmallTerm, WideClaim, WideTerm }
 import ./samples { ceiling, claim_for, day, item, named, term }
 
 fn year_of(filed: [Claim], start: Str = "2026-01-01") -> Year {
@@ -70,5 +70,13 @@ test "a file with a value that can't be right is refused" {
 
 test "a year reads back as it was saved" (policy: List<SmallTerm>, filed: List<SmallClaim>) {
   year = Books.of(model.real_year(policy, filed)).year
+  expect Books.from_json(year.to_json()).year == year
+}
+
+test "so does one with any amounts and percentages" (
+  policy: List<WideTerm>,
+  filed: List<WideClaim>,
+) {
+  year = Books.of(model.wide_year(policy, filed)).year
   expect Books.from_json(year.to_json()).year == year
 }
