@@ -1,4 +1,5 @@
 import ../desk { Desk, after, clear, down, right }
+import ../model { WideClaim, WideTerm }
 
 test "the terms are listed in order, with what each removed in the year" {
   expect after("3").contains(
@@ -41,4 +42,27 @@ test "the year can't be moved away from its claims" {
   expect after("3p\t" + clear + "2026-03-01\r")
     .contains("Claim 1's date, 2026-02-09, isn't in the year")
   expect after("3p\t" + clear + "2026-02-01\r").contains("for the year from 2026-02-01")
+}
+
+// All of these fit on the screen at once.
+type FewTerms = List<WideTerm> where it.size <= 5
+type FewClaims = List<WideClaim> where it.size <= 4
+
+test "each claim's row has what came to the term, what it removed and the room after it" (
+  policy: FewTerms,
+  filed: FewClaims,
+) {
+  books = Books.of(model.wide_year(policy, filed))
+  var at = Desk.new(books, size: (120, 22))
+  for t in 0..policy.size {
+    screen = at.press(if t == 0 { "3" } else { down })
+    for c, settled in books.settled {
+      (step, each) = (settled.steps[t], settled.claim)
+      room = if figures.room(books, c, t) is some(left) { " {money.text(left.after)}" } else { "" }
+      expect screen.contains(
+        "{each.number}. {each.title} ({each.incident}) "
+          + "{money.text(step.reached.sum())} {money.text(-step.cuts.sum())}{room} "
+      )
+    }
+  }
 }

@@ -1,4 +1,5 @@
-import ../desk { after, down, end, escape, left, right, up }
+import ../desk { Desk, after, down, end, escape, left, right, up }
+import ../model { WideClaim, WideTerm }
 
 // Opens the flooded shop floor.
 const flood = down + down + down + "\r"
@@ -33,4 +34,27 @@ expect after(flood + escape).contains("Items of claim 4")
 test "the bar shrinks, but shows any amount that's left" {
   expect bar(50, 25, 100, 8).map(run => run.text) == ["■■■■", "□□"]
   expect bar(0.01, 0, 100, 8)[0].text == "■" and bar(0, 0, 0, 8).is_empty()
+}
+
+// All of these fit on the screen at once.
+type FewTerms = List<WideTerm> where it.size <= 5
+type FewClaims = List<WideClaim> where it.size <= 4
+
+test "every amount in the list of steps is the model's" (policy: FewTerms, filed: FewClaims) {
+  entered = model.wide_year(policy, filed)
+  in_order = model.model_order(entered.claims)
+  var at = Desk.new(Books.of(entered), size: (120, 20))
+  for c, by_term in model.model_cuts(entered.terms, in_order) {
+    screen = at.press(if c == 0 { "2" + end } else { right })
+    var rest = in_order[c].items.sum(item => item.loss.units)
+    expect screen.contains("Claimed loss {money.text(Money.units(rest))} ")
+    for t, cuts in by_term {
+      rest -= cuts.sum()
+      cut = if cuts.sum() == 0 { "·" } else { money.text(Money.units(-cuts.sum())) }
+      title = wording.title(entered.terms[t])
+      expect screen.contains("{t + 1}. {title} {cut} {money.text(Money.units(rest))} ")
+    }
+
+    expect screen.contains("Payment {money.text(Money.units(rest))} ")
+  }
 }
