@@ -139,6 +139,18 @@ pub fn Form.typed(self, field: Field) -> Str {
 
 // Makes the revision, and returns a description of it. It fails at the first field that's wrong.
 pub fn Form.revise(self, edit year: Year) -> Text {
+  // A form can lose no claim or term but the one that it's open on.
+  claim every filed in (old year).claims {
+    year.claims.has(filed)
+      or @subject is :claim(number) | :item(number, _) and number == filed.number
+  }
+
+  claim every stated in (old year).terms {
+    year.terms.has(stated) or @subject is :term(id) and id == stated.id
+  }
+
+  claim if fails { year == old year }
+
   verb = if @is_new { "Added" } else { "Revised" }
   match @subject {
     :claim(number) => {

@@ -14,6 +14,9 @@ import ./view
 import ./year { Books }
 import ./year_file { YearFile }
 
+// Nothing writes a file but the save that first checks what's there.
+claim never uses files except [io.read, YearFile.save]
+
 // Steps a year's property claims through a policy's terms. The year is kept in FILE, which is made
 // if it's new. With no FILE, this opens an example, which isn't saved.
 data Options { file: cli.File? }
@@ -54,6 +57,9 @@ fn load(path: Path) -> State {
 }
 
 fn save(path: Path, edit state: State) {
+  // The warning that the year isn't saved only goes once it is.
+  claim if (old state).file is not none and state.app.unsaved is none { YearFile.save returned _ }
+
   edit file = state.file else return
   state.tried = state.app.history.log.size
   file.save(path, state.app.books.year.to_json()) catch e {
@@ -107,6 +113,12 @@ fn run(path: Path?) -> ui.Ending {
 
 // However the screen has ended, this makes a last try to save, or else prints what would be lost.
 fn finish(path: Path?, edit state: State) {
+  claim if succeeds and path is not none and (old state).file is not none {
+    state.app.unsaved is none and state.tried >= state.app.history.log.size
+  }
+
+  claim if fails { Console.print called }
+
   kept = path else return
   if state.tried < state.app.history.log.size or state.app.unsaved is not none {
     save(kept, edit state)

@@ -33,6 +33,10 @@ pub fn Year.claim(self, number: Int) -> read Claim {
 
 // Replaces the claim that has this one's number, or else adds it.
 pub fn Year.put_claim(edit self, take filed: Claim) {
+  claim @claims.has(old filed)
+  claim every each in old @claims { each.number == (old filed).number or @claims.has(each) }
+  claim @terms == old @terms
+
   @last_claim_number = max(@last_claim_number, filed.number)
   match @claims.find_where(each => each.number == filed.number) {
     some(at) => @claims[at] = filed
@@ -42,6 +46,10 @@ pub fn Year.put_claim(edit self, take filed: Claim) {
 
 // Replaces the term that has this one's id, or else adds it at the end.
 pub fn Year.put_term(edit self, take term: Term) {
+  claim @terms.has(old term)
+  claim every each in old @terms { each.id == (old term).id or @terms.has(each) }
+  claim @claims == old @claims
+
   @last_term_id = max(@last_term_id, term.id)
   match @terms.find_where(each => each.id == term.id) {
     some(at) => @terms[at] = term

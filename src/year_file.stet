@@ -20,6 +20,9 @@ pub fn YearFile.open(path: Path) -> (YearFile, List<u8>?) {
 }
 
 pub fn YearFile.save(edit self, path: Path, contents: Str) {
+  claim if succeeds { io.update returned _ }
+  claim never uses files except [io.update]
+
   bytes = Frozen.of(copy contents.bytes)
   @ours.push_unique(bytes)
   io.update(path, wait: time_to_wait, found => {
