@@ -1,3 +1,6 @@
+import ./money { Money }
+import ./samples { claim_for, day, deductible, item, term }
+
 fn shop() -> App { App.new(year.example()) }
 
 fn App.fill_in(edit self, take opened: Form, texts: [(Field, Str)]) {
@@ -59,4 +62,141 @@ test "a claim's number isn't used again after an undo" {
   }
 
   expect state.numbers() == [1, 2, 3, 4, 5, 7]
+}
+
+// Each number picks a claim, an item or a term, from those that there are.
+type Action =
+  | add_claim(month: Month)
+  | redate(u8, month: Month)
+  | delete_claim(u8)
+  | add_item(u8, loss: u16)
+  | change_loss(u8, u8, loss: u16)
+  | delete_item(u8, u8)
+  | add_term(amount: u16)
+  | move_term(u8)
+  | delete_term(u8)
+  | undo
+  | redo
+
+type Month = Int where 1 <= it <= 9
+type Actions = List<Action> where it.size <= 24
+
+// Takes the action in the interface, and by hand on a plain copy of its year.
+fn App.act(edit self, action: Action, edit plain: Year) {
+  if action is :redate(pick, _)
+      | :delete_claim(pick)
+      | :add_item(pick, _)
+      | :change_loss(pick, _, _)
+      | :delete_item(pick, _) {
+    if plain.claims.is_empty() { return }
+    @select_claim(pick % plain.claims.size)
+  }
+
+  if action is :change_loss(_, pick, _) | :delete_item(_, pick) {
+    if plain.claims[@claim_row].items.is_empty() { return }
+    @item_row = pick % plain.claims[@claim_row].items.size
+  }
+
+  if action is :move_term(pick) | :delete_term(pick) {
+    if plain.terms.is_empty() { return }
+    @term_row = pick % plain.terms.size
+  }
+
+  (c, i, t) = (@claim_row, @item_row, @term_row)
+  match action {
+    :add_claim(month) => {
+      plain.last_claim_number += 1
+      (number, date) = (plain.last_claim_number, "2026-0{month}-14")
+      plain.claims.push(claim_for(number, "River flood", [], date))
+      @fill_in(form.for_new_claim(@books.year), [
+        (:title, "Loss {number}"),
+        (:date, date),
+        (:incident, "River flood"),
+      ])
+    }
+    :redate(_, month) => {
+      plain.claims[c].date = day("2026-0{month}-14")
+      @fill_in(form.for_claim(@books.year.claims[c]), [(:date, "2026-0{month}-14")])
+    }
+    :delete_claim(_) => {
+      plain.claims.remove(c)
+      @delete_claim()
+    }
+    :add_item(_, loss) => {
+      plain.claims[c].items.push(item("stock", Money(Int(loss))))
+      @fill_in(form.for_new_item(@books.year.claims[c]), [
+        (:item, "Some stock"),
+        (:category, "stock"),
+        (:loss, "{loss}"),
+      ])
+    }
+    :change_loss(_, _, loss) => {
+      plain.claims[c].items[i].loss = Money(Int(loss))
+      @fill_in(form.for_item(@books.year.claims[c], i), [(:loss, "{loss}")])
+    }
+    :delete_item(_, _) => {
+      plain.claims[c].items.remove(i)
+      @delete_item()
+    }
+    :add_term(amount) => {
+      plain.last_term_id += 1
+      plain.terms.push(term(plain.last_term_id, deductible(Money(Int(amount)), :incident)))
+      @fill_in(form.for_new_term(@books.year), [(:amount, "{amount}")])
+    }
+    :move_term(_) => {
+      if t > 0 { plain.terms.swap(t - 1, t) }
+      @move_term(is_earlier: true)
+    }
+    :delete_term(_) => {
+      plain.terms.remove(t)
+      @delete_term()
+    }
+    :undo => @undo()
+    :redo => @redo()
+  }
+}
+
+fn paid_on(books: Books, number: Int) -> Money {
+  books.settled.first_where(settled => settled.claim.number == number)?.payment() else 0
+}
+
+fn App.lists_changes_since(self, before: Books) -> Bool {
+  var differing = List<Int>()
+  for number in 1..=@books.year.last_claim_number {
+    if paid_on(before, number) != paid_on(@books.value, number) { differing.push(number) }
+  }
+
+  @changed_payments().sorted() == differing and @compared?.year_payment.before == before.payment()
+}
+
+test "revisions, undos and their breakdowns agree with a plain list of years" (actions: Actions) {
+  var state = shop(), past = List<Year>(), future = List<Year>()
+  var shown: List<Books> = [year.example()]
+  for action in actions {
+    current = state.books.year
+    var plain = copy current
+    state.act(action, edit plain)
+    if action is :undo | :redo {
+      edit from = if action is :undo { past } else { future }
+      if from.pop() is some(other) {
+        (plain.claims, plain.terms) = (other.claims, other.terms)
+        if action is :undo { future.push(current) } else { past.push(current) }
+      }
+    } else if plain != current {
+      past.push(current)
+      future.clear()
+    }
+
+    expect state.books.year == Books.of(plain).year
+    if plain != current {
+      expect state.lists_changes_since(shown[shown.size - 1])
+      shown.push(state.books.value)
+    }
+  }
+
+  expect state.history.log.size == shown.size - 1
+  for span in 1..shown.size {
+    state.compare(span)
+    expect state.lists_changes_since(shown[shown.size - 1 - span])
+  }
 }
