@@ -128,3 +128,17 @@ test "what another window saves meanwhile isn't overwritten" {
   expect code == 1 and Stdout.out.contains("something else has changed the file")
   expect saved_year().claims.size == 4 and saved_year().terms.size == 7
 }
+
+test "a file that can't be read isn't taken for a new one" {
+  open_shop()
+  Fs.denied = ["shop.json"]
+  expect main() == 1 and Log.lines.any(line => line.contains("can't read the year"))
+}
+
+test "a year whose numbers are mixed up is left alone" {
+  open_shop()
+  mixed_up = Fs.files["shop.json"].replace(`"number": 2`, `"number": 1`)
+  Fs.files["shop.json"] = mixed_up
+  expect main() == 1 and Fs.files["shop.json"] == mixed_up
+  expect Log.lines.any(line => line.contains("needs its own number"))
+}

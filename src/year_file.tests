@@ -24,13 +24,13 @@ test "a save that fails halfway isn't taken for someone else's" {
 
 test "of two windows that save at once, one wins and the other is told" {
   opened = YearFile.open("year").0
-  winners = tasks
-    .map(["left", "right"], version => {
-      var file = copy opened
-      file.save("year", version) catch ChangedElsewhere(_) { return none }
-      some(Text(version))
-    })
-    .filter_map(winner => winner)
+  outcomes = simulate(only: [], () => tasks.map(["left", "right"], version => {
+    var file = copy opened
+    file.save("year", version) catch ChangedElsewhere(_) { return none }
+    some(Text(version))
+  }))
+
+  winners = outcomes.filter_map(winner => winner)
   expect winners.size == 1 and Fs.files["year"] == winners[0]
 }
 
@@ -39,4 +39,21 @@ test "a file that was deleted is made again" {
   io.remove("year")
   file.save("year", "second")
   expect Fs.files["year"] == "second"
+}
+
+test "what was saved survives a power cut" {
+  var file = YearFile.open("year").0
+  file.save("year", "second")
+  Disk.restart(each(0..9))
+  expect Fs.files["year"] == "second"
+}
+
+test "a file that someone else has made meanwhile is left alone, however often a save is tried" {
+  var file = YearFile.open("new").0
+  io.save("new", "theirs")
+  for version in ["first", "first", "second"] {
+    expect file.save("new", version) fails ChangedElsewhere {}
+  }
+
+  expect Fs.files["new"] == "theirs"
 }

@@ -66,3 +66,9 @@ test "each claim's row has what came to the term, what it removed and the room a
     }
   }
 }
+
+test "wear and coinsurance are entered with their own fields" {
+  expect after("3n" + right.repeat(2) + "\t\t12.5\t40\r")
+    .contains("8 Wear all 12.5% a year, up to 40%")
+  expect after("3n" + right.repeat(3) + "\t\t7.25\r").contains("8 Coinsurance all 7.25% off")
+}
