@@ -70,7 +70,6 @@ pub fn compare(before: [Settlement], after: [Settlement]) -> List<Change> {
         or before[..done].any(each => each.claim.number == change.number)
     }
 
-    prove with_number(before, was.claim.number) == was
     if after.any(now => now.claim.number == was.claim.number) { continue }
     if change_between(was.claim.number, was, none) is some(change) { found.push(change) }
   }

@@ -143,7 +143,5 @@ proof fn items_add_up(steps: [Step], items: [Item]) {
       settlement.left_after(steps, items[i], i)
         == settlement.left_after(rest, items[i], i) - last.cuts[i]
     }
-
-    prove total_left(steps, items) == total_left(rest, items) - last.cuts.sum()
   }
 }

@@ -219,9 +219,5 @@ pub proof fn start_alike(terms: [Term], one: [Settlement], other: [Settlement], 
     prove every t in 0..terms.size {
       one[last].steps[t].used_before == other[last].steps[t].used_before
     }
-
-    prove one[last].steps.map(step => step.used_before)
-      == other[last].steps.map(step => step.used_before)
-    prove one[last] == other[last]
   }
 }

@@ -105,6 +105,7 @@ pub fn settle(filed: Claim, terms: [Term], used: [Money]) -> Settlement {
 
   var steps = List<Step>(), left: List<Money> = filed.items.map(item => item.loss)
   for t, term in terms {
+    // What a step takes out of `left` goes into its cuts, so no cent is lost.
     invariant left.sum() + steps.sum(step => step.cuts.sum()) == filed.items.sum(item => item.loss)
     invariant every step in steps { step.keeps_its_term(filed.items, left) }
 

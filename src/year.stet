@@ -161,11 +161,10 @@ pub proof fn later_claims_change_nothing(one: Books, other: Books, c: Size, d: S
   claim one.settled[c] == other.settled[d]
 
   (ours, theirs) = (one.year.claims[..c], other.year.claims[..d])
-  prove every filed in ours { theirs.has(filed) }
-  prove every filed in theirs { ours.has(filed) }
   same_members_sorted(ours, theirs, (a, b) => a.is_before(b))
-  prove c == d
-  prove one.year.claims[..c + 1] == other.year.claims[..c + 1]
+
+  // So both years begin with the same claims, in the same order, as far as this one.
+  prove c == d and one.year.claims[..c + 1] == other.year.claims[..c + 1]
   replay.start_alike(one.year.terms, one.settled, other.settled, c + 1)
 }
 
