@@ -47,9 +47,12 @@ test "any screen can be drawn at any size" (columns: u8, rows: u8) {
   for keys in ["d", "1", "2" + end, "3", "n"] { _ = at.press(keys) }
 }
 
+// A long search would otherwise enter thousands of terms, and run out of time.
+type Choices = List<u8> where it.size <= 400
+
 test "whatever is pressed, what's shown is what would be saved, and it can all be undone" (
   is_blank: Bool,
-  choices: List<u8>,
+  choices: Choices,
 ) {
   first = if is_blank { year.blank(day("2026-06-01")) } else { year.example() }
   var at = Desk.new(first)
