@@ -1,5 +1,6 @@
 // Runs the real main on a simulated machine, which fails while it saves.
 import tasks
+import extra/tui
 import server/scenarios { read_file, start_command, write_file }
 import ./main
 import ./year
@@ -12,14 +13,16 @@ fn shop_without(count: Size) -> Text {
 }
 
 // Deletes two terms and quits. Returns the exit code, and all that was written to the terminal.
-fn revise_twice() -> (Int?, Text) {
+// A machine that's held up for longer than the pause gets several keys at once.
+fn revise_twice(pause: Duration = 1s) -> (Int?, Text) {
   window = start_command("shop.json", has_terminal: true)
-  window.type_text("3d")
-  _ = tasks.sleep(1s)
-  window.type_text("d")
-  _ = tasks.sleep(1s)
+  for keys in ["3d", "d"] {
+    window.type_text(keys)
+    _ = tasks.sleep(pause)
+  }
+
   window.type_text("q")
-  (window.wait_for_exit(10m), window.terminal_output().replace("\r", ""))
+  (window.wait_for_exit(10m), window.terminal_output().replace("\r\n", "\n"))
 }
 
 test "a kill, a power cut or a failing disk leaves a whole year, and 0 means that it's saved"
@@ -27,7 +30,7 @@ test "a kill, a power cut or a failing disk leaves a whole year, and 0 means tha
   scenarios.run(main.main, autostart: false, () => {
     write_file("shop.json", shop_without(0))
 
-    // A panic undoes the key that was being handled, so it has the next test to itself.
+    // A panic undoes the key that was being handled, so it has the tests below to itself.
     (code, output) = simulate(except: [:task_panic], () => revise_twice())
     saved = read_file("shop.json")
     expect [0, 1, 2].any(count => saved == shop_without(count))
@@ -44,9 +47,43 @@ test "a panic during a save leaves a whole year, and no revision is dropped sile
     with scenarios {
   scenarios.run(main.main, autostart: false, () => {
     write_file("shop.json", shop_without(0))
-    (_, output) = simulate(only: [:task_panic], () => revise_twice())
+    (_, output) = simulate(only: [:task_panic], () => revise_twice(pause: 1m))
     saved = read_file("shop.json")
     expect [0, 1, 2].any(count => saved == shop_without(count))
     expect saved == shop_without(2) or output.contains("A bug stopped the last change.")
+  })
+}
+
+// How many of the example's terms were gone from the last screen that was drawn.
+fn deletions_shown(output: Str) -> Size {
+  var pane = tui.Pane.new(80, 24, 0)
+  _ = pane.push(output.cut_text("\x1b[?1049l").0.bytes)
+  screen = pane.frame(0).text().words().list().join(" ")
+  if screen.contains(" 1 Wear on equipment") { return 2 }
+  if screen.contains(" 1 Wear on fixtures") { 1 } else { 0 }
+}
+
+// A key that's typed ahead can clear the message about a panic before that's drawn.
+test "despite a panic, every revision that was shown is saved or printed" with scenarios {
+  scenarios.run(main.main, autostart: false, () => {
+    write_file("shop.json", shop_without(0))
+    (code, output) = simulate(only: [:task_panic], () => revise_twice())
+    expect [0, 1, 2].any(count => read_file("shop.json") == shop_without(count))
+    expect [0, 1, 2].any(
+      count => count >= deletions_shown(output)
+        and if code == 0 {
+          read_file("shop.json") == shop_without(count)
+        } else {
+          code == 1 and output.contains(shop_without(count))
+        }
+    )
+  })
+}
+
+test "with no faults, both deletions are shown and saved" with scenarios {
+  scenarios.run(main.main, autostart: false, () => {
+    write_file("shop.json", shop_without(0))
+    (code, output) = revise_twice()
+    expect code == 0 and deletions_shown(output) == 2 and read_file("shop.json") == shop_without(2)
   })
 }
