@@ -56,22 +56,75 @@ open questions and the smaller rules.
 
 ## What's proved
 
-For any terms and claims that are replayed:
+The proofs cover any terms and claims. They don't say that the program never panics or always
+finishes.
+
+**Payments** (src/terms.stet, settlement.stet and replay.stet)
 
 - The payment and the reductions add up to the claimed loss to the cent, for each claim and item.
+- The terms apply in their stated order, each to what the ones before it left.
 - No reduction is negative, and no item is paid less than nothing or more than its loss.
-- The payments under a ceiling never exceed it, whether it's per item, claim, incident or year.
-- The claims that share a deductible bear exactly its amount between them, or all that came to it if
-  that's less. So an incident's deductible is taken only once.
-- Comparing two replays lists every claim whose payment differs, and its changes in loss and in
-  reductions add up to the change in its payment.
+- The final payments under a ceiling never exceed it, whether it's per item, claim, incident or year,
+  and it removes only what's over the room that's left.
+- A deductible is taken exactly once for each item, claim, incident or year, or all that came to it
+  if that's less. So an incident's claims bear its deductible only once between them.
+- Wear and coinsurance remove their percentage, rounded down to a cent, and an exclusion removes
+  everything. A deductible or a ceiling is spread over the items in proportion, to within a cent.
+
+These stop at names that have been matched, and don't say which item gets an odd cent.
+
+**The year that the screens show** (src/year.stet)
+
+- Its settlements are the replay of its own terms, over exactly the claims that were entered, in order
+  of date and then of number.
+- Adding, revising or deleting a later claim never changes how an earlier one is settled.
+- A year is accepted just when its claims are within it, its losses are within the limit, and its
+  claims and terms have valid numbers of their own. Which days are within it is only tested.
+
+**The figures that are read out** (src/figures.stet)
+
+- The running amount at each step is what the steps so far have left of the items. It starts at the
+  loss and ends at the payment.
+- The room under a shared term is its amount less what the claims so far have used, and is never
+  negative.
+- The earlier claims that are named share the term, are each named once with what they used, and add
+  up to what was used. After a revision, the changes in their use add up to the change in that total.
+
+These stop at the amounts. Putting each in the right sentence or column is only tested.
+
+**The breakdown** (src/changes.stet and breakdown.stet)
+
+- Comparing two replays lists a claim just when its loss or one of its reductions differs, and lists
+  it once. So no changed payment is left out.
+- The loss, the payment and each term's reduction that it gives are that claim's in the two replays.
+  It names just the terms whose reductions differ, and the figures add up to the change in payment.
+- The payments that are counted as changed are just those that have, and the breakdown has a line
+  with the old and new amount of each.
+
+These stop at two given years. That the right two are compared is only tested, as are the headings,
+labels and reasons.
+
+**What was entered** (src/form.stet, year_file.stet and main.stet)
+
+- A form can't remove or alter any claim or term but the one that it's open on.
+- The only code that writes a file is the year's save. A save that fails is never marked as done, and
+  if the last one fails, something is printed and the program fails.
+
+That a save is tried after each revision, what it writes or prints, and that it leaves someone else's
+changes alone, are only tested.
 
 ## What's only tested
 
-- The size of each reduction, against a slow model, and that a later claim never changes an earlier
-  one.
-- Which spellings name the same incident or category, and putting claims in order of date.
-- Which term a change is put down to, and the wording of every explanation.
-- The screens, the forms, undo and saving, including a failing disk and two windows on one file.
+Besides what's named above:
 
-Amounts, percentages, dates and claim numbers are checked as they're typed or loaded.
+- Every reduction against a slow model, including the odd cents. It's tried on small, busy years, and
+  on any amounts and percentages up to the limits.
+- Which spellings name the same incident or category, and reading and writing amounts and files.
+- The screens and the wording. The list of steps and a term's rows are checked on generated years.
+- Revising, deleting, undo and redo, against a plain list of years.
+- Saving through a kill, a power cut, a panic or a failing disk, and with two windows on one file.
+
+## What's checked as it runs
+
+Amounts, percentages, dates and claim numbers are checked as they're typed or loaded. The position of
+the selected claim, item or term is checked as it's used.
