@@ -39,6 +39,9 @@ pub spec fn Step.keeps_its_term(self, items: [Item], paid: [Money]) -> Bool {
     :ceiling(Allowance { amount, per: :item }) => every i in 0..min(items.size, paid.size) {
       if @term.applies_to(items[i]) { paid[i] <= amount }
     }
+      and every i in 0..min(@reached.size, @cuts.size) {
+        @reached[i] - @cuts[i] == min(@reached[i], amount)
+      }
     :ceiling(Allowance { amount, .. }) => @reached.sum() >= 0
       and @reached.sum() - @cuts.sum() == min(@reached.sum(), amount - @used_before)
       and total_for(@term, items, paid) <= @reached.sum() - @cuts.sum()
