@@ -107,11 +107,11 @@ labels and reasons.
 **What was entered** (src/form.stet, year_file.stet and main.stet)
 
 - A form can't remove or alter any claim or term but the one that it's open on.
-- The only code that writes a file is the year's save. A save that fails is never marked as done, and
-  if the last one fails, something is printed and the program fails.
+- The only code that writes a file is the year's save. A save that fails is never marked as done.
+- The last try to save ends with the year marked as saved, or else prints something.
 
-That a save is tried after each revision, what it writes or prints, and that it leaves someone else's
-changes alone, are only tested.
+What a form does to its own claim or term is only tested. So are that a save is tried after each
+revision, what it writes or prints, the exit code, and leaving someone else's changes alone.
 
 ## What's only tested
 
