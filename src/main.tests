@@ -142,3 +142,14 @@ test "a year whose numbers are mixed up is left alone" {
   expect main() == 1 and Fs.files["shop.json"] == mixed_up
   expect Log.lines.any(line => line.contains("needs its own number"))
 }
+
+// A terminal sends Alt and a key as Esc and that key.
+test "Alt-D in a form deletes a word, and not the claim" {
+  open_shop()
+  Stdin.after(1s, "e\x01")
+  Stdin.after(2s, "\x1bd")
+  Stdin.after(3s, "\r")
+  Stdin.after(4s, "q")
+  expect main() == 0 and saved_year().claims.size == 5
+  expect saved_year().claim(1).title.text == "stockroom"
+}
