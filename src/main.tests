@@ -153,3 +153,24 @@ test "Alt-D in a form deletes a word, and not the claim" {
   expect main() == 0 and saved_year().claims.size == 5
   expect saved_year().claim(1).title.text == "stockroom"
 }
+
+// Each of these opens a form and types in it, on a screen that has keys of its own.
+const half_filled_forms: List<Text> = ["e one two", "\te one two", "3e\t one two", "3p one two"]
+
+test "no key with Alt closes a form, or revises the year behind it" {
+  open_shop()
+  Stdin.after(1s, each(half_filled_forms))
+  Stdin.after(2s, "\x1b{Char(u8(each(0x20..=0x7f)))}")
+  Stdin.after(3s, "\x03")
+  var state = load("shop.json")
+  expect run_on_screen("shop.json", edit state) is :interrupted
+  expect state.app.form is not none and saved_year() == year.example().year
+}
+
+test "Esc by itself closes a form" {
+  open_shop()
+  Stdin.after(1s, each(half_filled_forms))
+  Stdin.after(2s, "\x1b")
+  Stdin.after(3s, "q")
+  expect main() == 0 and saved_year() == year.example().year
+}
