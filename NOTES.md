@@ -35,6 +35,8 @@
 - The breakdown also lists a claim whose loss or reductions changed while its payment didn't.
 - Deleting doesn't ask first, since it can be undone. Undo and the breakdown go back only as far as
   when the program was started.
+- A key with Alt is never taken for Esc and a shortcut. A terminal sends them alike, so a key that
+  comes within 50 ms of Esc counts as that key with Alt.
 - A new file is first written at the first revision. A file that isn't a valid year is left alone,
   and the program exits with 1.
 - If a save fails, or something else has changed the file, the screen says so and the save is tried

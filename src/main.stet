@@ -83,14 +83,10 @@ fn autosave(path: Path, edit state: State) {
 // Takes over the terminal, runs the view until it ends, and then puts the terminal back.
 fn run_on_screen(path: Path?, edit state: State) -> ui.Ending {
   (ending, received) = terminal.full_screen(time_to_stop, screen => with ScreenIo = screen.io() {
-    ui.run(
-      edit state,
-      ui.Options { uses_alt: false },
-      (edit draft, edit provider) => with ui.View = edit provider {
-        view.show(edit draft.app)
-        if path is some(kept) { autosave(kept, edit draft) }
-      },
-    )
+    ui.run(edit state, (edit draft, edit provider) => with ui.View = edit provider {
+      view.show(edit draft.app)
+      if path is some(kept) { autosave(kept, edit draft) }
+    })
   }) catch e {
     fail Failure { message: "can't use the terminal: {e}" }
   }
