@@ -57,3 +57,12 @@ test "a file that someone else has made meanwhile is left alone, however often a
 
   expect Fs.files["new"] == "theirs"
 }
+
+test "a save that was refused gives no right to overwrite the same year from another window" {
+  var mine = YearFile.open("year").0, theirs = YearFile.open("year").0
+  theirs.save("year", "second")
+  expect mine.save("year", "third") fails ChangedElsewhere {}
+  theirs.save("year", "third")
+  expect mine.save("year", "first") fails ChangedElsewhere {}
+  expect Fs.files["year"] == "third"
+}
