@@ -66,3 +66,35 @@ test "a save that was refused gives no right to overwrite the same year from ano
   expect mine.save("year", "first") fails ChangedElsewhere {}
   expect Fs.files["year"] == "third"
 }
+
+// With so few versions, two windows often come to the same one.
+type Version = first | second | third
+type Save { is_left: Bool, version: Version }
+
+test "a window replaces just what it last read or saved itself" (saves: List<Save>) {
+  var windows = List.filled(2, YearFile.open("year").0), last_seen = List.filled(2, Version.first)
+  var on_disk = Version.first
+  for each in saves {
+    w = if each.is_left { 0 } else { 1 }
+    if on_disk == last_seen[w] or on_disk == each.version {
+      windows[w].save("year", each.version.name)
+      (on_disk, last_seen[w]) = (each.version, each.version)
+    } else {
+      expect windows[w].save("year", each.version.name) fails ChangedElsewhere {}
+    }
+
+    expect Fs.files["year"] == on_disk.name
+  }
+}
+
+test "a save that's known not to have gone through is no longer taken for this window's" {
+  var file = YearFile.open("year").0
+  Fs.free_bytes = 0
+  for version in ["second", "third"] {
+    expect file.save("year", version) fails io.Error { reason: :full, .. }
+  }
+
+  Fs.files["year"] = copy "second".bytes
+  Fs.free_bytes = 1 << 20
+  expect file.save("year", "third") fails ChangedElsewhere {}
+}
