@@ -51,3 +51,12 @@ test "deleting items one after another doesn't go on to their claim" {
   _ = at.press("d")
   expect at.state.books.year.claims.size == 5
 }
+
+test "an incident that's pasted with a zero-width space doesn't bear a second deductible" {
+  screen = after("nSign\t2026-09-16\tRiver flood\u{200b}\r" + "Sign\tbuilding\t3,000\r")
+  expect screen.contains("6 2026-09-16 Sign River flood") and screen.contains(" 3,000.00 2,700.00")
+}
+
+test "a category that's pasted with a soft hyphen doesn't escape its wear" {
+  expect after("a\tfix\u{ad}tures").contains("Wear on fixtures")
+}
