@@ -24,8 +24,8 @@
 ## Other rules
 - A file holds one policy for one year. A date of loss outside that year is refused, and so is a new
   first day that would leave a claim outside it.
-- Claims come from one incident if they name it alike, ignoring capitals and spacing. Categories are
-  matched the same way. The form says what a typed name matches.
+- Claims come from one incident if they name it alike, ignoring capitals, extra spaces and invisible
+  characters. Categories are matched the same way. The form says what a typed name matches.
 - If an incident's first claim is smaller than its deductible, its next claims bear the rest.
 - Amounts have no currency. Commas have to mark thousands, so 12,50 is refused. No amount, nor a
   year's losses together, can pass 999,999,999,999.99.

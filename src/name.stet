@@ -1,5 +1,5 @@
-// Names that people type. Categories and incidents are matched by name, so a stray capital or
-// space mustn't make a second incident, which would bear a second deductible.
+// Names that people type. Categories and incidents are matched by name, so a stray capital, space
+// or invisible character mustn't make a second incident, which would bear a second deductible.
 import unicode
 
 // Two names are the same if their keys are. The text is kept as it was typed, for showing.
@@ -22,6 +22,16 @@ pub Name is FromText {
 
     text = spaced.words().list().join(" ")
     if text.is_empty() { return none }
-    Name { key: unicode.name_key(text), text }
+    Name { key: key_for(text), text }
   }
+}
+
+// Invisible characters come with pasted text. They stay in the text, which some scripts need.
+fn key_for(text: Str) -> Text {
+  var visible = ""
+  for char in text.chars {
+    if not unicode.is_default_ignorable(char) { visible.push_char(char) }
+  }
+
+  unicode.name_key(visible.words().list().join(" "))
 }
