@@ -66,3 +66,20 @@ test "the figures that are shown add up to each change in payment" (
 
   expect of_year == found.year_payment.rise()
 }
+
+test "wear that rises as the loss falls is put down to the item's age" {
+  found = after_revising((edit shop) => {
+    (shop.claims[0].items[1].loss, shop.claims[0].items[1].age) = (1700, 7)
+  })
+
+  expect found.says(
+    "It now applies to Steel shelving (1,700.00 at 7 years), not Steel shelving (1,800.00 at 3 years)."
+  )
+}
+
+test "a claim that leaves its incident is told so, and not just that others use less" {
+  expect after_revising((edit shop) => shop.claims[4].incident = named("Damp")).says(
+    "The claim's incident is now Damp, not River flood. "
+      + "Earlier claims now use 0.00 of it, not 2,500.00 (claim 3: -1,425.00; claim 4: -1,075.00)."
+  )
+}
