@@ -1,4 +1,4 @@
-import ./model { SmallClaim, SmallTerm }
+import ./model { SmallClaim, SmallItem, SmallTerm }
 import ./samples { ceiling, named, term }
 import ./year { Year }
 
@@ -82,4 +82,56 @@ test "a claim that leaves its incident is told so, and not just that others use 
     "The claim's incident is now Damp, not River flood. "
       + "Earlier claims now use 0.00 of it, not 2,500.00 (claim 3: -1,425.00; claim 4: -1,075.00)."
   )
+}
+
+// The reasons that are given for one claim, in the order of its terms.
+fn Breakdown.reasons_for(self, number: Int) -> List<Text> {
+  var reasons = List<Text>(), is_in_claim = false
+  for line in @lines {
+    if line is :heading(text) { is_in_claim = text.starts_with("Claim {number}:") }
+    if is_in_claim and line is :reason(text) { reasons.push(text) }
+  }
+
+  reasons
+}
+
+// The two revisions come to the same total, with the same losses at other ages, or split otherwise.
+test "revisions that change a reduction differently are never given the same reason" (
+  stated: SmallTerm,
+  filed: SmallClaim,
+  first: SmallItem,
+  second: SmallItem,
+) {
+  before = books_of([stated], [filed])
+  one = books_of([stated], [SmallClaim { ..filed, items: [first, second] }])
+  var revised = one.year
+  edit items = revised.claims[0].items
+  if each(true, false) {
+    (items[0].age, items[1].age) = (items[1].age, items[0].age)
+  } else {
+    (items[0].loss, items[1].loss) = (items[0].loss + items[1].loss, 0)
+  }
+
+  other = Books.of(revised)
+  gap = (one.payment() - other.payment()).abs()
+
+  // Coinsurance is rounded for each item, which is too little to call a cause.
+  rounding: Money = if before.year.terms[0].rule is :coinsurance(_) { 0.01 } else { 0 }
+  if gap > rounding {
+    expect between(before, one).reasons_for(1) != between(before, other).reasons_for(1)
+  }
+}
+
+test "when only a claim's date or incident is revised, its first reason names the new one" (
+  policy: List<SmallTerm>,
+  others: List<SmallClaim>,
+  filed: SmallClaim,
+  elsewhere: SmallClaim,
+) {
+  before = books_of(policy, [filed] + others)
+  after = books_of(policy, [SmallClaim { ..elsewhere, items: filed.items }] + others)
+  moved = after.year.claim(1)
+  if between(before, after).reasons_for(1).first() is some(first) {
+    expect first.contains("now {moved.date}") or first.contains("now {moved.incident}")
+  }
 }

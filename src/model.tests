@@ -33,7 +33,7 @@ type Kind =
 
 pub type SmallTerm { kind: Kind, category: Category? }
 pub type SmallItem { category: Category, cents: Cents, age: Age }
-pub type SmallClaim { day: Day, incident: Incident, items: List<SmallItem> }
+pub data SmallClaim { day: Day, incident: Incident, items: List<SmallItem> }
 
 fn rule_of(kind: Kind) -> Rule {
   match kind {
