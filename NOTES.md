@@ -33,6 +33,8 @@
 - Editing or deleting a claim or an item opens the breakdown if another claim's payment changes.
   Otherwise a line says how many payments changed, and the breakdown is on screen 4.
 - The breakdown also lists a claim whose loss or reductions changed while its payment didn't.
+- The reason for a change in wear, or in a term per item, names the items that differ. If a claim's
+  new date or incident changes what it shares, the reason says so.
 - Deleting doesn't ask first, since it can be undone. Undo and the breakdown go back only as far as
   when the program was started.
 - A key with Alt is never taken for Esc and a shortcut. A terminal sends them alike, so a key that

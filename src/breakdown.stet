@@ -1,7 +1,9 @@
 // Puts the differences between two replays into words and figures.
 import ./changes { Change, Pair }
+import ./claims { Claim }
 import ./figures { Use }
 import ./money { Money }
+import ./terms { Allowance, Rule }
 import ./wording
 import ./year { Books }
 
@@ -100,6 +102,8 @@ fn reason(id: Int, before: Books, old_c: Size, after: Books, new_c: Size) -> Tex
   old_t = before.year.terms.find_where(term => term.id == id) else return "The term is new."
   new_t = after.year.terms.find_where(term => term.id == id) else return "The term was deleted."
   (was, now) = (before.settled[old_c].steps[old_t], after.settled[new_c].steps[new_t])
+  (old_claim, new_claim) = (before.settled[old_c].claim, after.settled[new_c].claim)
+  rule = now.term.rule
 
   var reasons = List<Text>()
   if was.term.rule != now.term.rule or was.term.category?.key != now.term.category?.key {
@@ -107,6 +111,15 @@ fn reason(id: Int, before: Books, old_c: Size, after: Books, new_c: Size) -> Tex
   }
 
   if was.used_before != now.used_before {
+    // The others may be as they were, and this claim have moved among them.
+    if old_claim.date != new_claim.date {
+      reasons.push("The claim's date is now {new_claim.date}, not {old_claim.date}.")
+    }
+
+    if rule.shared()?.per == :incident and old_claim.incident.key != new_claim.incident.key {
+      reasons.push("The claim's incident is now {new_claim.incident}, not {old_claim.incident}.")
+    }
+
     causes = changed_uses(
       figures.earlier_uses(before, old_c, old_t),
       figures.earlier_uses(after, new_c, new_t),
@@ -116,14 +129,18 @@ fn reason(id: Int, before: Books, old_c: Size, after: Books, new_c: Size) -> Tex
     )
   }
 
-  if was.reached.sum() != now.reached.sum() {
+  if goes_by_item(rule) {
+    old_items = items_reaching(rule, old_claim, was.reached)
+    new_items = items_reaching(rule, new_claim, now.reached)
+    if changed_items(old_items, new_items) is some(sentence) { reasons.push(sentence) }
+  } else if was.reached.sum() != now.reached.sum() {
     reasons.push(
       "{money.text(now.reached.sum())} now comes to it, not {money.text(was.reached.sum())}."
     )
   }
 
   if reasons.is_empty() {
-    "The same total comes to it, but the items' ages or amounts differ."
+    "The same total comes to it, but it's rounded for each item, and their amounts differ."
   } else {
     reasons.join(" ")
   }
@@ -133,4 +150,45 @@ fn reason(id: Int, before: Books, old_c: Size, after: Books, new_c: Size) -> Tex
 fn changed_uses(before: [Use], after: [Use]) -> Text {
   rises = figures.rises_in_use(before, after)
   rises.map((number, rise) => "claim {number}: {money.signed_text(rise)}").join("; ")
+}
+
+// Whether the total that comes to a term is too little to tell what it removes.
+fn goes_by_item(rule: Rule) -> Bool {
+  rule is :wear(_)
+    | :deductible(Allowance { per: :item, .. })
+    | :ceiling(Allowance { per: :item, .. })
+}
+
+// Each item that comes to such a term, with all that the term goes by.
+fn items_reaching(rule: Rule, filed: Claim, reached: [Money]) -> List<Text> {
+  var described = List<Text>()
+  for i, item in filed.items {
+    if reached[i] == 0 { continue }
+    age = if rule is :wear(_) { " at {Int(item.age).with_noun("year", "years")}" } else { "" }
+    described.push("{item.name} ({money.text(reached[i])}{age})")
+  }
+
+  described
+}
+
+fn changed_items(before: [Text], after: [Text]) -> Text? {
+  (gained, lost) = (without(after, before).join(" and "), without(before, after).join(" or "))
+  match (gained.is_empty(), lost.is_empty()) {
+    (true, true) => none
+    (false, true) => "It now applies to {gained}."
+    (true, false) => "It no longer applies to {lost}."
+    (false, false) => "It now applies to {gained}, not {lost}."
+  }
+}
+
+// Two items can be just alike, so each of `others` takes out only one.
+fn without(all: [Text], others: [Text]) -> List<Text> {
+  var unmatched = Map<Text, Int>(), rest = List<Text>()
+  for each in others { unmatched.increment(each) }
+  for each in all {
+    edit count = unmatched.get_or_insert(each, 0)
+    if count > 0 { count -= 1 } else { rest.push(each) }
+  }
+
+  rest
 }

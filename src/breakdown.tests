@@ -35,8 +35,27 @@ test "a change to the terms is given as the reason" {
 expect after_revising((edit shop) => shop.claims.truncate(4))
   .says("Claim 5: Mould in the maps (deleted)")
 
-expect after_revising((edit shop) => shop.claims[0].items[1].age = 4)
-  .says("The same total comes to it, but the items' ages or amounts differ.")
+expect after_revising((edit shop) => shop.claims[0].items[1].age = 4).says(
+  "It now applies to Steel shelving (1,800.00 at 4 years), not Steel shelving (1,800.00 at 3 years)."
+)
+
+test "an item that's added or deleted is named, even if another is just like it" {
+  expect after_revising((edit shop) => shop.claims[0].items.push(shop.claims[0].items[1]))
+    .says("It now applies to Steel shelving (1,800.00 at 3 years).")
+  expect after_revising((edit shop) => shop.claims[0].items.truncate(1))
+    .says("It no longer applies to Steel shelving (1,800.00 at 3 years).")
+}
+
+test "a cent that's moved from one item to another can change how coinsurance is rounded" {
+  found = after_revising((edit shop) => {
+    shop.claims[4].items[0].loss -= 0.01
+    shop.claims[4].items[1].loss += 0.01
+  })
+
+  expect found.says(
+    "The same total comes to it, but it's rounded for each item, and their amounts differ."
+  )
+}
 
 expect after_revising((edit shop) => shop.claims[0].title = named("Damp")).lines.is_empty()
 
