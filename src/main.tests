@@ -1,4 +1,5 @@
 // These tests run the real main on a fake terminal. Time is simulated, so waiting takes no time.
+import sim
 import sockets { FakeSignals }
 import system { FakeDisk, FakeEnv, FakeLog, FakeStdin, FakeStdout }
 import tasks
@@ -173,4 +174,22 @@ test "Esc by itself closes a form" {
   Stdin.after(2s, "\x1b")
   Stdin.after(3s, "q")
   expect main() == 0 and saved_year() == year.example().year
+}
+
+test "a revision that can't be drawn is taken back, and never gets into the file" {
+  sim.allow_panics(1)
+  open_shop()
+  Stdin.after(1s, "3d")
+  Stdin.after(2s, "q")
+  var state = load("shop.json")
+  _ = terminal.full_screen(time_to_stop, screen => with ScreenIo = screen.io() {
+    ui.run(edit state, (edit draft, edit provider) => with ui.View = edit provider {
+      if draft.app.books.year.terms.size == 6 { panic("a bug in a screen") }
+      view.show(edit draft.app)
+      autosave("shop.json", edit draft)
+    })
+  })
+
+  finish("shop.json", edit state)
+  expect state.app.books.year.terms.size == 7 and saved_year().terms.size == 7
 }
