@@ -87,3 +87,21 @@ test "with no faults, both deletions are shown and saved" with scenarios {
     expect code == 0 and deletions_shown(output) == 2 and read_file("shop.json") == shop_without(2)
   })
 }
+
+test "whenever a panic comes, the file never has a revision that the screen took back"
+    with scenarios {
+  scenarios.run(main.main, autostart: false, () => {
+    write_file("shop.json", shop_without(0))
+    (code, output) = simulate(only: [:task_panic], () => {
+      window = start_command("shop.json", has_terminal: true)
+      for keys in ["3", "d", "q"] {
+        window.type_text(keys)
+        _ = tasks.sleep(1m)
+      }
+
+      (window.wait_for_exit(10m), window.terminal_output().replace("\r\n", "\n"))
+    })
+
+    expect code == 0 and read_file("shop.json") == shop_without(deletions_shown(output))
+  })
+}
