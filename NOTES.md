@@ -43,6 +43,6 @@
   and the program exits with 1.
 - If a save fails, or something else has changed the file, the screen says so and the save is tried
   every five seconds. If it still fails at the end, the year is printed and the exit code is 1.
-- If a bug stops a key from being handled, what that key did is undone and the last row says so. The
-  file may already have that revision, and then later saves are refused as if something else had
-  changed it.
+- If a bug stops a key from being handled, what that key did is undone, isn't saved, and the last row
+  says so. If a bug stops a save, that's tried again in five seconds. A revision before then may be
+  refused as if something else had changed the file.

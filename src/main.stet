@@ -32,6 +32,9 @@ type Failure { message: LogLine }
 // `tried` is how many revisions there had been when a save was last tried.
 type State { app: App, file: YearFile?, tried: Size = 0 }
 
+// Whether the file may lack a revision.
+fn State.is_behind(self) -> Bool { @tried < @app.history.log.size or @app.unsaved is not none }
+
 fn load(path: Path) -> State {
   (file, contents) = YearFile.open(path) catch e {
     fail Failure { message: "can't read the year: {e}" }
@@ -74,10 +77,13 @@ fn save(path: Path, edit state: State) {
   state.app.unsaved = none
 }
 
-// Saves after each revision, and keeps trying if that fails.
+// Saves after each revision, and keeps trying if that fails. A panic takes back the whole event
+// that it's in, but not a save, so the save waits for a timer's event of its own.
 fn autosave(path: Path, edit state: State) {
-  is_due_again = state.app.unsaved is not none and ui.every("save", time_between_tries)
-  if state.tried < state.app.history.log.size or is_due_again { save(path, edit state) }
+  count = state.app.history.log.size
+  is_due = state.tried < count and ui.after("save {count}", 1ms)
+  is_due_again = state.is_behind() and ui.every("save", time_between_tries)
+  if is_due or is_due_again { save(path, edit state) }
 }
 
 // Takes over the terminal, runs the view until it ends, and then puts the terminal back.
@@ -116,9 +122,7 @@ fn finish(path: Path?, edit state: State) {
   claim if fails { Console.print called }
 
   kept = path else return
-  if state.tried < state.app.history.log.size or state.app.unsaved is not none {
-    save(kept, edit state)
-  }
+  if state.is_behind() { save(kept, edit state) }
 
   if state.app.unsaved is some(reason) {
     Console.print(state.app.books.year.to_json())
