@@ -10,6 +10,12 @@
   the one that was entered first. A policy might go by the date of filing.
 - **Which items bear a deductible?** It matters when a ceiling for a category comes after it. Here
   it's spread over the items in proportion to what's left of each, and so is what a ceiling removes.
+- **Should punctuation count in a name?** Here it does, so "St Jude's" and "St Jude’s", or "Break-in"
+  and "Break in", are two incidents and bear two deductibles. So are "İzmir" and "izmir". The only
+  warning is the form's "No other claim has this incident." Ignoring punctuation would join those,
+  and also "Unit 1-12" and "Unit 11-2".
+- **Can an incident's claims fall in two policy years?** Here each year's file takes the deductible
+  afresh. A policy might put them all in the year in which the incident began.
 
 ## Rules that must always hold
 1. My payment and the named reductions add up to the loss I claimed, to the cent.
@@ -42,7 +48,8 @@
 - A new file is first written at the first revision. A file that isn't a valid year is left alone,
   and the program exits with 1.
 - If a save fails, or something else has changed the file, the screen says so and the save is tried
-  every five seconds. If it still fails at the end, the year is printed and the exit code is 1.
+  every five seconds. If it still fails at the end, the year is printed and the exit code is 1,
+  unless a signal ended the program.
 - If a bug stops a key from being handled, what that key did is undone, isn't saved, and the last row
   says so. If a bug stops a save, that's tried again in five seconds. A revision before then may be
   refused as if something else had changed the file.

@@ -102,7 +102,7 @@ These stop at the amounts. Putting each in the right sentence or column is only 
   with the old and new amount of each.
 
 These stop at two given years. That the right two are compared is only tested, as are the headings,
-labels and reasons.
+labels and reasons, and that each line is under its own claim.
 
 **What was entered** (src/form.stet, year_file.stet and main.stet)
 
@@ -110,8 +110,9 @@ labels and reasons.
 - The only code that writes a file is the year's save. A save that fails is never marked as done.
 - The last try to save ends with the year marked as saved, or else prints something.
 
-What a form does to its own claim or term is only tested. So are that a save is tried after each
-revision, what it writes or prints, the exit code, and leaving someone else's changes alone.
+What a form does to its own claim or term is only tested, as is that it adds no other and keeps the
+terms in order. So are that a save is tried after each revision, what it writes or prints, the exit
+code, and leaving someone else's changes alone.
 
 ## What's only tested
 
@@ -121,6 +122,7 @@ Besides what's named above:
   on any amounts and percentages up to the limits.
 - Which spellings name the same incident or category, and reading and writing amounts and files.
 - The screens and the wording. The list of steps and a term's rows are checked on generated years.
+- That a reason in the breakdown tells its cause, on generated revisions.
 - Revising, deleting, undo and redo, against a plain list of years.
 - Saving through a kill, a power cut, a panic or a failing disk, and with two windows on one file.
 
