@@ -46,3 +46,30 @@ test "two terms that are alike are counted apart" {
 
 expect payments([term(1, ceiling(0, :year))], three_floods_and_a_theft()) == [0, 0, 0, 0]
 expect payments([term(1, :exclusion)], []).is_empty()
+
+// What's paid for two claims that name these incidents, under a deductible per incident.
+fn paid_for(first: Str, second: Str) -> List<Money> {
+  payments(
+    [term(1, deductible(2500, :incident))],
+    [
+      claim_for(1, first, [item("stock", 4000)], "2026-06-01"),
+      claim_for(2, second, [item("stock", 3000)], "2026-06-02"),
+    ],
+  )
+}
+
+test "punctuation doesn't make a second incident" {
+  (first, second) = each(
+    ("St Jude's storm", "St Jude’s storm"),
+    ("St Jude's storm", "St. Jude’s storm"),
+    ("St Jude's storm", "st judes storm"),
+    ("Break-in", "Break in"),
+    ("Break-in", "Break–in"),
+  )
+  expect paid_for(first, second) == [1500, 3000]
+}
+
+test "names whose words differ are still two incidents, and so are two that have none" {
+  (first, second) = each(("Unit 1-12", "Unit 11-2"), ("Break-in", "Breakin"), ("-", "..."))
+  expect paid_for(first, second) == [1500, 500]
+}

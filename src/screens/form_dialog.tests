@@ -1,4 +1,5 @@
-import ../desk { Desk, after, clear, down, escape }
+import ../desk { Desk, after, clear, down, escape, right }
+import ../samples { day }
 
 const next_name = "\x0e"
 
@@ -59,4 +60,14 @@ test "an incident that's pasted with a zero-width space doesn't bear a second de
 
 test "a category that's pasted with a soft hyphen doesn't escape its wear" {
   expect after("a\tfix\u{ad}tures").contains("Wear on fixtures")
+}
+
+test "a category without its hyphen doesn't escape its exclusion, and stays as it was typed" {
+  var at = Desk.new(year.blank(day("2026-06-01")))
+  _ = at.press("3n" + right.repeat(4) + "\tsecond-hand stock\r")
+  screen = at.press("1nLeak\t2026-06-01\tLeak\r" + "Atlases\tSecond hand stock\t900\r")
+  expect screen.contains("Atlases Second hand stock 0 900.00 0.00")
+  expect ["second-hand stock", "Second hand stock"].all(
+    typed => at.state.books.year.to_json().contains(typed)
+  )
 }
