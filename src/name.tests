@@ -1,3 +1,4 @@
+import sim
 import unicode
 
 fn key_of(typed: Str) -> Text? { Name.read(typed)?.key }
@@ -30,4 +31,63 @@ test "no invisible character makes another name, wherever it is" {
     expected = if hidden.is_unsafe_to_print() { none } else { key_of("Café flood") }
     expect key_of("{before}{hidden}{after}") == expected
   }
+}
+
+// With so few words, two names often have the same ones, or the same letters divided otherwise.
+table Word | text: Str {
+  a        | "a"
+  b        | "b"
+  ab       | "ab"
+  one      | "1"
+  eleven   | "11"
+}
+
+const apostrophes: List<Text> = ["", "'", "’", "‘", "ʼ"]
+const gaps: List<Text> = [" ", "-", "‐", "‑", "–", "—", "−", ".", ",", ". ", " - ", ",\u{200b}-"]
+
+// The words with some gap after each, and apostrophes and capitals here and there.
+fn punctuated(words: [Word]) -> Text {
+  var typed: Text = sim.one_of(["", "'", "- "])
+  for word in words {
+    for char in word.text.chars {
+      typed.add(if Sim.below(2) == 0 { "{char}" } else { unicode.upper("{char}") })
+      typed.add(sim.one_of(apostrophes))
+    }
+
+    typed.add(sim.one_of(gaps))
+  }
+
+  typed
+}
+
+test "two names match just when they have the same words, however they're punctuated" (
+  first: Word,
+  ours: List<Word>,
+  theirs: List<Word>,
+) {
+  (one, other) = ([first] + ours, [first] + theirs)
+  expect key_of(punctuated(one)) == one.map(word => word.text).join(" ")
+  expect (key_of(punctuated(one)) == key_of(punctuated(other))) == (one == other)
+}
+
+test "a mark is ignored if it's an apostrophe, a space if it's a dash or a stop, and else counts" {
+  dashes = unicode.property_ranges("Dash") else panic("that's a property")
+  for code in 0..=0x10ffff {
+    mark = Char.of(u32(code)) else continue
+    if not unicode.is_punctuation_or_symbol(mark) { continue }
+    is_gap = mark is '.' | ',' or dashes.chunks(2).any(range => range[0] <= code <= range[1])
+    expect (key_of("a{mark}b") == key_of("a b")) == is_gap
+    expect (key_of("a{mark}b") == key_of("ab")) == apostrophes.has("{mark}")
+  }
+}
+
+test "a name that's all punctuation is matched by that, without its invisible characters" {
+  expect key_of(each("- '", " -  '", "-\u{200b} '")) == "- '"
+  expect key_of(each("-", "–", "'", "’", ".", "..")) != key_of("...")
+  expect key_of("'") != key_of("’") and key_of("-") != key_of("–")
+}
+
+test "a name is shown with its punctuation" (first: Word, rest: List<Word>) {
+  typed = punctuated([first] + rest)
+  expect Name.read(typed)?.text == typed.words().list().join(" ")
 }
