@@ -10,10 +10,6 @@
   the one that was entered first. A policy might go by the date of filing.
 - **Which items bear a deductible?** It matters when a ceiling for a category comes after it. Here
   it's spread over the items in proportion to what's left of each, and so is what a ceiling removes.
-- **Should punctuation count in a name?** Here it does, so "St Jude's" and "St Jude’s", or "Break-in"
-  and "Break in", are two incidents and bear two deductibles. So are "İzmir" and "izmir". The only
-  warning is the form's "No other claim has this incident." Ignoring punctuation would join those,
-  and also "Unit 1-12" and "Unit 11-2".
 - **Can an incident's claims fall in two policy years?** Here each year's file takes the deductible
   afresh. A policy might put them all in the year in which the incident began.
 
@@ -30,8 +26,9 @@
 ## Other rules
 - A file holds one policy for one year. A date of loss outside that year is refused, and so is a new
   first day that would leave a claim outside it.
-- Claims come from one incident if they name it alike, ignoring capitals, extra spaces and invisible
-  characters. Categories are matched the same way. The form says what a typed name matches.
+- An apostrophe in a name is ', ‘, ’ or ʼ. A dash is any that Unicode calls one, including a minus
+  sign. A full stop is . and a comma is , so … and 。 count as spelling. The form says what a typed
+  name matches.
 - If an incident's first claim is smaller than its deductible, its next claims bear the rest.
 - Amounts have no currency. Commas have to mark thousands, so 12,50 is refused. No amount, nor a
   year's losses together, can pass 999,999,999,999.99.

@@ -51,8 +51,19 @@ A term applies to one category of items, or to all, and works on what the terms 
   shortchange most, and on a tie to the first.
 - **Coinsurance** removes a percentage, and an **exclusion** everything.
 
-A percentage is worked out for each item, and a fraction of a cent is never removed. NOTES.md has the
-open questions and the smaller rules.
+A percentage is worked out for each item, and a fraction of a cent is never removed.
+
+## Incidents and categories
+
+Claims come from one incident if they name it alike, and categories are matched the same way.
+Capitals, extra spaces, invisible characters and apostrophes are ignored, and hyphens, dashes, full
+stops and commas count as spaces. So "St. Jude’s storm" is "st judes storm". A name that has nothing
+but those marks is matched by them. Names are shown and saved as they were typed.
+
+**Any other difference in spelling still makes another name.** "Breakin" isn't "Break-in", and bears
+its own deductible.
+
+NOTES.md has the smaller rules.
 
 ## What's proved
 

@@ -106,7 +106,8 @@ fn reason(id: Int, before: Books, old_c: Size, after: Books, new_c: Size) -> Tex
   rule = now.term.rule
 
   var reasons = List<Text>()
-  if was.term.rule != now.term.rule or was.term.category?.key != now.term.category?.key {
+  if was.term.rule != now.term.rule
+      or was.term.category?.match_key() != now.term.category?.match_key() {
     reasons.push("The term used to be: {wording.statement(was.term)}")
   }
 
@@ -116,7 +117,8 @@ fn reason(id: Int, before: Books, old_c: Size, after: Books, new_c: Size) -> Tex
       reasons.push("The claim's date is now {new_claim.date}, not {old_claim.date}.")
     }
 
-    if rule.shared()?.per == :incident and old_claim.incident.key != new_claim.incident.key {
+    if rule.shared()?.per == :incident
+        and old_claim.incident.match_key() != new_claim.incident.match_key() {
       reasons.push("The claim's incident is now {new_claim.incident}, not {old_claim.incident}.")
     }
 

@@ -33,7 +33,7 @@ pub fn room(books: Books, c: Size, t: Size) -> Room? {
   require c < books.settled.size and t < books.year.terms.size
 
   spec term = books.year.terms[t]
-  spec incident = books.settled[c].claim.incident.key
+  spec incident = books.settled[c].claim.incident.match_key()
   claim (result is none) == (term.rule.shared() is none)
   claim if result is some(left) and term.rule is :deductible(allowance) | :ceiling(allowance) {
     left.before == allowance.amount - replay.used_in(books.settled[..c], term, t, incident)
@@ -66,7 +66,7 @@ pub fn earlier_uses(books: Books, c: Size, t: Size) -> List<Use> {
   // Each is an earlier claim that shares the term, and is named once, with what it used.
   claim result.all_distinct(use => use.number)
   spec term = books.year.terms[t]
-  spec incident = books.settled[c].claim.incident.key
+  spec incident = books.settled[c].claim.incident.match_key()
   claim every use in result { use.is_among(books.settled[..c], term, t, incident) }
 
   var uses = List<Use>()

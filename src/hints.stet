@@ -16,7 +16,7 @@ pub fn known_names(year: Year, field: Field) -> List<Name> {
 
   var seen = Set<Text>(), names = List<Name>()
   for each in all {
-    if seen.add(each.key) { names.push(each) }
+    if seen.add(each.match_key()) { names.push(each) }
   }
 
   names
@@ -25,8 +25,8 @@ pub fn known_names(year: Year, field: Field) -> List<Name> {
 // The known name that comes after the typed one, or else the first.
 pub fn next_name(year: Year, field: Field, typed: Str) -> Text? {
   names = known_names(year, field)
-  key = Name.read(typed)?.key
-  after = if names.find_where(each => each.key == key) is some(at) {
+  key = Name.read(typed)?.match_key()
+  after = if names.find_where(each => each.match_key() == key) is some(at) {
     names.get(at + 1)
   } else {
     none
@@ -43,18 +43,22 @@ pub fn hint(year: Year, open: Form, field: Field) -> Text? {
   }
 
   if field == :applies_to {
-    count = year.claims.sum(filed => filed.items.count(item => item.category.key == typed.key))
+    count = year.claims.sum(
+      filed => filed.items.count(item => item.category.match_key() == typed.match_key())
+    )
     return "The year has {count.with_noun("item", "items")} in this category."
   }
 
   if field == :category {
-    titles =
-      year.terms.filter(term => term.category?.key == typed.key).map(term => wording.title(term))
+    titles = year.terms
+      .filter(term => term.category?.match_key() == typed.match_key())
+      .map(term => wording.title(term))
     return if titles.is_empty() { "No term names this category." } else { titles.join(", ") }
   }
 
   others = year.claims.filter(
-    filed => filed.incident.key == typed.key and open.subject != :claim(filed.number)
+    filed => filed.incident.match_key() == typed.match_key()
+      and open.subject != :claim(filed.number)
   )
   if others.is_empty() { return "No other claim has this incident." }
   "The same incident as {others.map(filed => "claim {filed.number}").join(", ")}."

@@ -1,9 +1,16 @@
-// Names that people type. Categories and incidents are matched by name, so a stray capital, space
-// or invisible character mustn't make a second incident, which would bear a second deductible.
+// Names that people type. Categories and incidents are matched by name, so a stray capital, space,
+// apostrophe, hyphen or invisible character mustn't make a second incident, which would bear a
+// second deductible.
 import unicode
 
-// Two names are the same if their keys are. The text is kept as it was typed, for showing.
-pub type Name { pub readonly text: Text, pub readonly key: Text }
+// The text is kept as it was typed, for showing and saving. `key` still has its punctuation, and
+// `words` is what's left without that, if it has both.
+pub type Name { pub readonly text: Text, key: Text, words: Text? }
+
+// Two names are the same if this is.
+pub fn Name.match_key(self) -> Str {
+  if @words is some(words) { words } else { @key }
+}
 
 pub Name is Shown {
   fn text(self) -> Text { @text }
@@ -22,7 +29,8 @@ pub Name is FromText {
 
     text = spaced.words().list().join(" ")
     if text.is_empty() { return none }
-    Name { key: key_for(text), text }
+    key = key_for(text)
+    Name { words: without_punctuation(key), key, text }
   }
 }
 
@@ -34,4 +42,20 @@ fn key_for(text: Str) -> Text {
   }
 
   unicode.name_key(visible.words().list().join(" "))
+}
+
+// A dash or a stop leaves a space, so that Unit 1-12 isn't taken for Unit 11-2.
+fn without_punctuation(key: Str) -> Text? {
+  var rest = ""
+  for char in key.chars {
+    if char is '\'' | '‘' | '’' | 'ʼ' { continue }
+    rest.push_char(if char is '.' | ',' or is_dash(char) { ' ' } else { char })
+  }
+
+  if rest == key or rest.is_blank() { none } else { key_for(rest) }
+}
+
+// Unicode files the minus signs and the swung dash apart from its other dashes.
+fn is_dash(char: Char) -> Bool {
+  unicode.category(char) == :dash_punctuation or char is '−' | '⁻' | '₋' | '⁓'
 }

@@ -1,7 +1,7 @@
 import sim
 import unicode
 
-fn key_of(typed: Str) -> Text? { Name.read(typed)?.key }
+fn key_of(typed: Str) -> Text? { Name.read(typed)?.match_key() }
 
 test "case, spacing and how an accent was typed don't make another name" {
   expect key_of(each("café flood", " CAFÉ  Flood ", "cafe\u{301}\u{a0}flood")) == "café flood"

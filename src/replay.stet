@@ -95,7 +95,7 @@ pub fn replay(terms: [Term], claims: [Claim]) -> List<Settlement> {
 // Whether two claims draw on the same deductible or ceiling of this term.
 pub fn share(term: Term, one: Claim, other: Claim) -> Bool {
   allowance = term.rule.shared() else return false
-  allowance.per == :year or one.incident.key == other.incident.key
+  allowance.per == :year or one.incident.match_key() == other.incident.match_key()
 }
 
 // How much the earlier claims have used up, of what `filed` can draw on under the term at position
@@ -105,7 +105,7 @@ fn used_up(earlier: [Settlement], term: Term, t: Size, filed: Claim) -> Money {
     t < settled.steps.size and settled.steps[t].term == term
   }
 
-  claim result == used_in(earlier, term, t, filed.incident.key)
+  claim result == used_in(earlier, term, t, filed.incident.match_key())
 
   if term.rule.shared() is none { return 0 }
   earlier.sum(settled => if share(term, settled.claim, filed) {
@@ -127,7 +127,8 @@ pub spec fn is_in_sequence(year: [Settlement], terms: [Term]) -> Bool {
   every c in 0..year.size {
     follows(year[c], terms)
       and (every t in 0..terms.size {
-        year[c].steps[t].used_before == used_in(year[..c], terms[t], t, year[c].claim.incident.key)
+        year[c].steps[t].used_before
+            == used_in(year[..c], terms[t], t, year[c].claim.incident.match_key())
           and terms[t].rule.has_room_for(year[c].steps[t].used_before)
       })
       and year[c]
@@ -138,7 +139,7 @@ pub spec fn is_in_sequence(year: [Settlement], terms: [Term]) -> Bool {
 // The three totals below are over the claims of one incident, or over all if the allowance is
 // yearly.
 spec fn counts(settled: Settlement, allowance: Allowance, incident: Str) -> Bool {
-  allowance.per == :year or settled.claim.incident.key == incident
+  allowance.per == :year or settled.claim.incident.match_key() == incident
 }
 
 // What was finally paid for the items that the term applies to.
@@ -200,7 +201,7 @@ pub spec fn used_in(year: [Settlement], term: Term, t: Int, incident: Str) -> Mo
 
 proof fn one_more(year: [Settlement], next: Settlement, term: Term, t: Int, incident: Str) {
   require 0 <= t < next.steps.size and next.steps[t].term == term
-  require next.steps[t].used_before == used_in(year, term, t, next.claim.incident.key)
+  require next.steps[t].used_before == used_in(year, term, t, next.claim.incident.match_key())
   require next.steps[t].keeps_its_term(next.claim.items, next.paid)
   require is_kept(year, term, t, incident)
   claim is_kept(year + [next], term, t, incident)

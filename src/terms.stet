@@ -20,10 +20,10 @@ pub type Rule =
 pub data Term { id: Int, name: Name? = none, category: Name? = none, rule: Rule }
 
 pub fn Term.applies_to(self, item: Item) -> Bool {
-  claim result == (@category is none or @category?.key == item.category.key)
+  claim result == (@category is none or @category?.match_key() == item.category.match_key())
 
   category = @category else return true
-  category.key == item.category.key
+  category.match_key() == item.category.match_key()
 }
 
 pub fn Wear.at_age(self, age: u16) -> Percent { min(@yearly * age, @at_most) }

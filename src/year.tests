@@ -80,3 +80,11 @@ test "so does one with any amounts and percentages" (
   year = Books.of(model.wide_year(policy, filed)).year
   expect Books.from_json(year.to_json()).year == year
 }
+
+test "a saved year's names are matched without their punctuation, and saved again with it" {
+  saved = flooded_shop.replace(`14", "incident": "River flood`, `14", "incident": "River-flood.`)
+  books = Books.from_json(saved)
+  expect books.settled.map(settled => settled.paid)
+    == example().settled.map(settled => settled.paid)
+  expect books.year.to_json().contains(`"River-flood."`)
+}
