@@ -1,5 +1,5 @@
 import ./money { Money }
-import ./samples { claim_for, day, deductible, item, term }
+import ./samples { ceiling, claim_for, day, deductible, item, term }
 
 fn shop() -> App { App.new(year.example()) }
 
@@ -199,4 +199,76 @@ test "revisions, undos and their breakdowns agree with a plain list of years" (a
     state.compare(span)
     expect state.lists_changes_since(shown[shown.size - 1 - span])
   }
+}
+
+// A flood at the year's end, which is claim 1, under a deductible and then a yearly ceiling.
+fn flooded_in_december() -> App {
+  var flooded = year.blank(day("2026-06-01")).year
+  flooded.put_term(term(1, deductible(2500, :incident)))
+  flooded.put_term(term(2, ceiling(4000, :year)))
+  flooded.put_claim(claim_for(1, "River flood", [item("stock", 4000)], "2026-12-30"))
+  App.new(Books.of(flooded))
+}
+
+fn App.add_claim(edit self, date: Str, incident: Str) {
+  @fill_in(form.for_new_claim(@books.year), [
+    (:title, "Mould"),
+    (:date, date),
+    (:incident, incident),
+  ])
+}
+
+// The same with claim 2, for the mould that came in January.
+fn with_late_mould() -> App {
+  var state = flooded_in_december()
+  state.add_claim("2027-01-05", "River flood")
+  expect state.numbers() == [1, 2]
+  state.fill_in(form.for_new_item(state.books.year.claim(2)), [
+    (:item, "Maps"),
+    (:category, "stock"),
+    (:loss, "3000"),
+  ])
+  state
+}
+
+test "a claim after the year's end shares its incident's deductible and the year's ceiling" {
+  books = with_late_mould().books
+  expect books.settled.map(settled => settled.payment()) == [1500, 2500]
+  expect books.settled[1].steps.map(step => step.removed()) == [0, 500]
+  expect Books.from_json(books.year.to_json()).settled == books.settled
+}
+
+test "a late claim for another incident is refused, and so is one before the first day" {
+  (date, incident) = each(("2027-01-05", "Theft"), ("2025-12-31", "River flood"))
+  var state = with_late_mould()
+  state.add_claim(date, incident)
+  expect state.numbers() == [1, 2] and state.form_error.starts_with("Date of loss:")
+}
+
+test "no revision leaves a late claim without a claim for its incident in the year" {
+  var state = with_late_mould()
+  state.add_claim("2026-03-01", "Theft")
+  state.form = none
+  state.undo()
+  (before, history) = (state.books.year, state.history)
+  state.select_claim(0)
+  match each(0..4) {
+    0 => state.delete_claim()
+    1 => state.fill_in(form.for_claim(before.claim(1)), [(:incident, "Burst pipe")])
+    2 => state.fill_in(form.for_claim(before.claim(1)), [(:date, "2027-01-02")])
+    else => state.fill_in(form.for_policy(before), [(:start, "2025-12-01")])
+  }
+
+  expect state.books.year == before and state.history == history and state.screen == :claims
+  said = if state.form is none { state.notice } else { state.form_error }
+  is_moved = state.form?.typed(:date) == "2027-01-02" or state.form?.subject == :policy
+  expect said.contains(if is_moved { "Claim 1's date" } else { "Claim 2's date, 2027-01-05" })
+}
+
+test "once the late claim is deleted, the one before it can be" {
+  var state = with_late_mould()
+  state.delete_claim()
+  expect state.numbers() == [1]
+  state.delete_claim()
+  expect state.numbers().is_empty()
 }

@@ -4,6 +4,7 @@ import sockets { FakeSignals }
 import system { FakeDisk, FakeEnv, FakeLog, FakeStdin, FakeStdout }
 import tasks
 import unix { FakeTerminal }
+import ./samples { claim_for, day }
 
 with Env = FakeEnv.new(),
   Fs, Disk = FakeDisk.new(),
@@ -192,4 +193,27 @@ test "a revision that can't be drawn is taken back, and never gets into the file
 
   finish("shop.json", edit state)
   expect state.app.books.year.terms.size == 7 and saved_year().terms.size == 7
+}
+
+// Puts a year from 2026-01-01 in the file, with a claim for River flood on each of these days.
+fn open_floods(dates: [(Int, Str)]) -> List<u8> {
+  open_shop()
+  var floods = year.blank(day("2026-06-01")).year
+  for (number, date) in dates { floods.put_claim(claim_for(number, "River flood", [], date)) }
+  Fs.files["shop.json"] = floods.to_json().into_bytes()
+  Fs.files["shop.json"]
+}
+
+test "a deletion that would leave a late claim by itself is refused, and the file stays" {
+  saved = open_floods([(1, "2026-12-30"), (2, "2027-01-05")])
+  Stdin.after(1s, "d")
+  Stdin.after(2s, "q")
+  expect main() == 0 and Fs.files["shop.json"] == saved
+  expect Stdout.out.contains("Claim 2's date")
+}
+
+test "a file that has only a late claim is left alone" {
+  saved = open_floods([(2, "2027-01-05")])
+  expect main() == 1 and Fs.files["shop.json"] == saved
+  expect Log.lines.any(line => line.contains("Claim 2's date"))
 }
