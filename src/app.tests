@@ -272,3 +272,106 @@ test "once the late claim is deleted, the one before it can be" {
   state.delete_claim()
   expect state.numbers().is_empty()
 }
+
+// These days are at and around the ends of the years below, and sort as their texts do.
+table When | text: Str {
+  eve      | "2025-12-31"
+  new_year | "2026-01-01"
+  june     | "2026-06-15"
+  december | "2026-12-31"
+  january  | "2027-01-01"
+  far      | "9999-12-31"
+}
+
+table Span | first: Str   | last: Str {
+  early    | "2025-06-16" | "2026-06-15"
+  calendar | "2026-01-01" | "2026-12-31"
+  late     | "2026-06-15" | "2027-06-14"
+}
+
+table Incident | text: Str     | is_flood: Bool {
+  flood        | "River flood" | true
+  hyphenated   | "river-flood" | true
+  theft        | "Theft"       | false
+}
+
+type Dated { number: Int, when: When, incident: Incident }
+type Move = add(When, Incident) | revise(u8, When, Incident) | delete(u8) | restart(Span)
+type Moves = List<Move> where it.size <= 24
+
+// The numbers of the claims that a year with those days mustn't have.
+fn strays(filed: [Dated], span: Span) -> List<Int> {
+  within = filed.filter(each => span.first <= each.when.text <= span.last)
+  filed
+    .filter(each => {
+      each.when.text < span.first
+        or not within.any(other => other.incident.is_flood == each.incident.is_flood)
+    })
+    .map(each => each.number)
+}
+
+// Makes the move in the interface, and by hand on a plain list of claims.
+fn App.make(edit self, move: Move, edit filed: List<Dated>, edit span: Span) {
+  if move is :revise(pick, _, _) | :delete(pick) {
+    if filed.is_empty() { return }
+    @select_claim(pick % filed.size)
+    filed.retain(each => each.number != @numbers()[@claim_row])
+  }
+
+  match move {
+    :add(when, incident) => {
+      number = @books.year.last_claim_number + 1
+      filed.push(Dated { number, when, incident })
+      @add_claim(when.text, incident.text)
+      if @numbers().has(number) {
+        @fill_in(form.for_new_item(@books.year.claim(number)), [
+          (:item, "Maps"),
+          (:category, "stock"),
+          (:loss, "3000"),
+        ])
+      }
+    }
+    :revise(_, when, incident) => {
+      selected = @books.year.claims[@claim_row]
+      filed.push(Dated { number: selected.number, when, incident })
+      @fill_in(form.for_claim(selected), [(:date, when.text), (:incident, incident.text)])
+    }
+    :delete(_) => @delete_claim()
+    :restart(other) => {
+      span = other
+      @fill_in(form.for_policy(@books.year), [(:start, span.first)])
+    }
+  }
+}
+
+test "a revision is refused just when it leaves a stray claim, and each incident pays one deductible" (
+  moves: Moves,
+) {
+  var empty = year.blank(day("2026-06-01")).year
+  empty.put_term(term(1, deductible(2500, :incident)))
+  var state = App.new(Books.of(empty)), filed = List<Dated>(), span = Span.calendar
+  for move in moves {
+    (before, history) = (state.books.year, state.history)
+    var tried = copy filed, tried_span = span
+    (state.form, state.form_error, state.notice) = (none, "", "")
+    state.make(move, edit tried, edit tried_span)
+    stray = strays(tried, tried_span)
+    if stray.is_empty() {
+      (filed, span) = (tried, tried_span)
+    } else {
+      expect state.books.year == before and state.history == history
+      said = state.form_error + state.notice
+      if move is :add(when, _) | :revise(_, when, _) and when.text < span.first {
+        expect said.starts_with("Date of loss: That isn't in the policy's year")
+      } else {
+        expect stray.any(number => said.contains("Claim {number}'s date"))
+      }
+    }
+
+    in_order = filed.sorted_by(each => (Int(each.when), each.number))
+    expect state.books.year.claims.map(each => (each.number, "{each.date}"))
+      == in_order.map(each => (each.number, Text(each.when.text)))
+    incidents = Set.of(filed.map(each => each.incident.is_flood)).size
+    expect state.books.loss() - state.books.payment() == Money(2500) * incidents
+  }
+}

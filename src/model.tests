@@ -22,7 +22,13 @@ table Day | text: Str {
   october | "2026-10-02"
   january | "2027-01-01"
   last    | "2027-06-30"
+  late    | "2027-07-01"
+  later   | "2031-02-03"
 }
+
+fn Day.is_late(self) -> Bool { self is :late | :later }
+
+type DayInYear = Day where not it.is_late()
 
 type Kind =
   | wear(Whole, Whole)
@@ -33,7 +39,7 @@ type Kind =
 
 pub type SmallTerm { kind: Kind, category: Category? }
 pub type SmallItem { category: Category, cents: Cents, age: Age }
-pub data SmallClaim { day: Day, incident: Incident, items: List<SmallItem> }
+pub data SmallClaim { day: DayInYear, incident: Incident, items: List<SmallItem> }
 
 fn rule_of(kind: Kind) -> Rule {
   match kind {
@@ -83,7 +89,8 @@ pub type WideTerm { rule: Rule, category: Spelling? }
 type WideItem { category: Spelling, loss: Amount, age: u16 }
 pub type WideClaim { day: Day, incident: Spelling, items: List<WideItem> }
 
-// A loss that would take the year past its limit is cut to what's left of that.
+// A loss that would take the year past its limit is cut to what's left of that. A claim is only
+// dated after the last day if its incident has a claim in the year.
 pub fn wide_year(policy: [WideTerm], filed: [WideClaim]) -> Year {
   var wide = real_year([], []), room: Money = money.max_amount
   for t, stated in policy {
@@ -98,7 +105,12 @@ pub fn wide_year(policy: [WideTerm], filed: [WideClaim]) -> Year {
       items.push(item(lost.category.text, loss, lost.age))
     }
 
-    wide.put_claim(claim_for(c + 1, each.incident.text, items, each.day.text))
+    has_begun = filed.any(other => {
+      not other.day.is_late() and other.incident.text.equals_no_case_ascii(each.incident.text)
+    })
+
+    date: Day = if each.day.is_late() and not has_begun { :last } else { each.day }
+    wide.put_claim(claim_for(c + 1, each.incident.text, items, date.text))
   }
 
   wide

@@ -69,10 +69,17 @@ pub fn Problem.message(self) -> Text {
   }
 }
 
-// Every claim is in the year, the losses can be added up, and no two claims or terms can be taken
-// for each other.
+// An incident belongs to the year in which it began, and so do all its claims, however late.
+spec fn Year.takes_in(self, filed: Claim) -> Bool {
+  @start <= filed.date and any first in @claims {
+    @has_day(first.date) and first.incident.match_key() == filed.incident.match_key()
+  }
+}
+
+// Every claim belongs to the year, the losses can be added up, and no two claims or terms can be
+// taken for each other.
 spec fn Year.is_valid(self) -> Bool {
-  @claims.all(filed => @has_day(filed.date))
+  @claims.all(filed => @takes_in(filed))
     and @claims.sum(filed => filed.items.sum(item => item.loss)) <= money.max_amount
     and are_given_out(@claims.map(filed => filed.number), @last_claim_number)
     and are_given_out(@terms.map(term => term.id), @last_term_id)
