@@ -10,13 +10,12 @@
   the one that was entered first. A policy might go by the date of filing.
 - **Which items bear a deductible?** It matters when a ceiling for a category comes after it. Here
   it's spread over the items in proportion to what's left of each, and so is what a ceiling removes.
-- **Can an incident's claims fall in two policy years?** Here each year's file takes the deductible
-  afresh. A policy might put them all in the year in which the incident began.
 
 ## Rules that must always hold
 1. My payment and the named reductions add up to the loss I claimed, to the cent.
 2. No ceiling is exceeded, however many claims share it.
-3. I bear an incident's deductible only once, however many claims I file for it.
+3. I bear an incident's deductible only once, however many claims I file for it, even if they run
+   past the year's end.
 4. No term adds money or takes more than is left, so I'm never paid more than I lost, or less than
    nothing.
 5. A later claim never changes what an earlier one pays.
@@ -24,8 +23,10 @@
 7. What I entered isn't lost or overwritten without my being told.
 
 ## Other rules
-- A file holds one policy for one year. A date of loss outside that year is refused, and so is a new
-  first day that would leave a claim outside it.
+- A file holds one policy for one year. A date of loss before its first day is refused, and so is a
+  new first day that would come after a claim.
+- A late claim can be any time after the year's end. The claim in the year that it depends on needn't
+  have any items.
 - An apostrophe in a name is ', ‘, ’ or ʼ. A dash is any that Unicode calls one, including a minus
   sign. A full stop is . and a comma is , so … and 。 count as spelling. The form says what a typed
   name matches.

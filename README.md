@@ -63,6 +63,14 @@ but those marks is matched by them. Names are shown and saved as they were typed
 **Any other difference in spelling still makes another name.** "Breakin" isn't "Break-in", and bears
 its own deductible.
 
+An incident belongs to the year in which it began. A claim that's dated after the year's last day is
+accepted if a claim within the year has the same incident. It's settled in order of date, with this
+year's deductibles and ceilings. A revision that would leave such a late claim by itself is refused,
+and a file like that isn't a valid year.
+
+**One file knows nothing of another,** so a late claim has to be entered in its incident's year. In
+the next year's file it would bear the deductible again.
+
 NOTES.md has the smaller rules.
 
 ## What's proved
@@ -89,8 +97,10 @@ These stop at names that have been matched, and don't say which item gets an odd
 - Its settlements are the replay of its own terms, over exactly the claims that were entered, in order
   of date and then of number.
 - Adding, revising or deleting a later claim never changes how an earlier one is settled.
-- A year is accepted just when its claims are within it, its losses are within the limit, and its
-  claims and terms have valid numbers of their own. Which days are within it is only tested.
+- A year is accepted just when no claim is before its first day, every claim's incident has a claim
+  within the year, its losses are within the limit, and its claims and terms have valid numbers of
+  their own. Which days are within it is only tested.
+- A late claim is in that same replay, so it shares its incident's one deductible.
 
 **The figures that are read out** (src/figures.stet)
 
@@ -134,7 +144,8 @@ Besides what's named above:
 - Which spellings name the same incident or category, and reading and writing amounts and files.
 - The screens and the wording. The list of steps and a term's rows are checked on generated years.
 - That a reason in the breakdown tells its cause, on generated revisions.
-- Revising, deleting, undo and redo, against a plain list of years.
+- Revising, deleting, undo and redo, against a plain list of years. So is that a refused revision
+  changes nothing, and names the late claim.
 - Saving through a kill, a power cut, a panic or a failing disk, and with two windows on one file.
 
 ## What's checked as it runs

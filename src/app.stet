@@ -77,7 +77,8 @@ pub fn App.submit(edit self) -> Field? {
 
   is_changed = @revise(revised, what) catch problem {
     @form_error = problem.message()
-    return none
+    is_own = problem is :outside_year(number, _, _) and submitted.subject == :claim(number)
+    return if is_own { :date } else { none }
   }
 
   @form = none
@@ -100,10 +101,15 @@ pub fn App.submit(edit self) -> Field? {
   none
 }
 
+// This is refused if a claim after the year's end depends on the selected one.
 pub fn App.delete_claim(edit self) {
   var revised = @books.year
   deleted = revised.claims.remove(@claim_row)
-  @rearrange(revised, "Deleted claim {deleted.number}")
+  _ = @revise(revised, "Deleted claim {deleted.number}") catch problem {
+    @notice = "Claim {deleted.number} can't be deleted. {problem.message()}"
+    return
+  }
+
   @show_effect_on_others(deleted.number, is_item: false)
 }
 
@@ -139,7 +145,7 @@ pub fn App.redo(edit self) {
   if @history.redo(@books.year) is some(later) { @show(replayed(later)) }
 }
 
-// Makes a revision that only removes or reorders things.
+// Makes a revision that only removes or reorders items or terms.
 fn App.rearrange(edit self, take revised: Year, what: Str) {
   _ = @revise(revised, what) catch _ { panic("that can't make a year invalid") }
 }

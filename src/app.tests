@@ -242,7 +242,7 @@ test "a late claim for another incident is refused, and so is one before the fir
   (date, incident) = each(("2027-01-05", "Theft"), ("2025-12-31", "River flood"))
   var state = with_late_mould()
   state.add_claim(date, incident)
-  expect state.numbers() == [1, 2] and state.form_error.starts_with("Date of loss:")
+  expect state.numbers() == [1, 2] and state.submit() == :date
 }
 
 test "no revision leaves a late claim without a claim for its incident in the year" {

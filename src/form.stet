@@ -156,7 +156,7 @@ pub fn Form.revise(self, edit year: Year) -> Text {
     :claim(number) => {
       title = @name(:title)
       date = @date(:date)
-      if not year.has_day(date) {
+      if date < year.start {
         fail Invalid {
           field: :date,
           message: "That isn't in the policy's year, which starts on {year.start}.",

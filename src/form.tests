@@ -49,7 +49,7 @@ test "a mistake in a claim is reported at its field" {
   (field, text) = each(
     (Field.title, " "),
     (Field.date, "2026-02-30"),
-    (Field.date, "2062-02-09"),
+    (Field.date, "2025-12-31"),
     (Field.incident, ""),
   )
   expect refused_field(for_claim(shop().claim(1)), [(field, text)]) == field

@@ -62,8 +62,10 @@ pub type Problem = outside_year(number: Int, date: Date, start: Date) | too_larg
 
 pub fn Problem.message(self) -> Text {
   match self {
-    :outside_year(number, date, start) =>
-      "Claim {number}'s date, {date}, isn't in the year that starts on {start}."
+    :outside_year(number, date, start) => {
+      needs = if date < start { "" } else { ", so that year needs a claim for the same incident" }
+      "Claim {number}'s date, {date}, isn't in the year that starts on {start}{needs}."
+    }
     :too_large => "The year's losses can't come to more than {money.text(money.max_amount)}."
     :bad_numbers => "Each claim and term needs its own number, from 1 to the last one given out."
   }
@@ -71,8 +73,12 @@ pub fn Problem.message(self) -> Text {
 
 // An incident belongs to the year in which it began, and so do all its claims, however late.
 spec fn Year.takes_in(self, filed: Claim) -> Bool {
-  @start <= filed.date and any first in @claims {
-    @has_day(first.date) and first.incident.match_key() == filed.incident.match_key()
+  @start <= filed.date and @has_begun(@claims, filed.incident.match_key())
+}
+
+spec fn Year.has_begun(self, among: [Claim], incident: Str) -> Bool {
+  any first in among {
+    @has_day(first.date) and first.incident.match_key() == incident
   }
 }
 
@@ -94,12 +100,23 @@ spec fn are_given_out(numbers: [Int], last: Int) -> Bool {
 fn Year.check(self) {
   claim succeeds == @is_valid()
 
+  var begun = Set<Text>()
+  for c, filed in @claims {
+    invariant every incident: Text { begun.has(incident) == @has_begun(@claims[..c], incident) }
+
+    if @has_day(filed.date) { begun.add(filed.incident.match_key()) }
+  }
+
   var total = Money(0)
   for c, filed in @claims {
     invariant total == @claims[..c].sum(each => each.items.sum(item => item.loss))
     invariant total <= money.max_amount
+    invariant @claims[..c].all(each => @takes_in(each))
 
-    if not @has_day(filed.date) { fail Problem.outside_year(filed.number, filed.date, @start) }
+    if filed.date < @start or not begun.has(filed.incident.match_key()) {
+      fail Problem.outside_year(filed.number, filed.date, @start)
+    }
+
     for item in filed.items {
       total += item.loss
       if total > money.max_amount { fail Problem.too_large }

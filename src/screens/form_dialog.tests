@@ -1,4 +1,4 @@
-import ../desk { Desk, after, clear, down, escape, right }
+import ../desk { Desk, after, clear, down, escape, right, up }
 import ../samples { day }
 
 const next_name = "\x0e"
@@ -70,4 +70,19 @@ test "a category without its hyphen doesn't escape its exclusion, and stays as i
   expect ["second-hand stock", "Second hand stock"].all(
     typed => at.state.books.year.to_json().contains(typed)
   )
+}
+
+test "a late date is refused, with the cursor on it, unless the incident began in the year" {
+  var at = Desk.new()
+  expect at.press("e\t" + clear + "2062-02-09\t\r").contains("Claim 1's date, 2062-02-09, isn't in")
+  expect at.state.form_error.ends_with("so that year needs a claim for the same incident.")
+  expect at.session.focused_name() == "date"
+  expect at.press("\t" + clear + "Break in\r1").contains("1 2062-02-09 Wet stockroom Break in")
+}
+
+test "a deletion that's refused says which late claim is in the way" {
+  var at = Desk.new()
+  _ = at.press("nDamp\t2027-01-05\tBurst pipe\r" + escape)
+  expect at.press(up.repeat(5) + "d")
+    .contains("Claim 1 can't be deleted. Claim 6's date, 2027-01-05, isn't in the year")
 }
