@@ -29,3 +29,9 @@ test "with no terms the whole loss is paid, and with no items nothing is" {
   expect settle(flooded_shop(), [], []).payment() == 13_300
   expect settle(claim_for(1, "flood", []), [term(1, deductible(1000, :claim))], [0]).payment() == 0
 }
+
+test "coinsurance is rounded once for the claim, and not for each item" {
+  filed = claim_for(1, "flood", [item("stock", 0.05), item("stock", 0.05), item("stock", 0.09)])
+  settled = settle(filed, [term(1, :coinsurance(10))], [0])
+  expect settled.steps[0].cuts == [0, 0, 0.01] and settled.payment() == 0.18
+}

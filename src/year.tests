@@ -88,3 +88,11 @@ test "a saved year's names are matched without their punctuation, and saved agai
     == example().settled.map(settled => settled.paid)
   expect books.year.to_json().contains(`"River-flood."`)
 }
+
+test "the example's coinsurance is a tenth of what comes to it" {
+  books = example()
+  expect books.settled[1].steps[4].cuts == [54.82, 0, 19.18]
+  expect books.settled.map(settled => settled.steps[4].removed())
+    == [1286.80, 74.00, 0, 5328.75, 389.80]
+  expect books.payment() == 47_071.14
+}
