@@ -85,7 +85,7 @@ table Spelling | text: Str {
   other        | "fire"
 }
 
-pub type WideTerm { rule: Rule, category: Spelling? }
+pub data WideTerm { rule: Rule, category: Spelling? }
 type WideItem { category: Spelling, loss: Amount, age: u16 }
 pub type WideClaim { day: Day, incident: Spelling, items: List<WideItem> }
 
@@ -147,7 +147,7 @@ pub fn model_cuts(policy: [Term], filed: [Claim]) -> List<List<List<Int>>> {
 
       cuts = match stated.rule {
         :exclusion => amounts
-        :coinsurance(percent) => amounts.map(amount => amount * percent.units / 10_000)
+        :coinsurance(percent) => shared_out(amounts.sum() * percent.units / 10_000, amounts)
         :wear(wear) => List.filled_by(left.size, i => {
           amounts[i] * min(wear.yearly.units * Int(each.items[i].age), wear.at_most.units) / 10_000
         })

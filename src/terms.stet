@@ -41,8 +41,8 @@ pub spec fn Rule.has_room_for(self, used: Money) -> Bool {
   if self is :deductible(allowance) | :ceiling(allowance) { used <= allowance.amount } else { true }
 }
 
-// What a percentage removes is rounded down to a cent, and a deductible or a ceiling that covers
-// several items is spread over them in proportion.
+// Wear is rounded down to a cent for each item, and coinsurance once for their total. That, and a
+// deductible or a ceiling that covers several items, is spread over them in proportion.
 pub spec fn Rule.allows_cuts(self, items: [Item], reached: [Money], cuts: [Money]) -> Bool {
   opaque
   reached.size == items.size and cuts.size == items.size and match self {
@@ -50,9 +50,8 @@ pub spec fn Rule.allows_cuts(self, items: [Item], reached: [Money], cuts: [Money
       cuts[i].units
         == reached[i].units * min(wear.yearly.units * items[i].age, wear.at_most.units) / 10_000
     }
-    :coinsurance(percent) => every i in 0..items.size {
-      cuts[i].units == reached[i].units * percent.units / 10_000
-    }
+    :coinsurance(percent) => cuts.sum().units == reached.sum().units * percent.units / 10_000
+      and money.are_in_proportion(cuts, reached)
     :exclusion => cuts == reached
     :deductible(allowance) | :ceiling(allowance) =>
       allowance.per == :item or money.are_in_proportion(cuts, reached)

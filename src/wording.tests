@@ -1,3 +1,5 @@
+import ./model { WideClaim, WideTerm }
+import ./money { Percent }
 import ./year
 
 fn explained(c: Size, t: Size) -> Text { explain(year.example(), c, t) }
@@ -28,3 +30,26 @@ test "a ceiling's step says which claim used it up" {
 }
 
 expect explained(0, 0) == "The policy pays nothing for cash. This claim has no such item."
+
+// The amount that a step's explanation gives after these words.
+fn amount_after(said: Str, words: Str) -> Money {
+  (_, some(rest)) = said.cut_text(words) else panic("it doesn't say {words}: {said}")
+  word = rest.cut(' ').0.trim_suffix(".").trim_suffix(",")
+  if word == "nothing" { 0 } else { money.read_amount(word) else panic("{word} isn't an amount") }
+}
+
+test "coinsurance is said to remove its percentage of the total that's said to come to it" (
+  earlier: List<WideTerm>,
+  stated: WideTerm,
+  percent: Percent,
+  filed: List<WideClaim>,
+) {
+  policy = earlier + [WideTerm { ..stated, rule: :coinsurance(percent) }]
+  books = Books.of(model.wide_year(policy, filed))
+  for c in 0..filed.size {
+    said = explain(books, c, earlier.size)
+    if said.ends_with("This claim has no such item.") { continue }
+    (total, removed) = (amount_after(said, "Of the ").units, amount_after(said, "removes ").units)
+    expect removed * 10_000 <= total * percent.units < (removed + 1) * 10_000
+  }
+}
