@@ -21,6 +21,7 @@
 5. A later claim never changes what an earlier one pays.
 6. After a revision I'm shown every payment that changed, with reasons that add up to the change.
 7. What I entered isn't lost or overwritten without my being told.
+8. Coinsurance removes its percentage of the total that I'm shown, rounded down to a cent.
 
 ## Other rules
 - A file holds one policy for one year. A date of loss before its first day is refused, and so is a

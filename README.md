@@ -11,8 +11,8 @@ Revise an earlier claim, and it replays the year and breaks down every payment t
 │2. Wear on fixtures       -5,952.00  56,297.50 ■■■■■■■■■■■■■■■■■■■■■■■■■■■□□□ │
 │3. Wear on equipment      -1,935.00  54,362.50 ■■■■■■■■■■■■■■■■■■■■■■■■■■■    │
 │4. Deductible             -1,075.00  53,287.50 ■■■■■■■■■■■■■■■■■■■■■■■■■■□    │
-│5. Coinsurance            -5,328.73  47,958.77 ■■■■■■■■■■■■■■■■■■■■■■■□□□     │
-│6. Ceiling for stock     -13,853.01  34,105.76 ■■■■■■■■■■■■■■■■■□□□□□□        │
+│5. Coinsurance            -5,328.75  47,958.75 ■■■■■■■■■■■■■■■■■■■■■■■□□□     │
+│6. Ceiling for stock     -13,853.01  34,105.74 ■■■■■■■■■■■■■■■■■□□□□□□        │
 │7. Overall limit                                                              │
 │Payment                                                                       │
 ╰──────────────────────────────────────────────────────────────────────────────╯
@@ -49,9 +49,10 @@ A term applies to one category of items, or to all, and works on what the terms 
   per item, claim, incident or year, and claims share the last two, earliest first. What it removes
   from a claim is spread over the items in proportion. Odd cents go to the items that rounding would
   shortchange most, and on a tie to the first.
-- **Coinsurance** removes a percentage, and an **exclusion** everything.
+- **Coinsurance** removes a percentage of the total that comes to it from a claim, which is spread
+  over the items in the same way. An **exclusion** removes everything.
 
-A percentage is worked out for each item, and a fraction of a cent is never removed.
+Wear is rounded down to a cent for each item, and coinsurance once for each claim.
 
 ## Incidents and categories
 
@@ -87,8 +88,10 @@ finishes.
   and it removes only what's over the room that's left.
 - A deductible is taken exactly once for each item, claim, incident or year, or all that came to it
   if that's less. So an incident's claims bear its deductible only once between them.
-- Wear and coinsurance remove their percentage, rounded down to a cent, and an exclusion removes
-  everything. A deductible or a ceiling is spread over the items in proportion, to within a cent.
+- Wear removes its percentage of each item, and coinsurance its percentage of the total that comes to
+  it, rounded down to a cent. An exclusion removes everything.
+- Coinsurance, and a deductible or a ceiling that isn't per item, are spread over the items in
+  proportion, to within a cent.
 
 These stop at names that have been matched, and don't say which item gets an odd cent.
 
@@ -142,7 +145,8 @@ Besides what's named above:
 - Every reduction against a slow model, including the odd cents. It's tried on small, busy years, and
   on any amounts and percentages up to the limits.
 - Which spellings name the same incident or category, and reading and writing amounts and files.
-- The screens and the wording. The list of steps and a term's rows are checked on generated years.
+- The screens and the wording. The list of steps, a term's rows and the amounts in the sentence about
+  coinsurance are checked on generated years.
 - That a reason in the breakdown tells its cause, on generated revisions.
 - Revising, deleting, undo and redo, against a plain list of years. So is that a refused revision
   changes nothing, and names the late claim.

@@ -141,11 +141,7 @@ fn reason(id: Int, before: Books, old_c: Size, after: Books, new_c: Size) -> Tex
     )
   }
 
-  if reasons.is_empty() {
-    "The same total comes to it, but it's rounded for each item, and their amounts differ."
-  } else {
-    reasons.join(" ")
-  }
+  reasons.join(" ")
 }
 
 // Names the claims that use up more or less than they did, as in "claim 1: +300.00".

@@ -46,15 +46,13 @@ test "an item that's added or deleted is named, even if another is just like it"
     .says("It no longer applies to Steel shelving (1,800.00 at 3 years).")
 }
 
-test "a cent that's moved from one item to another can change how coinsurance is rounded" {
+test "a cent that's moved from one item to another doesn't change the coinsurance" {
   found = after_revising((edit shop) => {
     shop.claims[4].items[0].loss -= 0.01
     shop.claims[4].items[1].loss += 0.01
   })
 
-  expect found.says(
-    "The same total comes to it, but it's rounded for each item, and their amounts differ."
-  )
+  expect not found.lines.any(line => line is :figures("Coinsurance", _))
 }
 
 expect after_revising((edit shop) => shop.claims[0].title = named("Damp")).lines.is_empty()
@@ -75,7 +73,7 @@ test "the figures that are shown add up to each change in payment" (
     match line {
       :heading(_) => of_claim = 0
       :figures(_, amounts) => of_claim += amounts.rise()
-      :reason(_) => {}
+      :reason(text) => expect not text.is_empty()
       :total(_, amounts) => {
         expect amounts.rise() == of_claim
         of_year += of_claim
@@ -132,11 +130,7 @@ test "revisions that change a reduction differently are never given the same rea
   }
 
   other = Books.of(revised)
-  gap = (one.payment() - other.payment()).abs()
-
-  // Coinsurance is rounded for each item, which is too little to call a cause.
-  rounding: Money = if before.year.terms[0].rule is :coinsurance(_) { 0.01 } else { 0 }
-  if gap > rounding {
+  if one.payment() != other.payment() {
     expect between(before, one).reasons_for(1) != between(before, other).reasons_for(1)
   }
 }

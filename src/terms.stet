@@ -93,7 +93,7 @@ pub fn Rule.cuts(self, items: [Item], reached: [Money], used: Money) -> List<Mon
     :ceiling(Allowance { amount, per: :item }) => reached.map(each => max(each - amount, 0))
     :ceiling(Allowance { amount, .. }) =>
       money.spread(max(reached.sum() - (amount - used), 0), reached)
-    :coinsurance(percent) => reached.map(each => money.portion(each, percent))
+    :coinsurance(percent) => money.spread(money.portion(reached.sum(), percent), reached)
     :exclusion => reached
   }
 }

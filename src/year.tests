@@ -9,7 +9,7 @@ fn year_of(filed: [Claim], start: Str = "2026-01-01") -> Year {
 
 test "the flooded shop's payments match a separate calculation" {
   expect example().settled.map(settled => settled.payment())
-    == [11581.21, 666.01, 0.00, 34105.76, 718.20]
+    == [11581.20, 666.00, 0.00, 34105.74, 718.20]
 }
 
 test "claims are replayed by date, and on one day by number" {

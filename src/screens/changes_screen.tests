@@ -9,7 +9,7 @@ test "revising an earlier claim opens the breakdown of the later one" {
   expect screen.contains(
     "Claim 4: Flooded shop floor Ceiling for stock -13,853.01 -15,629.94 -1,776.93"
   )
-  expect screen.contains("(claim 1: +1,776.93). Payment 34,105.76 32,328.83 -1,776.93")
+  expect screen.contains("(claim 1: +1,776.93). Payment 34,105.74 32,328.81 -1,776.93")
 }
 
 test "so does deleting it" {
@@ -32,10 +32,10 @@ test "a form that changes nothing doesn't reopen the last breakdown" {
 }
 
 test "an undo has a breakdown too, and with its revision it comes to nothing" {
-  expect after(revise_pipe + "u").contains("Payment 32,328.83 34,105.76 +1,776.93")
+  expect after(revise_pipe + "u").contains("Payment 32,328.81 34,105.74 +1,776.93")
   expect after(revise_pipe + "u" + left + left).contains("The last 2 revisions together")
   expect after(revise_pipe + "u" + left).contains("No payment or reduction has changed.")
-  expect after(revise_pipe + "u" + left + right + right).contains("Payment 32,328.83 34,105.76")
+  expect after(revise_pipe + "u" + left + right + right).contains("Payment 32,328.81 34,105.74")
 }
 
 expect after("4").contains("Revise a claim or a term")

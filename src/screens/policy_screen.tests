@@ -20,7 +20,7 @@ test "a term is entered by choosing its kind and what it's counted over" {
   keys = "3n" + right + "\tBuilding"
   expect after(keys).contains("The year has 2 items in this category.")
   expect after(keys + "\t5000\t" + right + "\r")
-    .contains("8 Ceiling for Building Building at most 5,000.00 per year 2,374.53")
+    .contains("8 Ceiling for Building Building at most 5,000.00 per year 2,374.51")
 }
 
 test "moving a term changes the order in which they apply" {
