@@ -1,5 +1,7 @@
+import ./claims { Item }
 import ./model { WideClaim, WideTerm }
 import ./money { Percent }
+import ./samples { ceiling, claim_for, day, deductible, item, term }
 import ./year
 
 fn explained(c: Size, t: Size) -> Text { explain(year.example(), c, t) }
@@ -53,3 +55,32 @@ test "coinsurance is said to remove its percentage of the total that's said to c
     expect removed * 10_000 <= total * percent.units < (removed + 1) * 10_000
   }
 }
+
+// A year whose ceiling for that category is stated before its deductible.
+fn ceiling_first(category: Str, fire: [Item]) -> Books {
+  var shop = year.blank(day("2026-06-01")).year
+  shop.put_term(term(1, ceiling(10_000, :year), category))
+  shop.put_term(term(2, deductible(2500, :incident)))
+  shop.put_claim(claim_for(1, "Fire", fire, "2026-03-01"))
+  shop.put_claim(claim_for(2, "Theft", [item("stock", 6000)], "2026-04-01"))
+  Books.of(shop)
+}
+
+test "a ceiling's step says that not all that was used of it was paid" {
+  expect explain(ceiling_first("", [item("stock", 10_000)]), 1, 0).contains(
+    "Claim 1 already used 10,000.00, which leaves nothing. "
+      + "Later terms took 2,500.00 of what was used, so only 7,500.00 of it was paid."
+  )
+}
+
+test "it counts only what later terms took from the items under the ceiling" {
+  books = ceiling_first("stock", [item("stock", 9000), item("building", 1000)])
+  expect books.settled.map(settled => settled.payment()) == [7500, 0]
+  expect explain(books, 1, 0)
+    == "The policy pays at most 10,000.00 per year for stock. "
+      + "Claim 1 already used 9,000.00, which leaves 1,000.00. "
+      + "Later terms took 2,250.00 of what was used, so only 6,750.00 of it was paid. "
+      + "Of the 6,000.00 that comes to this term, it removes 5,000.00."
+}
+
+expect not explained(each(0..5), each(0..7)).contains("Later terms")
