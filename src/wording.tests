@@ -1,7 +1,8 @@
-import ./claims { Item }
-import ./model { WideClaim, WideTerm }
+import ./claims { Claim, Item }
+import ./model { SmallClaim, SmallTerm, WideClaim, WideTerm }
 import ./money { Percent }
 import ./samples { ceiling, claim_for, day, deductible, item, term }
+import ./terms { Per }
 import ./year
 
 fn explained(c: Size, t: Size) -> Text { explain(year.example(), c, t) }
@@ -84,3 +85,46 @@ test "it counts only what later terms took from the items under the ceiling" {
 }
 
 expect not explained(each(0..5), each(0..7)).contains("Later terms")
+
+// By the model, the cents that the claims before position c used of the shared ceiling at position
+// t, and the cents that they were paid in the end for the items under it.
+fn used_and_paid(policy: [Term], filed: [Claim], c: Size, t: Size, per: Per) -> (Int, Int) {
+  var used = 0, paid = 0
+  for e, by_term in model.model_cuts(policy, filed[..c]) {
+    if per == :incident and filed[e].incident.text != filed[c].incident.text { continue }
+    for i, lost in filed[e].items {
+      if policy[t].category is some(only) and only.text != lost.category.text { continue }
+      used += lost.loss.units - by_term[..t + 1].sum(cuts => cuts[i])
+      paid += lost.loss.units - by_term.sum(cuts => cuts[i])
+    }
+  }
+
+  (used, paid)
+}
+
+test "a step says what was paid of a ceiling's use just when that's less, and no other step does" (
+  policy: List<SmallTerm>,
+  filed: List<SmallClaim>,
+) {
+  books = Books.of(model.real_year(policy, filed))
+  (stated, in_order) = (books.year.terms, books.year.claims)
+  for c in 0..in_order.size {
+    for t in 0..stated.size {
+      said = explain(books, c, t)
+      (used, paid) = match stated[t].rule {
+        :ceiling(most) if most.per is :incident | :year =>
+          used_and_paid(stated, in_order, c, t, most.per)
+        else => (0, 0)
+      }
+
+      if paid < used and not said.ends_with("This claim has no such item.") {
+        expect said.contains(
+          ". Later terms took {money.text(Money.units(used - paid))} of what was used, "
+            + "so only {money.text(Money.units(paid))} of it was paid. Of the "
+        )
+      } else {
+        expect not said.contains("Later terms")
+      }
+    }
+  }
+}
