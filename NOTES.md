@@ -1,15 +1,7 @@
 # Notes
 
 ## Open questions
-- **What uses up a ceiling?** Here it's the amount that gets past the ceiling at its own step, even
-  if a later term then takes some of that. So a ceiling that's stated before a deductible can run
-  out while the payments are still under it. Counting only what's finally paid would make a loss
-  pay more when it's filed as two claims than as one. A policy that means "the most we pay" should
-  state its ceilings last.
-- **Which claim is earlier?** Here it's the one with the earlier date of loss, and on the same day
-  the one that was entered first. A policy might go by the date of filing.
-- **Which items bear a deductible?** It matters when a ceiling for a category comes after it. Here
-  it's spread over the items in proportion to what's left of each, and so is what a ceiling removes.
+None.
 
 ## Rules that must always hold
 1. My payment and the named reductions add up to the loss I claimed, to the cent.
@@ -31,6 +23,8 @@
 - An apostrophe in a name is ', ‘, ’ or ʼ. A dash is any that Unicode calls one, including a minus
   sign. A full stop is . and a comma is , so … and 。 count as spelling. The form says what a typed
   name matches.
+- The earlier claim is the one with the earlier date of loss, and on one day the one entered first.
+- A new term goes last, so a new exclusion usually has to be moved up.
 - If an incident's first claim is smaller than its deductible, its next claims bear the rest.
 - Amounts have no currency. Commas have to mark thousands, so 12,50 is refused. No amount, nor a
   year's losses together, can pass 999,999,999,999.99.

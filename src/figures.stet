@@ -85,6 +85,57 @@ pub fn earlier_uses(books: Books, c: Size, t: Size) -> List<Use> {
   uses
 }
 
+// What became of the part of a ceiling that earlier claims used: later terms took some, and the
+// rest was paid.
+pub data Outcome { taken: Money, paid: Money }
+
+// The outcome of the claims before position c under the term at position t, if it's a ceiling that
+// claims share.
+pub fn earlier_outcome(books: Books, c: Size, t: Size) -> Outcome? {
+  require c < books.settled.size and t < books.year.terms.size
+
+  spec term = books.year.terms[t]
+  spec incident = books.settled[c].claim.incident.match_key()
+  claim (result is not none) == (term.rule is :ceiling(_) and term.rule.shared() is not none)
+  claim if result is some(outcome) and term.rule is :ceiling(ceiling) {
+    outcome.paid == replay.paid(books.settled[..c], term, ceiling, incident)
+      and outcome.taken + outcome.paid == replay.used_in(books.settled[..c], term, t, incident)
+      and outcome.taken >= 0
+      and outcome.paid >= 0
+  }
+
+  step = books.settled[c].steps[t]
+  if step.term.rule is not :ceiling(_) or step.term.rule.shared() is none { return none }
+  var paid = Money(0)
+  for done, earlier in books.settled[..c] {
+    invariant if term.rule is :ceiling(ceiling) {
+      paid == replay.paid(books.settled[..done], term, ceiling, incident)
+    }
+
+    invariant 0 <= paid <= replay.used_in(books.settled[..done], term, t, incident)
+
+    prove earlier.steps[t].term == term
+    prove earlier.steps[t].keeps_its_term(earlier.claim.items, earlier.paid)
+    if replay.share(step.term, earlier.claim, books.settled[c].claim) {
+      paid += paid_under(step.term, earlier)
+    }
+  }
+
+  Outcome { taken: step.used_before - paid, paid }
+}
+
+// What was finally paid for the items that the term applies to.
+fn paid_under(term: Term, settled: Settlement) -> Money {
+  claim result == settlement.total_for(term, settled.claim.items, settled.paid)
+
+  var paid = Money(0)
+  for i, item in settled.claim.items {
+    if term.applies_to(item) { paid += settled.paid[i] }
+  }
+
+  paid
+}
+
 // How much more each claim uses up than it did, by its number, for those where that differs.
 pub fn rises_in_use(before: [Use], after: [Use]) -> Map<Int, Money> {
   claim result.values().sum() == after.sum(use => use.amount) - before.sum(use => use.amount)

@@ -143,7 +143,7 @@ spec fn counts(settled: Settlement, allowance: Allowance, incident: Str) -> Bool
 }
 
 // What was finally paid for the items that the term applies to.
-spec fn paid(year: [Settlement], term: Term, allowance: Allowance, incident: Str) -> Money {
+pub spec fn paid(year: [Settlement], term: Term, allowance: Allowance, incident: Str) -> Money {
   year.sum(settled => if counts(settled, allowance, incident) {
     settlement.total_for(term, settled.claim.items, settled.paid)
   } else {

@@ -58,6 +58,11 @@ pub fn explain(books: Books, c: Size, t: Size) -> Text {
     sentences.push(earlier_use(books, c, t, room.before))
   }
 
+  if figures.earlier_outcome(books, c, t) is some(outcome) and outcome.taken > 0 {
+    (taken, paid) = (money.text(outcome.taken), money.text(outcome.paid))
+    sentences.push("Later terms took {taken} of what was used, so only {paid} of it was paid.")
+  }
+
   removed = if step.removed() == 0 { "nothing" } else { money.text(step.removed()) }
   sentences.push(
     "Of the {money.text(step.reached.sum())} that comes to this term, it removes {removed}."
