@@ -1,4 +1,4 @@
-import ../desk { after, clear, down, escape, left, right }
+import ../desk { Desk, after, clear, down, escape, left, right }
 
 // Raises the burst pipe's loss of stock from 14,000.
 const revise_pipe = "\te\t\t" + clear + "16000\r"
@@ -47,3 +47,14 @@ test "leaving the breakdown goes back to the item that was revised" {
 }
 
 expect not after(revise_pipe + "u").contains("press 4")
+
+test "after a deletion moves the claims up, each one's figures are under its own title" {
+  var at = Desk.new(size: (120, 40))
+  screen = at.press("d")
+  expect screen.contains(
+    "Claim 4: Flooded shop floor Ceiling for stock -13,853.01 -3,302.72 +10,550.29 "
+      + "Earlier claims now use 0.00 of it, not 10,550.29 (claim 1: -10,550.29). "
+      + "Payment 34,105.74 44,656.03 +10,550.29 Claim 1: Wet stockroom (deleted) Claimed loss"
+  )
+  expect screen.contains("Coinsurance -1,286.80 0.00 +1,286.80 Payment 11,581.20 0.00 -11,581.20")
+}
