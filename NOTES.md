@@ -14,6 +14,7 @@ None.
 6. After a revision I'm shown every payment that changed, with reasons that add up to the change.
 7. What I entered isn't lost or overwritten without my being told.
 8. Coinsurance removes its percentage of the total that I'm shown, rounded down to a cent.
+9. Every figure in the breakdown is under the claim that it belongs to.
 
 ## Other rules
 - A file holds one policy for one year. A date of loss before its first day is refused, and so is a

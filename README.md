@@ -128,9 +128,11 @@ These stop at the amounts. Putting each in the right sentence or column is only 
   It names just the terms whose reductions differ, and the figures add up to the change in payment.
 - The payments that are counted as changed are just those that have, and the breakdown has a line
   with the old and new amount of each.
+- Every line is under a heading with a claim's own number and title, and its amounts are that claim's
+  loss, payment or one of its reductions, before and after.
 
-These stop at two given years. That the right two are compared is only tested, as are the headings,
-labels and reasons, and that each line is under its own claim.
+These stop at two given years, and at the list of lines. That the right two are compared is only
+tested, as are the labels, that each reason is its own claim's, and drawing the lines in their order.
 
 **What was entered** (src/form.stet, year_file.stet and main.stet)
 

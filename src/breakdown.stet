@@ -9,7 +9,7 @@ import ./year { Books }
 
 // In a line of figures, `amounts` are what it adds to the payment, so a reduction's are negative.
 pub type Line =
-  | heading(Text)
+  | heading(number: Int, title: Text)
   | figures(label: Text, amounts: Pair)
   | reason(Text)
   | total(label: Text, amounts: Pair)
@@ -20,6 +20,57 @@ spec fn Line.is_total_of(self, before: Money, after: Money) -> Bool {
 
 spec fn Line.contribution(self) -> Money {
   if self is :figures(_, amounts) { amounts.after - amounts.before } else { 0 }
+}
+
+// A heading has that claim's number and title, and any amounts are its own in the two years.
+spec fn Line.is_of(self, number: Int, before: Books, after: Books) -> Bool {
+  was = changes.with_number(before.settled, number)
+  now = changes.with_number(after.settled, number)
+  match self {
+    :heading(shown, title) => shown == number and match (was, now) {
+      (some(_), some(kept)) => title == kept.claim.title.text
+      (none, some(added)) => title == added.claim.title.text + " (new)"
+      (some(deleted), none) => title == deleted.claim.title.text + " (deleted)"
+      (none, none) => false
+    }
+    :figures(_, amounts) => amounts.before == changes.lost_on(was)
+        and amounts.after == changes.lost_on(now)
+      or any id: Int {
+        amounts.before == -changes.removed_on(was, id)
+          and amounts.after == -changes.removed_on(now, id)
+      }
+    :reason(_) => true
+    :total(_, _) => @is_total_of(
+      changes.payment_of(before.settled, number),
+      changes.payment_of(after.settled, number),
+    )
+  }
+}
+
+// Every line has a heading at or above it, and is of the claim that the nearest one names.
+spec fn are_under_own_claims(lines: [Line], before: Books, after: Books) -> Bool {
+  every at in 0..lines.size {
+    lines[..at + 1].last_where(line => line is :heading(_, _)) is some(:heading(number, _))
+      and lines[at].is_of(number, before, after)
+  }
+}
+
+spec fn are_all_of(lines: [Line], number: Int, before: Books, after: Books) -> Bool {
+  lines.size > 0 and every at, line in lines {
+    (line is :heading(_, _)) == (at == 0) and line.is_of(number, before, after)
+  }
+}
+
+proof fn one_more_claim(lines: [Line], own: [Line], number: Int, before: Books, after: Books) {
+  require are_under_own_claims(lines, before, after) and are_all_of(own, number, before, after)
+  claim are_under_own_claims(lines + own, before, after)
+
+  all = lines + own
+  prove every at in 0..lines.size { all[..at + 1] == lines[..at + 1] }
+  prove own[0] is :heading(shown, _) and shown == number
+  prove every at in lines.size..all.size {
+    all[..at + 1].last_where(line => line is :heading(_, _)) == own[0]
+  }
 }
 
 pub data Breakdown {
@@ -47,20 +98,53 @@ pub fn between(before: Books, after: Books) -> Breakdown {
     }
   }
 
+  // Every figure is under the number and title of the claim that it belongs to.
+  claim are_under_own_claims(result.lines, before, after)
+
   claim result.year_payment.before == before.settled.sum(settled => settled.paid.sum())
   claim result.year_payment.after == after.settled.sum(settled => settled.paid.sum())
 
   found = changes.compare(before.settled, after.settled)
+  prove every change in found {
+    change.payment.before == changes.payment_of(before.settled, change.number)
+      and change.payment.after == changes.payment_of(after.settled, change.number)
+  }
+
+  prove every number: Int {
+    changes.payment_of(before.settled, number) == changes.payment_of(after.settled, number)
+      or any change in found { change.number == number }
+  }
+
+  var lines = List<Line>()
+  for done, change in found {
+    invariant are_under_own_claims(lines, before, after)
+    invariant every each in found[..done] {
+      any line in lines { line.is_total_of(each.payment.before, each.payment.after) }
+    }
+
+    own = lines_of(change, before, after)
+    proof one_more_claim(lines, own, change.number, before, after)
+    lines.append(own)
+  }
+
   Breakdown {
     changed_payments: found
       .filter(change => change.payment.rise() != 0)
       .map(change => change.number),
-    lines: found.flat_map(change => lines_of(change, before, after)),
+    lines,
     year_payment: Pair { before: before.payment(), after: after.payment() },
   }
 }
 
 fn lines_of(change: Change, before: Books, after: Books) -> List<Line> {
+  proved require change.is_between(
+    changes.with_number(before.settled, change.number),
+    changes.with_number(after.settled, change.number),
+  )
+
+  // The lines are all this claim's, under its one heading.
+  claim are_all_of(result, change.number, before, after)
+
   // The lines end with the payment, and the figures above it add up to its change.
   claim result.last() is some(line)
     and line.is_total_of(change.payment.before, change.payment.after)
@@ -75,7 +159,7 @@ fn lines_of(change: Change, before: Books, after: Books) -> List<Line> {
     (none, none) => panic("a changed claim is in one of the replays")
   }
 
-  var lines: List<Line> = [:heading("Claim {change.number}: {title}")]
+  var lines: List<Line> = [:heading(change.number, title)]
   if change.loss.rise() != 0 { lines.push(:figures("Claimed loss", change.loss)) }
   for done, shift in change.shifts {
     invariant lines.sum(line => line.contribution())

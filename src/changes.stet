@@ -83,7 +83,7 @@ pub spec fn can_be_matched(year: [Settlement]) -> Bool {
     and every settled in year { settled.steps.all_distinct(step => step.term.id) }
 }
 
-spec fn with_number(year: [Settlement], number: Int) -> Settlement? {
+pub spec fn with_number(year: [Settlement], number: Int) -> Settlement? {
   year.first_where(each => each.claim.number == number)
 }
 
@@ -95,11 +95,11 @@ spec fn paid_on(settled: Settlement?) -> Money {
   if settled is some(each) { each.paid.sum() } else { 0 }
 }
 
-spec fn lost_on(settled: Settlement?) -> Money {
+pub spec fn lost_on(settled: Settlement?) -> Money {
   if settled is some(each) { each.claim.items.sum(item => item.loss) } else { 0 }
 }
 
-spec fn removed_on(settled: Settlement?, id: Int) -> Money {
+pub spec fn removed_on(settled: Settlement?, id: Int) -> Money {
   if settled is some(each) { removed_in(each.steps, id) } else { 0 }
 }
 
@@ -108,7 +108,7 @@ spec fn removed_in(steps: [Step], id: Int) -> Money {
 }
 
 // The figures are those of these two settlements, and each term that differs is among the shifts.
-spec fn Change.is_between(self, was: Settlement?, now: Settlement?) -> Bool {
+pub spec fn Change.is_between(self, was: Settlement?, now: Settlement?) -> Bool {
   opaque
   @loss.before == lost_on(was)
     and @loss.after == lost_on(now)

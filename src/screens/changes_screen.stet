@@ -64,7 +64,8 @@ fn cell_width(compared: Breakdown) -> Size {
 
 fn line(shown: Line, width: Size) {
   match shown {
-    :heading(text) => ui.label(text, style: Style { color: :cyan, bold: true })
+    :heading(number, title) =>
+      ui.label("Claim {number}: {title}", style: Style { color: :cyan, bold: true })
     :figures(label, amounts) => parts.row(figures("  {label}", amounts, parts.plain), width)
     :reason(text) => ui.column(padding: (4, 0), () => ui.text(text, style: parts.muted))
     :total(label, amounts) => {

@@ -1,4 +1,6 @@
 import ../desk { Desk, after, clear, down, escape, left, right }
+import ../model { WideClaim, WideTerm }
+import ../year { Books }
 
 // Raises the burst pipe's loss of stock from 14,000.
 const revise_pipe = "\te\t\t" + clear + "16000\r"
@@ -57,4 +59,31 @@ test "after a deletion moves the claims up, each one's figures are under its own
       + "Payment 34,105.74 44,656.03 +10,550.29 Claim 1: Wet stockroom (deleted) Claimed loss"
   )
   expect screen.contains("Coinsurance -1,286.80 0.00 +1,286.80 Payment 11,581.20 0.00 -11,581.20")
+}
+
+// All of these fit on the screen at once.
+type FewTerms = List<WideTerm> where it.size <= 3
+type FewClaims = List<WideClaim> where it.size <= 4
+
+test "the screen has each line of the breakdown in its place" (
+  policy: FewTerms,
+  old_claims: FewClaims,
+  new_claims: FewClaims,
+) {
+  (before, now) =
+    (model.wide_year(policy, old_claims), Books.of(model.wide_year(policy, new_claims)))
+  var at = Desk.new(now, size: (120, 90))
+  at.state.history.record("Revised", before)
+  at.state.compare(1)
+  rows = breakdown.between(Books.of(before), now).lines.map(each => match each {
+    :heading(number, title) => "Claim {number}: {title}"
+    :reason(text) => text
+    :figures(label, amounts) | :total(label, amounts) =>
+      "{label} {money.text(amounts.before)} {money.text(amounts.after)} "
+        + money.signed_text(amounts.after - amounts.before)
+  })
+
+  if not rows.is_empty() {
+    expect at.press("4").contains("After Change {rows.join(" ")} ")
+  }
 }
