@@ -65,12 +65,7 @@ proof fn one_more_claim(lines: [Line], own: [Line], number: Int, before: Books, 
   require are_under_own_claims(lines, before, after) and are_all_of(own, number, before, after)
   claim are_under_own_claims(lines + own, before, after)
 
-  all = lines + own
-  prove every at in 0..lines.size { all[..at + 1] == lines[..at + 1] }
   prove own[0] is :heading(shown, _) and shown == number
-  prove every at in lines.size..all.size {
-    all[..at + 1].last_where(line => line is :heading(_, _)) == own[0]
-  }
 }
 
 pub data Breakdown {

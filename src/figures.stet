@@ -115,7 +115,6 @@ pub fn earlier_outcome(books: Books, c: Size, t: Size) -> Outcome? {
     invariant 0 <= paid <= replay.used_in(books.settled[..done], term, t, incident)
 
     prove earlier.steps[t].term == term
-    prove earlier.steps[t].keeps_its_term(earlier.claim.items, earlier.paid)
     if replay.share(step.term, earlier.claim, books.settled[c].claim) {
       paid += paid_under(step.term, earlier)
     }

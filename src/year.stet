@@ -111,7 +111,6 @@ fn Year.check(self) {
   for c, filed in @claims {
     invariant total == @claims[..c].sum(each => each.items.sum(item => item.loss))
     invariant total <= money.max_amount
-    invariant @claims[..c].all(each => @takes_in(each))
 
     if filed.date < @start or not begun.has(filed.incident.match_key()) {
       fail Problem.outside_year(filed.number, filed.date, @start)
