@@ -1,6 +1,7 @@
-import ../desk { Desk, after, clear, down, escape, left, right }
+import ../desk { Desk, after, clear, down, end, escape, left, right }
 import ../model { WideClaim, WideTerm }
-import ../year { Books }
+import ../samples { item }
+import ../year { Books, Year }
 
 // Raises the burst pipe's loss of stock from 14,000.
 const revise_pipe = "\te\t\t" + clear + "16000\r"
@@ -61,7 +62,15 @@ test "after a deletion moves the claims up, each one's figures are under its own
   expect screen.contains("Coinsurance -1,286.80 0.00 +1,286.80 Payment 11,581.20 0.00 -11,581.20")
 }
 
-// All of these fit on the screen at once.
+// Opens the breakdown of a revision from one year to the other.
+fn comparing(before: Year, now: Books, size: (Int, Int)) -> Desk {
+  var at = Desk.new(now, size: size)
+  at.state.history.record("Revised", before)
+  at.state.compare(1)
+  at.state.go_to(:changes)
+  at
+}
+
 type FewTerms = List<WideTerm> where it.size <= 3
 type FewClaims = List<WideClaim> where it.size <= 4
 
@@ -72,9 +81,6 @@ test "the screen has each line of the breakdown in its place" (
 ) {
   (before, now) =
     (model.wide_year(policy, old_claims), Books.of(model.wide_year(policy, new_claims)))
-  var at = Desk.new(now, size: (120, 90))
-  at.state.history.record("Revised", before)
-  at.state.compare(1)
   rows = breakdown.between(Books.of(before), now).lines.map(each => match each {
     :heading(number, title) => "Claim {number}: {title}"
     :reason(text) => text
@@ -83,7 +89,17 @@ test "the screen has each line of the breakdown in its place" (
         + money.signed_text(amounts.after - amounts.before)
   })
 
+  // A reason can name any number of items, so the screen is made tall enough for them all.
+  var at = comparing(before, now, (120, 10 + rows.sum(row => row.size / 80 + 1)))
   if not rows.is_empty() {
-    expect at.press("4").contains("After Change {rows.join(" ")} ")
+    expect at.press("").contains("After Change {rows.join(" ")} ")
   }
+}
+
+test "a reason that's taller than the screen can be scrolled past" {
+  var revised = year.example().year
+  revised.claims[4].items.append(List.filled(400, item("fixtures", 1, age: 1)))
+  var at = comparing(year.example().year, Books.of(revised), (80, 24))
+  expect not at.press("").contains("Payment 718.20")
+  expect at.press(end).contains("Payment 718.20 1,049.40 +331.20")
 }
