@@ -1,7 +1,11 @@
 # Notes
 
 ## Open questions
-None.
+- Should deleting a recovery be refused if a payout on another claim has relied on it? The limits are
+  only checked when an entry is made, so it's allowed, and the year then shows as overpaid.
+- Should a payout also be held to each ceiling? It's held to what's owed on its claim and for the
+  year. So while one claim is overpaid and others are still unpaid, the money that has been sent under
+  a ceiling can pass it, until the overpayment is recovered or set off.
 
 ## Rules that must always hold
 1. My payment and the named reductions add up to the loss I claimed, to the cent.
@@ -15,6 +19,9 @@ None.
 7. What I entered isn't lost or overwritten without my being told.
 8. Coinsurance removes its percentage of the total that I'm shown, rounded down to a cent.
 9. Every figure in the breakdown is under the claim that it belongs to.
+10. No payout takes what I've been paid out past what's payable, on its claim or for the year.
+11. What's paid out and the balance add up to the payment to the cent, for each claim and the year.
+12. Revising a claim or a term never alters or loses an entry, and an entry never changes a payment.
 
 ## Other rules
 - A file holds one policy for one year. A date of loss before its first day is refused, and so is a
@@ -35,6 +42,17 @@ None.
 - The breakdown also lists a claim whose loss or reductions changed while its payment didn't.
 - The reason for a change in wear, or in a term per item, names the items that differ. If a claim's
   new date or incident changes what it shares, the reason says so.
+- An entry's form starts with today's date in the local time zone. Any date from the date of loss on is
+  accepted, even a future one. A claim's last entry, or last payout, is the last one made, whatever
+  its date.
+- A set-off's form offers just the claims that are owed, and starts at the earliest. Choosing another
+  changes the amount too, unless I've changed that myself.
+- If the year limits a payout, the first 20 overpaid claims are named, and the rest are counted.
+- What has changed since a payout also says if a term is new or was deleted. An earlier claim that's
+  been deleted or redated, or no longer shares the term, counts as using none of it.
+- A file isn't a valid year if a claim's paid out is below 0.00, or past the largest amount, after any
+  of its entries. Nor is one with a set-off from a claim to itself, or a payout whose record of the
+  claim's figures is missing or can't be right.
 - Deleting doesn't ask first, since it can be undone. Undo and the breakdown go back only as far as
   when the program was started.
 - A key with Alt is never taken for Esc and a shortcut. A terminal sends them alike, so a key that
