@@ -50,7 +50,7 @@ A term applies to one category of items, or to all, and works on what the terms 
   from a claim is spread over the items in proportion. Odd cents go to the items that rounding would
   shortchange most, and on a tie to the first.
 - A ceiling is used up by what passes its own step, even if a later term then takes some of that. A
-  later claim's step then says how much of what was used was paid.
+  later claim's step then says how much of what was used is payable.
 - **Coinsurance** removes a percentage of the total that comes to it from a claim, which is spread
   over the items in the same way. An **exclusion** removes everything.
 
@@ -115,7 +115,7 @@ These stop at names that have been matched, and don't say which item gets an odd
   negative.
 - The earlier claims that are named share the term, are each named once with what they used, and add
   up to what was used. After a revision, the changes in their use add up to the change in that total.
-- What's said to have been paid of a shared ceiling is the earlier claims' final payments for the
+- What's said to be payable of a shared ceiling is the earlier claims' final payments for the
   items under it. What later terms took is the rest of what they used, and neither is negative.
 
 These stop at the amounts. Putting each in the right sentence or column is only tested.
@@ -152,7 +152,7 @@ Besides what's named above:
   on any amounts and percentages up to the limits.
 - Which spellings name the same incident or category, and reading and writing amounts and files.
 - The screens and the wording. The list of steps, a term's rows and the sentences about
-  coinsurance and about what was paid of a ceiling are checked on generated years.
+  coinsurance and about what's payable of a ceiling are checked on generated years.
 - That a reason in the breakdown tells its cause, on generated revisions.
 - Revising, deleting, undo and redo, against a plain list of years. So is that a refused revision
   changes nothing, and names the late claim.

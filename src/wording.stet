@@ -60,7 +60,7 @@ pub fn explain(books: Books, c: Size, t: Size) -> Text {
 
   if figures.earlier_outcome(books, c, t) is some(outcome) and outcome.taken > 0 {
     (taken, paid) = (money.text(outcome.taken), money.text(outcome.paid))
-    sentences.push("Later terms took {taken} of what was used, so only {paid} of it was paid.")
+    sentences.push("Later terms took {taken} of what was used, so only {paid} of it is payable.")
   }
 
   removed = if step.removed() == 0 { "nothing" } else { money.text(step.removed()) }
@@ -93,6 +93,6 @@ fn earlier_use(books: Books, c: Size, t: Size, room: Money) -> Text {
 
 pub fn reconciliation(settled: Settlement) -> Text {
   removed = settled.steps.sum(step => step.removed())
-  "{money.text(settled.payment())} paid + {money.text(removed)} removed"
+  "{money.text(settled.payment())} payable + {money.text(removed)} removed"
     + " = {money.text(settled.claim.loss())} claimed"
 }

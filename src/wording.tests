@@ -67,10 +67,10 @@ fn ceiling_first(category: Str, fire: [Item]) -> Books {
   Books.of(shop)
 }
 
-test "a ceiling's step says that not all that was used of it was paid" {
+test "a ceiling's step says that not all that was used of it is payable" {
   expect explain(ceiling_first("", [item("stock", 10_000)]), 1, 0).contains(
     "Claim 1 already used 10,000.00, which leaves nothing. "
-      + "Later terms took 2,500.00 of what was used, so only 7,500.00 of it was paid."
+      + "Later terms took 2,500.00 of what was used, so only 7,500.00 of it is payable."
   )
 }
 
@@ -80,7 +80,7 @@ test "it counts only what later terms took from the items under the ceiling" {
   expect explain(books, 1, 0)
     == "The policy pays at most 10,000.00 per year for stock. "
       + "Claim 1 already used 9,000.00, which leaves 1,000.00. "
-      + "Later terms took 2,250.00 of what was used, so only 6,750.00 of it was paid. "
+      + "Later terms took 2,250.00 of what was used, so only 6,750.00 of it is payable. "
       + "Of the 6,000.00 that comes to this term, it removes 5,000.00."
 }
 
@@ -102,7 +102,7 @@ fn used_and_paid(policy: [Term], filed: [Claim], c: Size, t: Size, per: Per) -> 
   (used, paid)
 }
 
-test "a step says what was paid of a ceiling's use just when that's less, and no other step does" (
+test "a step says what is payable of a ceiling's use just when that's less, and no other step does" (
   policy: List<SmallTerm>,
   filed: List<SmallClaim>,
 ) {
@@ -120,7 +120,7 @@ test "a step says what was paid of a ceiling's use just when that's less, and no
       if paid < used and not said.ends_with("This claim has no such item.") {
         expect said.contains(
           ". Later terms took {money.text(Money.units(used - paid))} of what was used, "
-            + "so only {money.text(Money.units(paid))} of it was paid. Of the "
+            + "so only {money.text(Money.units(paid))} of it is payable. Of the "
         )
       } else {
         expect not said.contains("Later terms")

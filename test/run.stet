@@ -61,7 +61,7 @@ fn main() {
   :started(child) = exec.start("{program} year.json", options) else panic("it didn't start")
   terminal = Exec.stream(child, :input) else panic("it has no terminal")
   var screen = tui.Pane.new(80, 24, 0)
-  wait_for(terminal, edit screen, "2,000,000.00 claimed, 975,000.00 paid")
+  wait_for(terminal, edit screen, "2,000,000.00 claimed, 975,000.00 payable")
   terminal.add("\r ".bytes)
   wait_for(terminal, edit screen, "-50.00")
 

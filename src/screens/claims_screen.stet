@@ -53,7 +53,7 @@ fn claim_table(edit state: App) {
     },
   )
   state.select_claim(selected)
-  totals = "The year: {money.text(books.loss())} claimed, {money.text(books.payment())} paid"
+  totals = "The year: {money.text(books.loss())} claimed, {money.text(books.payment())} payable"
   ui.label(totals, style: parts.strong, align: :right)
 
   if ui.is_pressed(:char('e'), help: "edit") {

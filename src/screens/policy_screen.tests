@@ -35,7 +35,7 @@ test "moving a term changes the order in which they apply" {
 }
 
 test "with every term deleted, every loss is paid" {
-  expect after("3" + "d".repeat(8) + "1").contains("88,969.50 claimed, 88,969.50 paid")
+  expect after("3" + "d".repeat(8) + "1").contains("88,969.50 claimed, 88,969.50 payable")
 }
 
 test "the year can't be moved away from its claims" {

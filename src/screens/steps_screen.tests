@@ -19,7 +19,7 @@ test "a step lists just the items that its term applies to" {
 test "the last step adds up to the loss" {
   screen = after(flood + each(end, " ".repeat(20)))
   expect screen.contains("Payment 34,105.74")
-  expect screen.contains("34,105.74 paid + 28,563.76 removed = 62,669.50 claimed")
+  expect screen.contains("34,105.74 payable + 28,563.76 removed = 62,669.50 claimed")
 }
 
 test "Left and Right show the same term for the neighboring claims" {
