@@ -101,12 +101,19 @@ pub fn App.submit(edit self) -> Field? {
   none
 }
 
-// This is refused if a claim after the year's end depends on the selected one.
+// This is refused if a claim after the year's end depends on the selected one, or if that has
+// entries.
 pub fn App.delete_claim(edit self) {
   var revised = @books.year
   deleted = revised.claims.remove(@claim_row)
   _ = @revise(revised, "Deleted claim {deleted.number}") catch problem {
-    @notice = "Claim {deleted.number} can't be deleted. {problem.message()}"
+    why: Text = if problem is :missing_claim(_) {
+      "It has entries, which are on screen 5."
+    } else {
+      problem.message()
+    }
+
+    @notice = "Claim {deleted.number} can't be deleted. {why}"
     return
   }
 

@@ -1,5 +1,5 @@
 import ./money { Money }
-import ./samples { ceiling, claim_for, day, deductible, item, term }
+import ./samples { ceiling, claim_for, day, deductible, entry, item, term }
 
 fn shop() -> App { App.new(year.example()) }
 
@@ -374,4 +374,14 @@ test "a revision is refused just when it leaves a stray claim, and each incident
     incidents = Set.of(filed.map(each => each.incident.is_flood)).size
     expect state.books.loss() - state.books.payment() == Money(2500) * incidents
   }
+}
+
+test "a claim that has entries can't be deleted, even if it only has a set-off from another" {
+  entries = [entry(1, :payout, 5), entry(1, :set_off(2), 5)]
+  books = Books.of(Year { ..year.example().year, entries })
+  var state = App.new(books)
+  state.select_claim(each(0, 1))
+  state.delete_claim()
+  expect state.books.year == books.year and state.history.log.is_empty()
+  expect state.notice.starts_with("Claim {state.claim_row + 1} can't be deleted. It has entries")
 }

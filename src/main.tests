@@ -4,7 +4,7 @@ import sockets { FakeSignals }
 import system { FakeDisk, FakeEnv, FakeLog, FakeStdin, FakeStdout }
 import tasks
 import unix { FakeTerminal }
-import ./samples { claim_for, day }
+import ./samples { claim_for, day, entry }
 
 with Env = FakeEnv.new(),
   Fs, Disk = FakeDisk.new(),
@@ -216,4 +216,16 @@ test "a file that has only a late claim is left alone" {
   saved = open_floods([(2, "2027-01-05")])
   expect main() == 1 and Fs.files["shop.json"] == saved
   expect Log.lines.any(line => line.contains("Claim 2's date"))
+}
+
+test "a file with an entry for a missing claim, or a paid out below nothing, is left alone" {
+  (wrong, said) = each(
+    (entry(6, :payout, 1), "an entry for claim 6"),
+    (entry(2, :recovery, 1), "Claim 2's entries take its paid out below 0.00"),
+  )
+  open_shop()
+  saved = year.Year { ..year.example().year, entries: [wrong] }.to_json().into_bytes()
+  Fs.files["shop.json"] = saved
+  expect main() == 1 and Fs.files["shop.json"] == saved
+  expect Log.lines.any(line => line.contains(said))
 }

@@ -1,6 +1,7 @@
 // Short ways for tests to write claims and terms.
 import time { Date }
 import ./claims { Claim, Item }
+import ./ledger { Entry, Kind, Positive }
 import ./money { Amount }
 import ./name { Name }
 import ./terms { Allowance, Per, Rule, Term }
@@ -24,4 +25,8 @@ pub fn ceiling(amount: Amount, per: Per) -> Rule { :ceiling(Allowance { amount, 
 // A blank category means every item.
 pub fn term(id: Int, rule: Rule, category: Str = "") -> Term {
   Term { id, category: Name.read(category), rule }
+}
+
+pub fn entry(number: Int, kind: Kind, amount: Positive) -> Entry {
+  Entry { number, kind, date: day("2026-12-01"), amount }
 }

@@ -2,6 +2,7 @@
 import json { Json }
 import time { Date }
 import ./claims { Claim }
+import ./ledger { Entry }
 import ./money { Money }
 import ./name { Name }
 import ./replay
@@ -9,6 +10,7 @@ import ./settlement { Settlement }
 import ./terms { Term }
 
 // The two counters keep a number from being given out again after its claim or term is deleted.
+// The entries are in the order that they were made.
 pub data Year {
   policy: Name,
   start: Date,
@@ -16,6 +18,7 @@ pub data Year {
   claims: List<Claim> = [],
   last_term_id: Int = 0,
   last_claim_number: Int = 0,
+  entries: List<Entry> = [],
 }
 
 pub Year is Json { is_saved = true }
@@ -35,7 +38,7 @@ pub fn Year.claim(self, number: Int) -> read Claim {
 pub fn Year.put_claim(edit self, take filed: Claim) {
   claim @claims.has(old filed)
   claim every each in old @claims { each.number == (old filed).number or @claims.has(each) }
-  claim @terms == old @terms
+  claim @terms == old @terms and @entries == old @entries
 
   @last_claim_number = max(@last_claim_number, filed.number)
   match @claims.find_where(each => each.number == filed.number) {
@@ -48,7 +51,7 @@ pub fn Year.put_claim(edit self, take filed: Claim) {
 pub fn Year.put_term(edit self, take term: Term) {
   claim @terms.has(old term)
   claim every each in old @terms { each.id == (old term).id or @terms.has(each) }
-  claim @claims == old @claims
+  claim @claims == old @claims and @entries == old @entries
 
   @last_term_id = max(@last_term_id, term.id)
   match @terms.find_where(each => each.id == term.id) {
@@ -58,7 +61,13 @@ pub fn Year.put_term(edit self, take term: Term) {
 }
 
 // Why a year can't be replayed.
-pub type Problem = outside_year(number: Int, date: Date, start: Date) | too_large | bad_numbers
+pub type Problem =
+  | outside_year(number: Int, date: Date, start: Date)
+  | too_large
+  | bad_numbers
+  | missing_claim(number: Int)
+  | set_off_to_itself(number: Int)
+  | bad_paid_out(number: Int)
 
 pub fn Problem.message(self) -> Text {
   match self {
@@ -68,6 +77,9 @@ pub fn Problem.message(self) -> Text {
     }
     :too_large => "The year's losses can't come to more than {money.text(money.max_amount)}."
     :bad_numbers => "Each claim and term needs its own number, from 1 to the last one given out."
+    :missing_claim(number) => "There's an entry for claim {number}, which isn't in the year."
+    :set_off_to_itself(number) => "Claim {number} has a set-off to itself."
+    :bad_paid_out(number) => "Claim {number}'s entries take its paid out below 0.00, or past {money.text(money.max_amount)}."
   }
 }
 
@@ -83,12 +95,27 @@ spec fn Year.has_begun(self, among: [Claim], incident: Str) -> Bool {
 }
 
 // Every claim belongs to the year, the losses can be added up, and no two claims or terms can be
-// taken for each other.
+// taken for each other. The entries are for its own claims, and can be added up too.
 spec fn Year.is_valid(self) -> Bool {
   @claims.all(filed => @takes_in(filed))
     and @claims.sum(filed => filed.items.sum(item => item.loss)) <= money.max_amount
     and are_given_out(@claims.map(filed => filed.number), @last_claim_number)
     and are_given_out(@terms.map(term => term.id), @last_term_id)
+    and @has_valid_entries()
+}
+
+pub spec fn Year.has_valid_entries(self) -> Bool {
+  @entries.all(entry => @can_hold(entry))
+    and @claims.all(filed => ledger.stays_in_range(@entries, filed.number))
+}
+
+spec fn Year.can_hold(self, entry: Entry) -> Bool {
+  @claims.any(filed => filed.number == entry.number)
+    and if entry.kind is :set_off(to) {
+      to != entry.number and @claims.any(filed => filed.number == to)
+    } else {
+      true
+    }
 }
 
 spec fn are_given_out(numbers: [Int], last: Int) -> Bool {
@@ -124,6 +151,24 @@ fn Year.check(self) {
 
   check_numbers(@claims.map(filed => filed.number), @last_claim_number)
   check_numbers(@terms.map(term => term.id), @last_term_id)
+  @check_entries()
+}
+
+fn Year.check_entries(self) {
+  claim succeeds == @has_valid_entries()
+
+  numbers = Set.of(@claims.map(filed => filed.number))
+  for entry in @entries {
+    if not numbers.has(entry.number) { fail Problem.missing_claim(entry.number) }
+    if entry.kind is :set_off(to) {
+      if not numbers.has(to) { fail Problem.missing_claim(to) }
+      if to == entry.number { fail Problem.set_off_to_itself(to) }
+    }
+  }
+
+  for filed in @claims {
+    if ledger.paid_out(@entries, filed.number) is none { fail Problem.bad_paid_out(filed.number) }
+  }
 }
 
 fn check_numbers(numbers: [Int], last: Int) {
@@ -151,6 +196,8 @@ pub type Books { pub readonly year: Year, pub readonly settled: List<Settlement>
 
   claim @year.claims.all_distinct(filed => filed.number)
   claim @year.terms.all_distinct(term => term.id)
+  // No entry is without its claim, and no claim has had less than nothing paid out.
+  claim @year.has_valid_entries()
 
 pub fn Books.of(take year: Year) -> Books {
   // Every valid year is accepted, and no other.
