@@ -12,6 +12,7 @@ pub table Screen | title: Str | key: Char {
   steps          | "Steps"    | '2'
   policy         | "Policy"   | '3'
   changes        | "Changes"  | '4'
+  payouts        | "Payouts"  | '5'
 }
 
 // The interface copies this for every key, so what's large in it is Frozen.

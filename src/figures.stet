@@ -1,6 +1,7 @@
 // The figures that the processor reads out and that a settlement doesn't store. The screens and the
 // wording take them from here, where each is proved to agree with the settlements.
 import ./claims { Item }
+import ./ledger
 import ./money { Money }
 import ./replay
 import ./settlement { Settlement, Step }
@@ -163,6 +164,34 @@ pub fn rises_in_use(before: [Use], after: [Use]) -> Map<Int, Money> {
 
   rises.retain((_, rise) => rise != 0)
   rises
+}
+
+// A balance above 0 is owed, and one below it is overpaid.
+pub data Account { payment: Money, paid_out: Money, balance: Money }
+
+// The account of the claim at position c.
+pub fn account(books: Books, c: Size) -> Account {
+  require c < books.settled.size
+
+  claim result.payment == books.settled[c].paid.sum()
+  claim result.paid_out == ledger.paid_out_on(books.year.entries, books.settled[c].claim.number)
+  claim result.paid_out >= 0 and result.paid_out + result.balance == result.payment
+
+  payment = books.settled[c].payment()
+  paid_out = ledger.paid_out(books.year.entries, books.year.claims[c].number)
+    else panic("the year's entries were checked")
+  Account { payment, paid_out, balance: payment - paid_out }
+}
+
+pub fn year_account(books: Books) -> Account {
+  // Each figure is the sum of the claims'.
+  claim result.payment == books.settled.sum(settled => settled.paid.sum())
+  claim result.paid_out
+    == books.year.claims.sum(filed => ledger.paid_out_on(books.year.entries, filed.number))
+  claim result.paid_out + result.balance == result.payment
+
+  (payment, paid_out) = (books.payment(), ledger.total_paid_out(books.year.entries))
+  Account { payment, paid_out, balance: payment - paid_out }
 }
 
 // The rest is only for the claims above.

@@ -62,3 +62,12 @@ pub fn paid_out(entries: [Entry], number: Int) -> Amount? {
 
   total
 }
+
+// A set-off only moves money between claims, so it doesn't count here.
+pub fn total_paid_out(entries: [Entry]) -> Money {
+  entries.sum(entry => match entry.kind {
+    :payout => Money(entry.amount)
+    :recovery => -entry.amount
+    :set_off(_) => Money(0)
+  })
+}

@@ -6,6 +6,7 @@ import ./screens/changes_screen
 import ./screens/claims_screen
 import ./screens/form_dialog
 import ./screens/parts
+import ./screens/payouts_screen
 import ./screens/policy_screen
 import ./screens/steps_screen
 
@@ -17,6 +18,7 @@ pub fn show(edit state: App) {
     :steps => steps_screen.show(edit state)
     :policy => policy_screen.show(edit state)
     :changes => changes_screen.show(edit state)
+    :payouts => payouts_screen.show(edit state)
   }
 
   if state.screen != :claims and ui.is_pressed(:escape) { state.go_to(:claims) }
@@ -35,7 +37,8 @@ const warning = Style { color: :red, bold: true }
 const current_tab = Style { color: :cyan, bold: true, underline: true }
 
 fn header(edit state: App) {
-  ui.row(gap: 2, padding: (1, 0), () => {
+  // On 80 columns, the example's name and its warning only fit with the smaller gap.
+  ui.row(gap: if state.is_example { 1 } else { 2 }, padding: (1, 0), () => {
     for screen in Screen.all {
       ui.row(() => {
         style = if screen == state.screen { current_tab } else { parts.plain }

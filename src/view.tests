@@ -8,6 +8,7 @@ const moves: List<Text> = [
   "2",
   "3",
   "4",
+  "5",
   "a",
   "d",
   "e",
@@ -44,7 +45,7 @@ fn Desk.play(edit self, choices: [u8]) {
 
 test "any screen can be drawn at any size" (columns: u8, rows: u8) {
   var at = Desk.new(size: (Int(columns), Int(rows)))
-  for keys in ["d", "1", "2" + end, "3", "n"] { _ = at.press(keys) }
+  for keys in ["d", "1", "2" + end, "5", "3", "n"] { _ = at.press(keys) }
 }
 
 // A long search would otherwise enter thousands of terms, and run out of time.

@@ -96,3 +96,9 @@ pub fn reconciliation(settled: Settlement) -> Text {
   "{money.text(settled.payment())} payable + {money.text(removed)} removed"
     + " = {money.text(settled.claim.loss())} claimed"
 }
+
+// As in "owed 41.37".
+pub fn balance(amount: Money) -> Text {
+  if amount == 0 { return "settled" }
+  "{if amount > 0 { "owed" } else { "overpaid" }} {money.text(amount.abs())}"
+}

@@ -69,14 +69,7 @@ fn line(shown: Line, width: Size) {
     :figures(label, amounts) => parts.row(figures("  {label}", amounts, parts.plain), width)
     :reason(text) => ui.column(padding: (4, 0), () => ui.text(text, style: parts.muted))
     :total(label, amounts) => {
-      color = if amounts.rise() < 0 {
-        parts.removed
-      } else if amounts.rise() > 0 {
-        parts.paid
-      } else {
-        parts.plain
-      }
-
+      color = parts.by_sign(amounts.rise())
       parts.row(figures("  {label}", amounts, Style { ..color, bold: true }), width)
     }
   }

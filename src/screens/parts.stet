@@ -10,6 +10,10 @@ pub const hint = Style { color: :cyan }
 pub const paid = Style { color: :green }
 pub const removed = Style { color: :red }
 
+pub fn by_sign(value: Money) -> Style {
+  if value < 0 { removed } else if value > 0 { paid } else { plain }
+}
+
 // A column of amounts is as wide as the widest, so that no digit is cut off.
 pub fn number_column(title: Str) -> ui.TableColumn {
   ui.TableColumn { title, width: :fit, align: :right }
