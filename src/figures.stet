@@ -188,9 +188,10 @@ pub fn year_account(books: Books) -> Account {
   claim result.payment == books.settled.sum(settled => settled.paid.sum())
   claim result.paid_out
     == books.year.claims.sum(filed => ledger.paid_out_on(books.year.entries, filed.number))
+  claim result.paid_out == ledger.paid_out_in_year(books.year.entries)
   claim result.paid_out + result.balance == result.payment
 
-  (payment, paid_out) = (books.payment(), ledger.total_paid_out(books.year.entries))
+  (payment, paid_out) = (books.payment(), books.year.entries.sum(entry => entry.sent()))
   Account { payment, paid_out, balance: payment - paid_out }
 }
 

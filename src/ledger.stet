@@ -63,11 +63,14 @@ pub fn paid_out(entries: [Entry], number: Int) -> Amount? {
   total
 }
 
-// A set-off only moves money between claims, so it doesn't count here.
-pub fn total_paid_out(entries: [Entry]) -> Money {
-  entries.sum(entry => match entry.kind {
-    :payout => Money(entry.amount)
-    :recovery => -entry.amount
-    :set_off(_) => Money(0)
-  })
+// The year's payouts less its recoveries. A set-off only moves money between claims.
+pub spec fn paid_out_in_year(entries: [Entry]) -> Money { entries.sum(entry => entry.sent()) }
+
+// What this adds to the year's paid out.
+pub fn Entry.sent(self) -> Money {
+  match @kind {
+    :payout => @amount
+    :recovery => -@amount
+    :set_off(_) => 0
+  }
 }

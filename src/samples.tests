@@ -4,7 +4,9 @@ import ./claims { Claim, Item }
 import ./ledger { Entry, Kind, Positive }
 import ./money { Amount }
 import ./name { Name }
+import ./payouts
 import ./terms { Allowance, Per, Rule, Term }
+import ./year { Books }
 
 pub fn named(text: Str) -> Name { Name.read(text) else panic("that's a name") }
 
@@ -29,4 +31,22 @@ pub fn term(id: Int, rule: Rule, category: Str = "") -> Term {
 
 pub fn entry(number: Int, kind: Kind, amount: Positive) -> Entry {
   Entry { number, kind, date: day("2026-12-01"), amount }
+}
+
+// The example, after one payout in full on each claim that pays anything.
+pub fn paid_year() -> Books {
+  var books = year.example()
+  in_full: List<(Int, Positive)> = [(1, 11_581.20), (2, 666), (4, 34_105.74), (5, 718.20)]
+  for (number, amount) in in_full {
+    books = Books.of(payouts.record(books, number, :payout, day("2026-12-01"), amount, none))
+  }
+
+  books
+}
+
+// The paid year, with claim 1's paperbacks then raised from 14,000.00.
+pub fn revised_year() -> Books {
+  var revised = paid_year().year
+  revised.claims[0].items[0].loss = 18_000
+  Books.of(revised)
 }

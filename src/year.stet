@@ -1,6 +1,7 @@
 // One policy's year as it's entered and saved, and the books that are worked out from it.
 import json { Json }
 import time { Date }
+import ./changes
 import ./claims { Claim }
 import ./ledger { Entry }
 import ./money { Money }
@@ -239,6 +240,13 @@ pub proof fn later_claims_change_nothing(one: Books, other: Books, c: Size, d: S
 }
 
 pub fn Books.from_json(saved: [u8]) -> Books { Books.of(json.decode_saved<Year>(saved)) }
+
+pub fn Books.position(self, number: Int) -> Size {
+  claim result < @settled.size and @year.claims[result].number == number
+  claim changes.with_number(@settled, number) == @settled[result]
+
+  @year.claims.find_where(filed => filed.number == number) else panic("that claim is in the year")
+}
 
 pub fn Books.loss(self) -> Money { @year.claims.sum(filed => filed.loss()) }
 

@@ -1,0 +1,159 @@
+// When an entry can be made or deleted. These rules only apply at that moment, so a later revision
+// can leave a claim overpaid.
+import time { Date }
+import ./changes
+import ./figures
+import ./ledger { Entry, Kind, Positive }
+import ./money { Money }
+import ./name { Name }
+import ./year { Books, Year }
+
+// What sets the limit: a claim's balance, the year's, or what a claim has had paid out.
+pub type Bound = balance(number: Int, Money) | year_balance(Money) | paid_out(number: Int)
+
+// No amount is possible unless `most` is above 0.
+pub data Limit { most: Money, bound: Bound }
+
+pub type Refusal = before_loss(number: Int, date: Date) | over(Limit)
+
+// The entry to be deleted is a set-off, and its other claim has a later one.
+pub data NotLast { other: Int }
+
+// The limit on an entry of this kind, for the claim with that number.
+pub fn limit(books: Books, number: Int, kind: Kind) -> Limit {
+  claim result.most == most_allowed(books, number, kind)
+
+  own = figures.account(books, books.position(number))
+  match kind {
+    :payout => {
+      of_year = figures.year_account(books).balance
+      if own.balance > 0 and of_year < own.balance {
+        Limit { most: of_year, bound: :year_balance(of_year) }
+      } else {
+        Limit { most: own.balance, bound: :balance(number, own.balance) }
+      }
+    }
+    :recovery => Limit { most: own.paid_out, bound: :paid_out(number) }
+    :set_off(to) => {
+      owed = figures.account(books, books.position(to)).balance
+      if owed < -own.balance {
+        Limit { most: owed, bound: :balance(to, owed) }
+      } else {
+        Limit { most: -own.balance, bound: :balance(number, own.balance) }
+      }
+    }
+  }
+}
+
+// The numbers of the claims that are owed, earliest first.
+pub fn owed_claims(books: Books) -> List<Int> { claims_where(books, balance => balance > 0) }
+
+pub fn overpaid_claims(books: Books) -> List<Int> { claims_where(books, balance => balance < 0) }
+
+fn claims_where(books: Books, is_wanted: fn(Money) -> Bool) -> List<Int> {
+  var numbers = List<Int>()
+  for c, settled in books.settled {
+    if is_wanted(figures.account(books, c).balance) { numbers.push(settled.claim.number) }
+  }
+
+  numbers
+}
+
+// Returns the year with one more entry. Every entry is made here.
+pub fn record(
+  books: Books,
+  number: Int,
+  kind: Kind,
+  date: Date,
+  amount: Positive,
+  take reference: Name?,
+) -> Year {
+  // It's refused just when its date or its amount is out of bounds.
+  claim succeeds
+    == (amount <= most_allowed(books, number, kind) and every filed in books.year.claims {
+      if filed.number == number or kind == :set_off(filed.number) { filed.date <= date }
+    })
+
+  // It adds the entry that was asked for, and changes nothing else.
+  claim if succeeds {
+    result == Year { ..books.year, entries: result.entries }
+      and result.entries.last() is some(made)
+      and result.entries == books.year.entries + [made]
+      and made.number == number
+      and made.kind == kind
+      and made.date == date
+      and made.amount == amount
+      and made.reference == old reference
+  }
+
+  // No payout takes what's paid out past what's payable, on its claim or for the year.
+  claim if succeeds and kind == :payout {
+    ledger.paid_out_on(result.entries, number) <= changes.payment_of(books.settled, number)
+      and ledger.paid_out_in_year(result.entries)
+        <= books.settled.sum(settled => settled.paid.sum())
+  }
+
+  // A set-off sends no money, and leaves neither claim on the other side of its payment.
+  claim if succeeds and kind is :set_off(to) {
+    ledger.paid_out_in_year(result.entries) == ledger.paid_out_in_year(books.year.entries)
+      and ledger.paid_out_on(result.entries, number) >= changes.payment_of(books.settled, number)
+      and ledger.paid_out_on(result.entries, to) <= changes.payment_of(books.settled, to)
+  }
+
+  // No more is returned than was sent.
+  claim if succeeds { ledger.paid_out_on(result.entries, number) >= 0 }
+
+  // Of a set-off's two claims, the later one sets the earliest date.
+  own = books.position(number)
+  latest = books.year.claims[if kind is :set_off(to) { max(own, books.position(to)) } else { own }]
+  if date < latest.date { fail Refusal.before_loss(latest.number, latest.date) }
+  allowed = limit(books, number, kind)
+  if amount > allowed.most { fail Refusal.over(allowed) }
+
+  var revised = books.year
+  revised.entries.push(Entry { number, kind, date, amount, reference })
+  revised
+}
+
+// Removes that claim's last entry and returns it, unless it has none.
+pub fn delete_last(edit entries: List<Entry>, number: Int) -> Entry? {
+  claim if fails or result is none { entries == old entries }
+  claim (succeeds and result is none) == not ledger.has_entries(old entries, number)
+
+  // It's refused just when a later entry is under the other claim of a set-off.
+  claim if (old entries).find_last_where(entry => entry.is_under(number)) is some(at) {
+    fails == any later in (old entries)[at + 1..] {
+      later.is_under((old entries)[at].number)
+        or (old entries)[at].kind is :set_off(to) and later.is_under(to)
+    }
+      and if succeeds {
+        result == (old entries)[at] and entries == (old entries).without(at)
+      }
+  }
+
+  at = try entries.find_last_where(entry => entry.is_under(number))
+  if entries[at].kind is :set_off(to) {
+    other = if to == number { entries[at].number } else { to }
+    if ledger.has_entries(entries[at + 1..], other) { fail NotLast { other } }
+  }
+
+  entries.remove(at)
+}
+
+// The rest is only for the claims above.
+
+spec fn owed_on(books: Books, number: Int) -> Money {
+  changes.payment_of(books.settled, number) - ledger.paid_out_on(books.year.entries, number)
+}
+
+// It's 0 or less if no amount is allowed.
+spec fn most_allowed(books: Books, number: Int, kind: Kind) -> Money {
+  owed_for_year =
+    books.settled.sum(settled => settled.paid.sum()) - ledger.paid_out_in_year(books.year.entries)
+  match kind {
+    :payout if owed_on(books, number) <= 0 => owed_on(books, number)
+    :payout => min(owed_on(books, number), owed_for_year)
+    :recovery => ledger.paid_out_on(books.year.entries, number)
+    :set_off(to) => min(-owed_on(books, number), owed_on(books, to))
+  }
+}

@@ -1,0 +1,63 @@
+import ./samples { day, entry, paid_year, revised_year }
+
+fn Books.after(self, number: Int, kind: Kind, amount: Positive, date: Str = "2026-12-01") -> Books {
+  Books.of(record(self, number, kind, day(date), amount, none))
+}
+
+fn Books.balances(self) -> List<Money> {
+  List.filled_by(@settled.size, c => figures.account(self, c).balance)
+}
+
+test "a payout is held to what's owed on its claim" {
+  books = year.example().after(1, :payout, 5000)
+  expect books.after(1, :payout, 6581.20).balances()[0] == 0
+  expect books.after(1, :payout, 6581.21) fails Refusal.over(Limit { most: 6581.20, .. })
+}
+
+test "and to what's owed for the year" {
+  expect paid_year().balances() == [0, 0, 0, 0, 0]
+  expect revised_year().balances() == [3600, 0, 0, -3558.63, 0]
+  expect limit(revised_year(), 1, :payout) == Limit { most: 41.37, bound: :year_balance(41.37) }
+  expect revised_year().after(1, :payout, 41.38) fails Refusal.over(_)
+  expect overpaid_claims(revised_year()) == [4] and owed_claims(revised_year()) == [1]
+}
+
+test "a recovery is held to what's paid out, and not to what's overpaid" {
+  expect revised_year().after(4, :recovery, 34_105.74).balances()[3] == 30_547.11
+  expect revised_year().after(4, :recovery, 34_105.75) fails Refusal.over(_)
+}
+
+test "a set-off is held to what's overpaid on one claim, and owed on the other" {
+  expect revised_year().after(4, :set_off(1), 3558.63).balances() == [41.37, 0, 0, 0, 0]
+  expect revised_year().after(4, :set_off(1), 3558.64) fails Refusal.over(_)
+  expect revised_year().after(4, :set_off(each(2, 4)), 0.01) fails Refusal.over(_)
+  owing = revised_year().after(2, :recovery, 10)
+  expect limit(owing, 4, :set_off(2)) == Limit { most: 10, bound: :balance(2, 10) }
+}
+
+test "an entry can be dated from its claim's day of loss on" {
+  (books, kind) = (revised_year(), each(Kind.payout, Kind.recovery))
+  expect books.after(1, kind, 1, each("2026-02-09", "9999-12-31")).year.entries.size == 5
+  expect books.after(1, kind, 1, "2026-02-08") fails Refusal.before_loss(1, _)
+}
+
+test "a set-off can't be dated before either claim's loss" {
+  books = revised_year().after(5, :recovery, 10)
+  expect books.after(4, :set_off(1), 1, "2026-09-15").year.entries.size == 6
+  expect books.after(4, :set_off(1), 1, "2026-09-14") fails Refusal.before_loss(4, _)
+  expect books.after(4, :set_off(5), 1, "2026-10-02").year.entries.size == 6
+  expect books.after(4, :set_off(5), 1, "2026-10-01") fails Refusal.before_loss(5, _)
+}
+
+test "a set-off can only be deleted if it's the last entry of both its claims" {
+  (from, other) = each((4, 1), (1, 4))
+  var entries: List<Entry> = [
+    entry(4, :set_off(1), 5),
+    entry(other, :payout, 1),
+    entry(2, :payout, 1),
+  ]
+  expect delete_last(edit entries, from) fails NotLast { .. }
+  expect delete_last(edit entries, other) == entry(other, :payout, 1)
+  expect delete_last(edit entries, from) == entry(4, :set_off(1), 5)
+  expect delete_last(edit entries, from) is none and entries == [entry(2, :payout, 1)]
+}
