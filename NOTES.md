@@ -42,9 +42,9 @@
 - The breakdown also lists a claim whose loss or reductions changed while its payment didn't.
 - The reason for a change in wear, or in a term per item, names the items that differ. If a claim's
   new date or incident changes what it shares, the reason says so.
-- An entry's form starts with today's date in the local time zone. Any date from the date of loss on is
-  accepted, even a future one. A claim's last entry, or last payout, is the last one made, whatever
-  its date.
+- An entry's form starts with today's date in the local time zone, or in UTC if that's unknown. Any
+  date from the date of loss on is accepted, even a future one. A claim's last entry, or last payout,
+  is the last one made, whatever its date.
 - A set-off's form offers just the claims that are owed, and starts at the earliest. Choosing another
   changes the amount too, unless I've changed that myself.
 - If the year limits a payout, the first 20 overpaid claims are named, and the rest are counted.

@@ -1,8 +1,11 @@
 // The state of the interface, and what the user can do to it. This knows nothing about the
 // terminal.
+import zone { Zone }
 import ./breakdown { Breakdown }
 import ./form { Field, Form }
 import ./history { History }
+import ./ledger
+import ./payouts
 import ./settlement { Settlement }
 import ./wording
 import ./year { Books, Year }
@@ -38,6 +41,8 @@ pub data App {
   // The example is never saved. Any other year is, unless `unsaved` says why not.
   is_example: Bool = false,
   unsaved: Text? = none,
+  // The user's own, which says what today's date is.
+  time_zone: Frozen<Zone> = Frozen.of(Zone.new_utc()),
 }
 
 pub fn App.new(take books: Books) -> App { App { books: Frozen.of(books) } }
@@ -66,12 +71,25 @@ pub fn App.start_stepping(edit self) {
 
 pub fn App.open(edit self, take opened: Form) { (@form, @form_error, @notice) = (opened, "", "") }
 
+// Opens the form for an entry on the selected claim, or says why no amount is possible.
+pub fn App.start_entry(edit self, kind: ledger.Kind, now: Moment) {
+  books = @books
+  number = books.year.claims[@claim_row].number
+  limit = payouts.limit(books.value, number, kind)
+  if limit.most <= 0 {
+    @notice = "No {kind.noun()} is possible, as {wording.bound(books.value, limit.bound)}."
+    return
+  }
+
+  @open(form.for_entry(books.value, number, kind, @time_zone.to_local(now).date))
+}
+
 // Makes the open form's revision and closes it. If it's refused, the form stays open, and this
 // returns the field to correct, if one is to blame.
 pub fn App.submit(edit self) -> Field? {
   submitted = @form else return none
   var revised = @books.year
-  what = submitted.revise(edit revised) catch invalid {
+  what = submitted.revise(@books.value, edit revised) catch invalid {
     @form_error = "{invalid.field.label}: {invalid.message}"
     return invalid.field
   }
@@ -96,7 +114,7 @@ pub fn App.submit(edit self) -> Field? {
     }
     :item(_, at) => @item_row = at
     :term(_) => if submitted.is_new { @term_row = @books.year.terms.size - 1 }
-    :policy => {}
+    :policy | :entry(_, _) => {}
   }
 
   none

@@ -1,11 +1,14 @@
 // What's typed into a dialog, and how it revises the year. Nothing here draws anything.
 import time { Date }
 import ./claims { Claim, Item }
+import ./figures
+import ./ledger { Positive }
 import ./money { Amount, Percent }
 import ./name { Name }
+import ./payouts
 import ./terms { Allowance, Per, Rule, Term, Wear }
 import ./wording
-import ./year { Year }
+import ./year { Books, Year }
 
 pub table Field | label: Str     | placeholder: Str {
   title         | "Claim"        | "such as Flooded shop floor"
@@ -25,12 +28,19 @@ pub table Field | label: Str     | placeholder: Str {
   term_name     | "Name"         | "blank to name it for what it does"
   policy        | "Policy"       | "such as Harbour Street Books"
   start         | "Year starts"  | "YYYY-MM-DD"
+  entry_date    | "Date"         | "YYYY-MM-DD"
+  reference     | "Reference"    | "optional, such as Cheque 1042"
 }
 
 pub type Kind = deductible | ceiling | wear | coinsurance | exclusion
 
 // An item is known by its claim's number and its position in that claim.
-pub type Subject = claim(number: Int) | item(number: Int, at: Size) | term(id: Int) | policy
+pub type Subject =
+  | claim(number: Int)
+  | item(number: Int, at: Size)
+  | term(id: Int)
+  | policy
+  | entry(number: Int, kind: ledger.Kind)
 
 pub data Form {
   subject: Subject,
@@ -105,6 +115,23 @@ pub fn for_policy(year: Year) -> Form {
   form
 }
 
+pub fn for_entry(books: Books, number: Int, kind: ledger.Kind, today: Date) -> Form {
+  var form = Form { subject: :entry(number, kind), is_new: true }
+  form.texts[:entry_date] = "{today}"
+  form.texts[:amount] = starting_amount(books, number, kind)
+  form
+}
+
+fn starting_amount(books: Books, number: Int, kind: ledger.Kind) -> Text {
+  amount = if kind == :recovery {
+    -figures.account(books, books.position(number)).balance
+  } else {
+    payouts.limit(books, number, kind).most
+  }
+
+  if amount > 0 { money.text(amount) } else { "" }
+}
+
 pub fn Form.fields(self) -> List<Field> {
   match @subject {
     :claim(_) => [:title, :date, :incident]
@@ -116,6 +143,7 @@ pub fn Form.fields(self) -> List<Field> {
       :exclusion => [:kind, :applies_to, :term_name]
     }
     :policy => [:policy, :start]
+    :entry(_, _) => [:entry_date, :amount, :reference]
   }
 }
 
@@ -129,6 +157,8 @@ pub fn Form.heading(self) -> Text {
     }
     :term(_) => if @is_new { "New term" } else { "Revise a term" }
     :policy => "The policy"
+    :entry(number, kind) =>
+      "New {kind.noun()} {if kind is :set_off(_) { "from" } else { "on" }} claim {number}"
   }
 }
 
@@ -137,8 +167,11 @@ pub fn Form.typed(self, field: Field) -> Str {
   if @texts.get(field) is some(text) { text.trim() } else { "" }
 }
 
-// Makes the revision, and returns a description of it. It fails at the first field that's wrong.
-pub fn Form.revise(self, edit year: Year) -> Text {
+// Makes the revision in `year`, a copy of the books' own, and returns a description of it. It fails
+// at a field that's wrong.
+pub fn Form.revise(self, books: Books, edit year: Year) -> Text {
+  proved require year == books.year
+
   // A form can lose no claim or term but the one that it's open on.
   claim every filed in (old year).claims {
     year.claims.has(filed)
@@ -147,6 +180,15 @@ pub fn Form.revise(self, edit year: Year) -> Text {
 
   claim every stated in (old year).terms {
     year.terms.has(stated) or @subject is :term(id) and id == stated.id
+  }
+
+  // Only an entry's form touches the entries. It adds one, and touches nothing else.
+  claim if succeeds and @subject is :entry(_, _) {
+    year.entries.last() is some(made)
+      and year.entries == books.year.entries + [made]
+      and year == Year { ..books.year, entries: year.entries }
+  } else {
+    year.entries == books.year.entries
   }
 
   claim if fails { year == old year }
@@ -190,6 +232,33 @@ pub fn Form.revise(self, edit year: Year) -> Text {
     :policy => {
       (year.policy, year.start) = (@name(:policy), @date(:start))
       "Revised the policy"
+    }
+    :entry(number, kind) => {
+      year = @with_entry(books, number, kind)
+      "Recorded the {wording.entry(year.entries[year.entries.size - 1])}"
+    }
+  }
+}
+
+fn Form.with_entry(self, books: Books, number: Int, kind: ledger.Kind) -> Year {
+  date = @date(:entry_date)
+  amount = Positive.of(money.read_amount(@typed(:amount)) else 0) else fail Invalid {
+    field: :amount,
+    message: "Enter an amount above 0.00, such as 1,250.00. "
+      + wording.limit(books, payouts.limit(books, number, kind)),
+  }
+
+  reference = @optional_name(:reference)
+  payouts.record(books, number, kind, date, amount, reference) catch refusal {
+    fail match refusal {
+      :before_loss(of, first) => Invalid {
+        field: :entry_date,
+        message: "That's before claim {of}'s date of loss, {first}.",
+      }
+      :over(limit) => Invalid {
+        field: :amount,
+        message: "That's too much. {wording.limit(books, limit)}",
+      }
     }
   }
 }

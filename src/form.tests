@@ -7,7 +7,7 @@ fn shop() -> Year { year.example().year }
 fn submitted(take form: Form, texts: [(Field, Str)]) -> Year {
   for (field, text) in texts { form.texts[field] = text }
   var revised = shop()
-  _ = form.revise(edit revised)
+  _ = form.revise(year.example(), edit revised)
   revised
 }
 

@@ -8,6 +8,14 @@ pub type Kind =
   | recovery          // money returned on a claim
   | set_off(to: Int)  // moves an overpayment to the claim with that number
 
+pub fn Kind.noun(self) -> Str {
+  match self {
+    :payout => "payout"
+    :recovery => "recovery"
+    :set_off(_) => "set-off"
+  }
+}
+
 pub type Positive = Money where 0 < it <= money.max_amount
 
 // `number` is the claim's, and for a set-off that of the claim that it's from.

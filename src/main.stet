@@ -10,6 +10,7 @@ import time
 import extra/term_ui as ui
 import ./app { App }
 import ./form
+import ./time_zone
 import ./view
 import ./year { Books }
 import ./year_file { YearFile }
@@ -104,6 +105,7 @@ fn run_on_screen(path: Path?, edit state: State) -> ui.Ending {
 
 fn run(path: Path?) -> ui.Ending {
   var state = if path is some(kept) { load(kept) } else { State { app: App.example(), file: none } }
+  state.app.time_zone = Frozen.of(time_zone.local())
   ending = run_on_screen(path, edit state) catch failure {
     finish(path, edit state)
     fail failure

@@ -4,6 +4,7 @@ import sockets { FakeSignals }
 import system { FakeDisk, FakeEnv, FakeLog, FakeStdin, FakeStdout }
 import tasks
 import unix { FakeTerminal }
+import ./desk { Desk }
 import ./samples { claim_for, day, entry }
 
 with Env = FakeEnv.new(),
@@ -228,4 +229,26 @@ test "a file with an entry for a missing claim, or a paid out below nothing, is 
   Fs.files["shop.json"] = saved
   expect main() == 1 and Fs.files["shop.json"] == saved
   expect Log.lines.any(line => line.contains(said))
+}
+
+test "a payout is there with its date and reference when the file is opened again" {
+  open_shop()
+  Stdin.after(1s, "5p\x152026-03-02\t\x155,000.00\tCheque 1042\r" + "urq")
+  expect main() == 0
+  var at = Desk.new(load("shop.json").app.books.value)
+  expect at.press("5").contains("2026-03-02 Payout Cheque 1042 5,000.00")
+}
+
+// The two rules are 26 hours apart, so they never have the same date.
+test "an entry's form is dated the day that it's opened, in the user's time zone" {
+  (rule, offset) = each(("EAST-14", 14h), ("WEST12", -12h), ("Nowhere/Special", 0s))
+  open_shop()
+  Env.vars["TZ"] = rule
+  var early = year.example().year
+  (early.start, early.claims) = (day("1900-01-01"), early.claims[..1])
+  early.claims[0].date = early.start
+  Fs.files["shop.json"] = early.to_json().into_bytes()
+  expected = time.date(Clock.now() + 24h + offset)
+  Stdin.after(24h, "5p\rq")
+  expect main() == 0 and saved_year().entries[0].date == expected
 }

@@ -9,7 +9,7 @@ import ./name { Name }
 import ./year { Books, Year }
 
 // What sets the limit: a claim's balance, the year's, or what a claim has had paid out.
-pub type Bound = balance(number: Int, Money) | year_balance(Money) | paid_out(number: Int)
+pub type Bound = balance(number: Int, Money) | year_balance(Money) | paid_out(number: Int, Money)
 
 // No amount is possible unless `most` is above 0.
 pub data Limit { most: Money, bound: Bound }
@@ -33,7 +33,7 @@ pub fn limit(books: Books, number: Int, kind: Kind) -> Limit {
         Limit { most: own.balance, bound: :balance(number, own.balance) }
       }
     }
-    :recovery => Limit { most: own.paid_out, bound: :paid_out(number) }
+    :recovery => Limit { most: own.paid_out, bound: :paid_out(number, own.paid_out) }
     :set_off(to) => {
       owed = figures.account(books, books.position(to)).balance
       if owed < -own.balance {

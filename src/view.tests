@@ -10,6 +10,7 @@ const moves: List<Text> = [
   "4",
   "5",
   "a",
+  "b",
   "d",
   "e",
   "n",
@@ -37,6 +38,8 @@ const moves: List<Text> = [
   "1e\t" + clear + "2026-12-31\r",
   "1\te\t\t" + clear + "0\r",
   "3n" + right + "\t\t1,000\r",
+  "5p" + clear + "2026-12-31\r",
+  "5b" + clear + "2026-12-31\t" + clear + "7\r",
 ]
 
 fn Desk.play(edit self, choices: [u8]) {
@@ -63,6 +66,7 @@ test "whatever is pressed, what's shown is what would be saved, and it can all b
 
   while at.state.history.can_undo() { at.state.undo() }
   expect at.state.books.settled == first.settled and at.state.books.year.terms == first.year.terms
+  expect at.state.books.year.entries.is_empty()
 }
 
 test "the largest amounts are shown whole, on 80 columns" {

@@ -1,6 +1,8 @@
 // Puts terms and steps into words that the processor can repeat to a policyholder.
 import ./figures
+import ./ledger { Entry }
 import ./money { Money }
+import ./payouts { Bound, Limit }
 import ./settlement { Settlement }
 import ./terms { Term }
 import ./year { Books }
@@ -101,4 +103,38 @@ pub fn reconciliation(settled: Settlement) -> Text {
 pub fn balance(amount: Money) -> Text {
   if amount == 0 { return "settled" }
   "{if amount > 0 { "owed" } else { "overpaid" }} {money.text(amount.abs())}"
+}
+
+// As in "payout of 41.37 on claim 1".
+pub fn entry(made: Entry) -> Text {
+  what = "{made.kind.noun()} of {money.text(made.amount)}"
+  if made.kind is :set_off(to) { return "{what} from claim {made.number} to claim {to}" }
+  "{what} on claim {made.number}"
+}
+
+// Gives the most that an entry can be, and why.
+pub fn limit(books: Books, allowed: Limit) -> Text {
+  "The most is {money.text(allowed.most)}, as {bound(books, allowed.bound)}."
+}
+
+// As in "claim 3 is settled".
+pub fn bound(books: Books, cause: Bound) -> Text {
+  match cause {
+    :balance(number, amount) => "claim {number} is {balance(amount)}"
+    :year_balance(amount) => "the year is {balance(amount)}, with {overpaid_claims(books)} overpaid"
+    :paid_out(number, amount) => "claim {number} has {money.text(amount)} paid out"
+  }
+}
+
+// With more than this, a form wouldn't fit on 24 rows. The screen's table has them all.
+const most_claims_named = 20
+
+fn overpaid_claims(books: Books) -> Text {
+  numbers = payouts.overpaid_claims(books)
+  named = numbers.first_items(most_claims_named).map(number => "claim {number}").join(", ")
+  if numbers.size > most_claims_named {
+    "{named} and {numbers.size - most_claims_named} more"
+  } else {
+    named
+  }
 }

@@ -3,7 +3,9 @@ import extra/term_ui as ui
 import ../app { App }
 import ../form { Field, Form, Kind }
 import ../hints
+import ../payouts
 import ../terms { Per }
+import ../wording
 import ../year { Year }
 import ./parts
 
@@ -25,7 +27,13 @@ pub fn show(edit state: App) {
       }
     }
 
-    ui.text(state.form_error, style: parts.removed)
+    if state.form_error.is_empty() and state.form?.subject is some(:entry(number, kind)) {
+      limit = payouts.limit(books.value, number, kind)
+      ui.text(wording.limit(books.value, limit), style: parts.hint)
+    } else {
+      ui.text(state.form_error, style: parts.removed)
+    }
+
     if ui.is_pressed(:enter) or is_submitted {
       if state.submit() is some(wrong) { ui.focus(wrong.name) }
     }

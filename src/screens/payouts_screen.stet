@@ -23,6 +23,9 @@ pub fn show(edit state: App) {
     number = books.year.claims[state.claim_row].number
     ui.panel("Entries of claim {number}", () => entry_list(books.value, number, rows / 5))
   })
+
+  if ui.is_pressed(:char('p'), help: "payout") { state.start_entry(:payout, Clock.now()) }
+  if ui.is_pressed(:char('b'), help: "recovery") { state.start_entry(:recovery, Clock.now()) }
 }
 
 fn account_table(edit state: App) {

@@ -1,5 +1,5 @@
-import ../desk { Desk, after, down }
-import ../samples { day, entry, named }
+import ../desk { Desk, after, clear, down, escape, up }
+import ../samples { claim_for, day, entry, item, named, paid_year, revised_year }
 import ../year { Year }
 
 fn with_entries(entries: [Entry]) -> Desk {
@@ -62,4 +62,124 @@ test "the largest balances are shown whole, on 80 columns" {
   screen = at.press("5")
   expect screen.contains("11,581.20 999,999,999,999.99 overpaid 999,999,988,418.79")
   expect screen.contains("999,999,999,999.99 paid out, overpaid 999,999,952,928.85")
+}
+
+// Types a date into an entry's form, which leaves the cursor in its amount.
+const dated = clear + "2026-12-02\t"
+
+// As `press`, but only the columns that a dialog covers, so that nothing beside it splits a
+// sentence.
+fn Desk.in_dialog(edit self, keys: Str) -> Text {
+  _ = @press(keys)
+  var shown = ""
+  for line in @frame().text().lines() {
+    for char in line.pad_end(80).char_list()[4..76] { shown.push_char(char) }
+    shown.add(" ")
+  }
+
+  shown.words().list().join(" ")
+}
+
+fn Desk.starting_amount(edit self, keys: Str) -> Text {
+  _ = @press(keys)
+  @state.form?.typed(:amount) else panic("no form opened")
+}
+
+test "if no amount is possible, the key says why and opens no form" {
+  (keys, said) = each(
+    (down + down + "p", "No payout is possible, as claim 3 is settled."),
+    ("b", "No recovery is possible, as claim 1 has 0.00 paid out."),
+  )
+  var at = Desk.new()
+  expect at.press("5" + keys).contains(said) and at.state.form is none
+}
+
+test "a payout starts at what's owed, and can be undone and redone" {
+  var at = Desk.new()
+  expect at.starting_amount("5p") == "11,581.20"
+  screen = at.press(clear + "2026-03-02\t" + clear + "5,000.00\tCheque 1042\r")
+  expect screen.contains("11,581.20 5,000.00 owed 6,581.20")
+  expect screen.contains("2026-03-02 Payout Cheque 1042 5,000.00")
+  expect screen.contains("Recorded the payout of 5,000.00 on claim 1.")
+  expect at.press("u").contains("11,581.20 0.00 owed 11,581.20")
+  expect at.press("r").contains("2026-03-02 Payout Cheque 1042 5,000.00")
+}
+
+test "a refusal says why, gives the limit and changes nothing" {
+  (date, amount, field, said) = each(
+    (
+      "2026-03-02",
+      "6,581.21",
+      "amount",
+      "That's too much. The most is 6,581.20, as claim 1 is owed",
+    ),
+    ("2026-03-02", "0.00", "amount", "above 0.00, such as 1,250.00. The most is 6,581.20"),
+    ("2026-03-02", "-1", "amount", "Enter an amount above 0.00"),
+    ("2026-02-08", "1", "entry_date", "That's before claim 1's date of loss, 2026-02-09."),
+    ("2026-02-30", "1", "entry_date", "Enter a real date"),
+  )
+  var at = with_entries([entry(1, :payout, 5000)])
+  before = at.state.books.year
+  expect at.in_dialog("5p{clear}{date}\t{clear}{amount}\t\r").contains(said)
+  expect at.session.focused_name() == field
+  expect at.state.books.year == before and at.state.history.log.is_empty()
+}
+
+test "raising claim 1 in the paid year leaves it owed, and claim 4 overpaid" {
+  var at = Desk.new(paid_year())
+  expect at.press("5").count("settled") == 6
+  screen = at.press("1\te\t\t" + clear + "18000\r5")
+  expect screen.contains("1 Wet stockroom 15,181.20 11,581.20 owed 3,600.00")
+  expect screen.contains("4 Flooded shop floor 30,547.11 34,105.74 overpaid 3,558.63")
+  expect screen.contains("The year: 47,112.51 payable, 47,071.14 paid out, owed 41.37")
+  expect at.state.books.year == revised_year().year
+}
+
+test "if the year limits a payout, the form and its refusal name the overpaid claims" {
+  said = "The most is 41.37, as the year is owed 41.37, with claim 4 overpaid."
+  var at = Desk.new(revised_year())
+  expect at.starting_amount("5p") == "41.37" and at.press("").contains(said)
+  expect at.in_dialog(dated + clear + "41.38\r").contains("That's too much. {said}")
+  expect at.press(clear + "41.37\rp")
+    .contains("No payout is possible, as the year is settled, with claim 4 overpaid.")
+}
+
+test "the form still fits when many claims are overpaid" {
+  var many = year.blank(day("2026-06-01")).year
+  many.put_claim(claim_for(1, "Fire", [item("stock", 1000)]))
+  for number in 2..=300 {
+    many.put_claim(claim_for(number, "Fire", []))
+    many.entries.push(entry(number, :payout, 1))
+  }
+
+  var at = Desk.new(Books.of(many))
+  screen = at.in_dialog("5p")
+  expect screen.contains("with claim 2, claim 3, ") and screen.contains("escape cancel")
+  expect screen.contains("claim 21 and 279 more overpaid.")
+}
+
+test "a recovery starts at what's overpaid, and can be up to what's paid out" {
+  var at = Desk.new(revised_year())
+  expect at.starting_amount("5b") == ""
+  _ = at.press(escape)
+  expect at.starting_amount(down.repeat(3) + "b") == "3,558.63"
+  screen = at.press(dated + clear + "1,000.00\r")
+  expect screen.contains("30,547.11 33,105.74 overpaid 2,558.63")
+  expect screen.contains("paid out, owed 1,041.37")
+  expect at.starting_amount(up.repeat(3) + "p") == "1,041.37"
+  _ = at.press(escape)
+  expect at.in_dialog(down.repeat(3) + "b" + dated + clear + "33,105.75\r")
+    .contains("The most is 33,105.74, as claim 4 has 33,105.74 paid out.")
+  expect at.press(clear + "33,105.74\r").contains("30,547.11 0.00 owed 30,547.11")
+}
+
+test "a claim whose items are deleted keeps its payout, and is overpaid" {
+  var at = Desk.new(paid_year())
+  expect at.press(down + "d").contains("Claim 2 can't be deleted.")
+  expect at.press(down + "d").contains("Deleted claim 3")
+  at = Desk.new(paid_year())
+  screen = at.press(down + "\tddd5")
+  expect screen.contains("2 Window and till 0.00 666.00 overpaid 666.00")
+  expect screen.contains("47,071.14 paid out, overpaid 666.00")
+  expect screen.contains("2026-12-01 Payout 666.00")
 }
