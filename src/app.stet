@@ -2,6 +2,7 @@
 // terminal.
 import zone { Zone }
 import ./breakdown { Breakdown }
+import ./figures
 import ./form { Field, Form }
 import ./history { History }
 import ./ledger
@@ -84,6 +85,21 @@ pub fn App.start_entry(edit self, kind: ledger.Kind, now: Moment) {
   @open(form.for_entry(books.value, number, kind, @time_zone.to_local(now).date))
 }
 
+// The form starts at the earliest claim that's owed.
+pub fn App.start_set_off(edit self, now: Moment) {
+  books = @books
+  balance = figures.account(books.value, @claim_row).balance
+  if balance >= 0 {
+    number = books.year.claims[@claim_row].number
+    @notice =
+      "No set-off is possible, as claim {number} isn't overpaid: it's {wording.balance(balance)}."
+  } else if payouts.owed_claims(books.value).first() is some(to) {
+    @start_entry(:set_off(to), now)
+  } else {
+    @notice = "No set-off is possible, as no claim is owed."
+  }
+}
+
 // Makes the open form's revision and closes it. If it's refused, the form stays open, and this
 // returns the field to correct, if one is to blame.
 pub fn App.submit(edit self) -> Field? {
@@ -147,6 +163,21 @@ pub fn App.delete_item(edit self) {
   @show_effect_on_others(number, is_item: true)
 }
 
+// Deletes the selected claim's last entry, or says why it can't.
+pub fn App.delete_entry(edit self) {
+  var revised = @books.year
+  number = revised.claims[@claim_row].number
+  deleted = payouts.delete_last(edit revised.entries, number) catch refusal {
+    @notice = "The set-off can't be deleted, as claim {refusal.other} has a later entry."
+    return
+  }
+
+  match deleted {
+    some(entry) => @rearrange(revised, "Deleted the {wording.entry(entry)}")
+    none => @notice = "Claim {number} has no entry to delete."
+  }
+}
+
 pub fn App.delete_term(edit self) {
   var revised = @books.year
   deleted = revised.terms.remove(@term_row)
@@ -171,7 +202,7 @@ pub fn App.redo(edit self) {
   if @history.redo(@books.year) is some(later) { @show(replayed(later)) }
 }
 
-// Makes a revision that only removes or reorders items or terms.
+// Makes a revision that only removes or reorders items or terms, or removes a claim's last entry.
 fn App.rearrange(edit self, take revised: Year, what: Str) {
   _ = @revise(revised, what) catch _ { panic("that can't make a year invalid") }
 }

@@ -28,6 +28,7 @@ pub table Field | label: Str     | placeholder: Str {
   term_name     | "Name"         | "blank to name it for what it does"
   policy        | "Policy"       | "such as Harbour Street Books"
   start         | "Year starts"  | "YYYY-MM-DD"
+  to_claim      | "To claim"     | ""
   entry_date    | "Date"         | "YYYY-MM-DD"
   reference     | "Reference"    | "optional, such as Cheque 1042"
 }
@@ -122,6 +123,16 @@ pub fn for_entry(books: Books, number: Int, kind: ledger.Kind, today: Date) -> F
   form
 }
 
+// Aims a set-off at another claim. The amount follows, unless the user has changed it.
+pub fn Form.choose_claim(edit self, books: Books, to: Int) {
+  :entry(number, kind) = @subject else panic("only an entry's form chooses a claim")
+  if @typed(:amount) == starting_amount(books, number, kind) {
+    @texts[:amount] = starting_amount(books, number, :set_off(to))
+  }
+
+  @subject = :entry(number, :set_off(to))
+}
+
 fn starting_amount(books: Books, number: Int, kind: ledger.Kind) -> Text {
   amount = if kind == :recovery {
     -figures.account(books, books.position(number)).balance
@@ -143,6 +154,7 @@ pub fn Form.fields(self) -> List<Field> {
       :exclusion => [:kind, :applies_to, :term_name]
     }
     :policy => [:policy, :start]
+    :entry(_, :set_off(_)) => [:to_claim, :entry_date, :amount, :reference]
     :entry(_, _) => [:entry_date, :amount, :reference]
   }
 }

@@ -15,6 +15,7 @@ const moves: List<Text> = [
   "e",
   "n",
   "p",
+  "s",
   "u",
   "r",
   "[",
@@ -40,6 +41,7 @@ const moves: List<Text> = [
   "3n" + right + "\t\t1,000\r",
   "5p" + clear + "2026-12-31\r",
   "5b" + clear + "2026-12-31\t" + clear + "7\r",
+  "5s\t" + clear + "2026-12-31\r",
 ]
 
 fn Desk.play(edit self, choices: [u8]) {
@@ -53,12 +55,18 @@ test "any screen can be drawn at any size" (columns: u8, rows: u8) {
 
 // A long search would otherwise enter thousands of terms, and run out of time.
 type Choices = List<u8> where it.size <= 400
+type Start = blank | example | revised
 
 test "whatever is pressed, what's shown is what would be saved, and it can all be undone" (
-  is_blank: Bool,
+  start: Start,
   choices: Choices,
 ) {
-  first = if is_blank { year.blank(day("2026-06-01")) } else { year.example() }
+  first = match start {
+    :blank => year.blank(day("2026-06-01"))
+    :example => year.example()
+    :revised => samples.revised_year()
+  }
+
   var at = Desk.new(first)
   at.play(choices)
   books = at.state.books
@@ -66,7 +74,7 @@ test "whatever is pressed, what's shown is what would be saved, and it can all b
 
   while at.state.history.can_undo() { at.state.undo() }
   expect at.state.books.settled == first.settled and at.state.books.year.terms == first.year.terms
-  expect at.state.books.year.entries.is_empty()
+  expect at.state.books.year.entries == first.year.entries
 }
 
 test "the largest amounts are shown whole, on 80 columns" {

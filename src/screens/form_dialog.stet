@@ -1,12 +1,13 @@
 // The dialog in which things are entered and revised.
 import extra/term_ui as ui
 import ../app { App }
+import ../figures
 import ../form { Field, Form, Kind }
 import ../hints
 import ../payouts
 import ../terms { Per }
 import ../wording
-import ../year { Year }
+import ../year { Books, Year }
 import ./parts
 
 const label_width = 14
@@ -22,6 +23,7 @@ pub fn show(edit state: App) {
           :kind =>
             open.kind = Kind.all[choice(field, Kind.all.map(kind => kind.name), Int(open.kind))]
           :per => open.per = Per.all[choice(field, Per.all.map(per => per.name), Int(open.per))]
+          :to_claim => if claim_choice(edit open, books.value) { state.form_error = "" }
           else => if input(edit open, field, books.year) { is_submitted = true }
         }
       }
@@ -49,6 +51,7 @@ fn keys_of_field() -> Str {
   match Field.all.first_where(field => ui.has_focus(field.name)) {
     some(:incident | :category | :applies_to) => "  ctrl-n known names"
     some(:kind | :per) => "  left/right choose"
+    some(:to_claim) => "  up/down choose"
     else => ""
   }
 }
@@ -58,6 +61,26 @@ fn choice(field: Field, options: [Str], chosen: Size) -> Size {
   var selected = chosen
   labeled(field, () => ui.tabs(field.name, options, edit selected))
   selected
+}
+
+// Lists the claims that a set-off can go to. Returns true when another is chosen.
+fn claim_choice(edit open: Form, books: Books) -> Bool {
+  :entry(_, :set_off(to)) = open.subject else panic("only a set-off has this field")
+  owed = payouts.owed_claims(books)
+  was = owed.find(to) else panic("the year can't change while a form is open")
+  var chosen = was
+  labeled(:to_claim, () => {
+    chosen = ui.list(Field.to_claim.name, owed.size, was, height: :at_most(5), i => {
+      c = books.position(owed[i])
+      ui.row(gap: 2, () => {
+        ui.label("{owed[i]}. {books.year.claims[c].title}", width: :fill)
+        ui.label(wording.balance(figures.account(books, c).balance))
+      })
+    })
+  })
+
+  if chosen != was { open.choose_claim(books, owed[chosen]) }
+  chosen != was
 }
 
 // Returns true when Enter is pressed in it.

@@ -26,6 +26,8 @@ pub fn show(edit state: App) {
 
   if ui.is_pressed(:char('p'), help: "payout") { state.start_entry(:payout, Clock.now()) }
   if ui.is_pressed(:char('b'), help: "recovery") { state.start_entry(:recovery, Clock.now()) }
+  if ui.is_pressed(:char('s'), help: "set-off") { state.start_set_off(Clock.now()) }
+  if ui.is_pressed(:char('d'), help: "delete last entry") { state.delete_entry() }
 }
 
 fn account_table(edit state: App) {

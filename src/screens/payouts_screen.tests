@@ -89,6 +89,7 @@ test "if no amount is possible, the key says why and opens no form" {
   (keys, said) = each(
     (down + down + "p", "No payout is possible, as claim 3 is settled."),
     ("b", "No recovery is possible, as claim 1 has 0.00 paid out."),
+    ("s", "No set-off is possible, as claim 1 isn't overpaid: it's owed 11,581.20."),
   )
   var at = Desk.new()
   expect at.press("5" + keys).contains(said) and at.state.form is none
@@ -183,3 +184,62 @@ test "a claim whose items are deleted keeps its payout, and is overpaid" {
   expect screen.contains("47,071.14 paid out, overpaid 666.00")
   expect screen.contains("2026-12-01 Payout 666.00")
 }
+
+// From claim 1 to claim 4, and back.
+const to_flood = down + down + down
+const to_pipe = up + up + up
+
+// In the revised year, these set off all of claim 4's overpayment, and pay out the rest on claim 1.
+const set_off = "5" + to_flood + "s\t" + dated + "\r"
+const pay_rest = to_pipe + "p" + dated + "\r"
+
+test "a set-off starts at the lesser balance, and only goes to a claim that's owed" {
+  var at = Desk.new(revised_year())
+  expect at.starting_amount("5" + to_flood + "s") == "3,558.63"
+  expect at.in_dialog("").contains("To claim 1. Wet stockroom owed 3,600.00 Date")
+  expect at.in_dialog("\t" + dated + clear + "3,558.64\r")
+    .contains("That's too much. The most is 3,558.63, as claim 4 is overpaid 3,558.63.")
+  expect at.state.books.year == revised_year().year
+}
+
+test "there's no set-off if no claim is owed" {
+  var at = Desk.new(paid_year())
+  expect at.press(down + "\tddd5s").contains("No set-off is possible, as no claim is owed.")
+  expect at.state.form is none
+}
+
+test "the amount follows the claim that's chosen, unless it was typed" {
+  var owing = revised_year().year
+  owing.entries.push(entry(5, :recovery, 18.20))
+  var at = Desk.new(Books.of(owing))
+  expect at.starting_amount("5" + to_flood + "s" + down) == "18.20"
+  expect at.in_dialog("").contains("The most is 18.20, as claim 5 is owed 18.20.")
+  expect at.starting_amount(up) == "3,558.63"
+  expect at.starting_amount("\t" + dated + clear + "10\t\t" + down) == "10"
+  expect at.press("\r").contains("2026-12-02 Set-off to claim 5 -10.00")
+}
+
+test "a set-off settles the overpaid claim, and leaves the year's balance as it was" {
+  var at = Desk.new(revised_year())
+  screen = at.press(set_off)
+  expect screen.contains("4 Flooded shop floor 30,547.11 30,547.11 settled")
+  expect screen.contains("1 Wet stockroom 15,181.20 15,139.83 owed 41.37")
+  expect screen.contains("47,071.14 paid out, owed 41.37")
+  expect screen.contains("Set-off to claim 1 -3,558.63")
+  paid_up = at.press(pay_rest)
+  expect paid_up.contains("Set-off from claim 4 3,558.63 2026-12-02 Payout 41.37")
+  expect paid_up.contains("The year: 47,112.51 payable, 47,112.51 paid out, settled")
+}
+
+test "entries are deleted from the last, and a set-off from both its claims" {
+  var at = Desk.new(revised_year())
+  expect at.press(set_off + pay_rest + to_flood + "d")
+    .contains("The set-off can't be deleted, as claim 1 has a later entry.")
+  expect at.state.books.year.entries.size == 6
+  expect at.press(to_pipe + "d").contains("Deleted the payout of 41.37 on claim 1.")
+  expect at.press("d").contains("Deleted the set-off of 3,558.63 from claim 4 to claim 1.")
+  expect at.state.books.year == revised_year().year
+  expect at.press("u").contains("Set-off from claim 4")
+}
+
+expect after("5d").contains("Claim 1 has no entry to delete.")
