@@ -2,6 +2,7 @@
 import ./changes { Change, Pair }
 import ./claims { Claim }
 import ./figures { Use }
+import ./ledger
 import ./money { Money }
 import ./terms { Allowance, Rule }
 import ./wording
@@ -13,6 +14,7 @@ pub type Line =
   | figures(label: Text, amounts: Pair)
   | reason(Text)
   | total(label: Text, amounts: Pair)
+  | balance(Money)
 
 spec fn Line.is_total_of(self, before: Money, after: Money) -> Bool {
   self is :total(_, amounts) and amounts.before == before and amounts.after == after
@@ -44,6 +46,10 @@ spec fn Line.is_of(self, number: Int, before: Books, after: Books) -> Bool {
       changes.payment_of(before.settled, number),
       changes.payment_of(after.settled, number),
     )
+    :balance(amount) => ledger.has_entries(after.year.entries, number)
+      and amount
+        == changes.payment_of(after.settled, number)
+          - ledger.paid_out_on(after.year.entries, number)
   }
 }
 
@@ -140,9 +146,12 @@ fn lines_of(change: Change, before: Books, after: Books) -> List<Line> {
   // The lines are all this claim's, under its one heading.
   claim are_all_of(result, change.number, before, after)
 
-  // The lines end with the payment, and the figures above it add up to its change.
-  claim result.last() is some(line)
+  // The lines end with the payment, and then the balance if the claim has entries. The figures
+  // above add up to the change in the payment.
+  spec has_balance = ledger.has_entries(after.year.entries, change.number)
+  claim result.get(result.size - if has_balance { 2 } else { 1 }) is some(line)
     and line.is_total_of(change.payment.before, change.payment.after)
+  claim (result.last() is some(:balance(_))) == has_balance
   claim result.sum(line => line.contribution()) == change.payment.after - change.payment.before
 
   was = before.settled.find_where(settled => settled.claim.number == change.number)
@@ -173,6 +182,10 @@ fn lines_of(change: Change, before: Books, after: Books) -> List<Line> {
   }
 
   lines.push(:total("Payment", change.payment))
+  if ledger.has_entries(after.year.entries, change.number) {
+    lines.push(:balance(figures.account(after, after.position(change.number)).balance))
+  }
+
   lines
 }
 

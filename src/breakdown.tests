@@ -79,6 +79,7 @@ test "the figures that are shown add up to each change in payment" (
         expect amounts.rise() == of_claim
         of_year += of_claim
       }
+      :balance(_) => panic("these years have no entries")
     }
   }
 

@@ -5,6 +5,7 @@ import ../app { App }
 import ../breakdown { Breakdown, Line }
 import ../changes { Pair }
 import ../money
+import ../wording
 import ./parts { Row }
 
 pub fn show(edit state: App) {
@@ -72,6 +73,7 @@ fn line(shown: Line, width: Size) {
       color = parts.by_sign(amounts.rise())
       parts.row(figures("  {label}", amounts, Style { ..color, bold: true }), width)
     }
+    :balance(amount) => ui.label("  Balance now: {wording.balance(amount)}", style: parts.strong)
   }
 }
 

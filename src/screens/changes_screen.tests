@@ -1,6 +1,6 @@
 import ../desk { Desk, after, clear, down, end, escape, left, right }
 import ../model { WideClaim, WideTerm }
-import ../samples { item }
+import ../samples { entry, item, paid_year }
 import ../year { Books, Year }
 
 // Raises the burst pipe's loss of stock from 14,000.
@@ -84,6 +84,7 @@ test "the screen has each line of the breakdown in its place" (
   rows = breakdown.between(Books.of(before), now).lines.map(each => match each {
     :heading(number, title) => "Claim {number}: {title}"
     :reason(text) => text
+    :balance(_) => panic("these years have no entries")
     :figures(label, amounts) | :total(label, amounts) =>
       "{label} {money.text(amounts.before)} {money.text(amounts.after)} "
         + money.signed_text(amounts.after - amounts.before)
@@ -102,4 +103,19 @@ test "a reason that's taller than the screen can be scrolled past" {
   var at = comparing(year.example().year, Books.of(revised), (80, 24))
   expect not at.press("").contains("Payment 718.20")
   expect at.press(end).contains("Payment 718.20 1,049.40 +331.20")
+}
+
+test "a claim that has entries also gives its balance now" {
+  var at = Desk.new(paid_year())
+  screen = at.press("\te\t\t" + clear + "18000\r")
+  expect screen.contains("15,181.20 +3,600.00 Balance now: owed 3,600.00 Claim 4")
+  expect screen.contains("30,547.11 -3,558.63 Balance now: overpaid 3,558.63")
+  expect at.press("u").count("Balance now: settled") == 2
+}
+
+test "a claim with no entries doesn't, and a balance is never stale" {
+  var at = Desk.new(Books.of(Year { ..year.example().year, entries: [entry(1, :payout, 1)] }))
+  expect at.press(revise_pipe).count("Balance now") == 1
+  expect at.press("5p" + clear + "2026-12-02\t" + clear + "0.20\r4" + left)
+    .contains("Balance now: owed 13,380.00")
 }
