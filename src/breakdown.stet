@@ -1,7 +1,8 @@
 // Puts the differences between two replays into words and figures.
+import ./basis { Use }
 import ./changes { Change, Pair }
 import ./claims { Claim }
-import ./figures { Use }
+import ./figures
 import ./ledger
 import ./money { Money }
 import ./terms { Allowance, Rule }

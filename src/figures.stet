@@ -1,5 +1,6 @@
 // The figures that the processor reads out and that a settlement doesn't store. The screens and the
 // wording take them from here, where each is proved to agree with the settlements.
+import ./basis { Basis, Reduction, Use }
 import ./claims { Item }
 import ./ledger
 import ./money { Money }
@@ -53,9 +54,6 @@ pub fn room(books: Books, c: Size, t: Size) -> Room? {
   Room { before, after: before - step.used() }
 }
 
-// What one claim used up of a shared deductible or ceiling.
-pub data Use { number: Int, amount: Money }
-
 // The claims before position c that used up some of what it can draw on under the term at position
 // t.
 pub fn earlier_uses(books: Books, c: Size, t: Size) -> List<Use> {
@@ -68,14 +66,14 @@ pub fn earlier_uses(books: Books, c: Size, t: Size) -> List<Use> {
   claim result.all_distinct(use => use.number)
   spec term = books.year.terms[t]
   spec incident = books.settled[c].claim.incident.match_key()
-  claim every use in result { use.is_among(books.settled[..c], term, t, incident) }
+  claim every use in result { is_among(use, books.settled[..c], term, t, incident) }
 
   var uses = List<Use>()
   for done, earlier in books.settled[..c] {
     invariant uses.sum(use => use.amount)
       == replay.used_in(books.settled[..done], term, t, incident)
     invariant uses.all_distinct(use => use.number)
-    invariant every use in uses { use.is_among(books.settled[..done], term, t, incident) }
+    invariant every use in uses { is_among(use, books.settled[..done], term, t, incident) }
 
     step = earlier.steps[t]
     if step.used() != 0 and replay.share(step.term, earlier.claim, books.settled[c].claim) {
@@ -195,12 +193,43 @@ pub fn year_account(books: Books) -> Account {
   Account { payment, paid_out, balance: payment - paid_out }
 }
 
+// The figures that a payout on the claim at position c would keep.
+pub fn basis_now(books: Books, c: Size) -> Basis {
+  require c < books.settled.size
+
+  claim is_basis_of(result, books, c)
+
+  settled = books.settled[c]
+  var reductions = List<Reduction>()
+  for t, step in settled.steps {
+    reductions.push(Reduction {
+      term: step.term,
+      removed: step.removed(),
+      earlier_uses: earlier_uses(books, c, t),
+    })
+  }
+
+  Basis { loss: settled.claim.loss(), reductions }
+}
+
 // The rest is only for the claims above.
 
-spec fn Use.is_among(self, year: [Settlement], term: Term, t: Int, incident: Str) -> Bool {
-  @amount != 0 and any settled in year {
-    settled.claim.number == @number and @amount == replay.used_in([settled], term, t, incident)
+spec fn is_among(use: Use, year: [Settlement], term: Term, t: Int, incident: Str) -> Bool {
+  use.amount != 0 and any settled in year {
+    settled.claim.number == use.number
+      and use.amount == replay.used_in([settled], term, t, incident)
   }
+}
+
+pub spec fn is_basis_of(kept: Basis, books: Books, c: Int) -> Bool {
+  books.settled.get(c) is some(settled)
+    and kept.loss == settled.claim.items.sum(item => item.loss)
+    and kept.reductions.size == settled.steps.size
+    and every t, each in kept.reductions {
+      each.term == settled.steps[t].term
+        and each.removed == settled.steps[t].cuts.sum()
+        and each.earlier_uses.sum(use => use.amount) == settled.steps[t].used_before
+    }
 }
 
 spec fn use_by(uses: [Use], number: Int) -> Money {

@@ -1,5 +1,6 @@
 // The money that has really moved, as opposed to what the claims should pay.
 import time { Date }
+import ./basis { Basis }
 import ./money { Amount, Money }
 import ./name { Name }
 
@@ -19,7 +20,15 @@ pub fn Kind.noun(self) -> Str {
 pub type Positive = Money where 0 < it <= money.max_amount
 
 // `number` is the claim's, and for a set-off that of the claim that it's from.
-pub data Entry { number: Int, kind: Kind, date: Date, amount: Positive, reference: Name? = none }
+pub data Entry {
+  number: Int,
+  kind: Kind,
+  date: Date,
+  amount: Positive,
+  reference: Name? = none,
+  // Only a payout has one. It's Frozen so that the years that undo keeps can share it.
+  basis: Frozen<Basis>? = none,
+}
 
 // A set-off is under both its claims.
 pub fn Entry.is_under(self, number: Int) -> Bool {

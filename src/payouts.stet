@@ -86,6 +86,12 @@ pub fn record(
       and made.reference == old reference
   }
 
+  // A payout keeps its own claim's figures.
+  claim if succeeds and kind == :payout {
+    result.entries.last()?.basis is some(kept)
+      and figures.is_basis_of(kept.value, books, books.position(number))
+  }
+
   // No payout takes what's paid out past what's payable, on its claim or for the year.
   claim if succeeds and kind == :payout {
     ledger.paid_out_on(result.entries, number) <= changes.payment_of(books.settled, number)
@@ -110,8 +116,9 @@ pub fn record(
   allowed = limit(books, number, kind)
   if amount > allowed.most { fail Refusal.over(allowed) }
 
+  basis = if kind == :payout { Frozen.of(figures.basis_now(books, own)) } else { none }
   var revised = books.year
-  revised.entries.push(Entry { number, kind, date, amount, reference })
+  revised.entries.push(Entry { number, kind, date, amount, reference, basis })
   revised
 }
 

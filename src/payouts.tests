@@ -61,3 +61,12 @@ test "a set-off can only be deleted if it's the last entry of both its claims" {
   expect delete_last(edit entries, from) == entry(4, :set_off(1), 5)
   expect delete_last(edit entries, from) is none and entries == [entry(2, :payout, 1)]
 }
+
+test "a payout keeps its claim's figures, and what earlier claims had used" {
+  kept = paid_year().year.entries[2].basis else panic("it's a payout")
+  expect kept.loss == 62_669.50 and kept.payment() == 34_105.74
+  expect kept.reductions.map(each => Money(each.removed))
+    == [420, 5952, 1935, 1075, 5328.75, 13_853.01, 0]
+  expect kept.reductions.map(each => each.earlier_uses.map(use => use.number))
+    == [[], [], [], [3], [], [1], [1, 2]]
+}

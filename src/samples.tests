@@ -1,5 +1,6 @@
 // Short ways for tests to write claims and terms.
 import time { Date }
+import ./basis { Basis }
 import ./claims { Claim, Item }
 import ./ledger { Entry, Kind, Positive }
 import ./money { Amount }
@@ -29,8 +30,10 @@ pub fn term(id: Int, rule: Rule, category: Str = "") -> Term {
   Term { id, category: Name.read(category), rule }
 }
 
+// A payout's basis is that of a claim that lost just this amount, under no terms.
 pub fn entry(number: Int, kind: Kind, amount: Positive) -> Entry {
-  Entry { number, kind, date: day("2026-12-01"), amount }
+  basis = if kind == :payout { Frozen.of(Basis { loss: amount, reductions: [] }) } else { none }
+  Entry { number, kind, date: day("2026-12-01"), amount, basis }
 }
 
 // The example, after one payout in full on each claim that pays anything.

@@ -69,6 +69,7 @@ pub type Problem =
   | missing_claim(number: Int)
   | set_off_to_itself(number: Int)
   | bad_paid_out(number: Int)
+  | bad_basis(number: Int)
 
 pub fn Problem.message(self) -> Text {
   match self {
@@ -81,6 +82,8 @@ pub fn Problem.message(self) -> Text {
     :missing_claim(number) => "There's an entry for claim {number}, which isn't in the year."
     :set_off_to_itself(number) => "Claim {number} has a set-off to itself."
     :bad_paid_out(number) => "Claim {number}'s entries take its paid out below 0.00, or past {money.text(money.max_amount)}."
+    :bad_basis(number) =>
+      "The figures that are kept with an entry of claim {number} can't be right."
   }
 }
 
@@ -106,7 +109,7 @@ spec fn Year.is_valid(self) -> Bool {
 }
 
 pub spec fn Year.has_valid_entries(self) -> Bool {
-  @entries.all(entry => @can_hold(entry))
+  @entries.all(entry => @can_hold(entry) and @has_valid_basis(entry))
     and @claims.all(filed => ledger.stays_in_range(@entries, filed.number))
 }
 
@@ -117,6 +120,13 @@ spec fn Year.can_hold(self, entry: Entry) -> Bool {
     } else {
       true
     }
+}
+
+spec fn Year.has_valid_basis(self, entry: Entry) -> Bool {
+  kept = entry.basis else return entry.kind != :payout
+  entry.kind == :payout
+    and kept.reductions.sum(each => each.removed) <= kept.loss
+    and are_given_out(kept.reductions.map(each => each.term.id), @last_term_id)
 }
 
 spec fn are_given_out(numbers: [Int], last: Int) -> Bool {
@@ -165,11 +175,23 @@ fn Year.check_entries(self) {
       if not numbers.has(to) { fail Problem.missing_claim(to) }
       if to == entry.number { fail Problem.set_off_to_itself(to) }
     }
+
+    @check_basis(entry)
   }
 
   for filed in @claims {
     if ledger.paid_out(@entries, filed.number) is none { fail Problem.bad_paid_out(filed.number) }
   }
+}
+
+fn Year.check_basis(self, entry: Entry) {
+  claim succeeds == @has_valid_basis(entry)
+
+  wrong = Problem.bad_basis(entry.number)
+  if (entry.basis is not none) != (entry.kind == :payout) { fail wrong }
+  kept = entry.basis else return
+  if not kept.adds_up() { fail wrong }
+  check_numbers(kept.reductions.map(each => each.term.id), @last_term_id) catch _ { fail wrong }
 }
 
 fn check_numbers(numbers: [Int], last: Int) {

@@ -137,3 +137,25 @@ test "a file with an entry whose amount isn't above nothing is refused" {
   saved = shop_with([entry(2, :payout, 123.45)]).to_json()
   expect Books.from_json(saved.replace("123.45", each("0", "-1"))) fails json.Error { .. }
 }
+
+test "a payout's figures read back as they were saved" {
+  revised = samples.revised_year().year
+  expect Books.from_json(revised.to_json()).year == revised
+}
+
+test "a payout whose figures are missing or can't be right is refused" {
+  var paid = samples.paid_year().year
+  edit wrong = paid.entries[1]
+  var kept = copy (wrong.basis else panic("it's a payout")).value
+  fault = each(0..5)
+  match fault {
+    0 => kept.reductions[0].removed += 666.01
+    1 => kept.reductions[0].term.id = 2
+    2 => kept.reductions[0].term.id = 8
+    3 => wrong.kind = :recovery
+    else => {}
+  }
+
+  wrong.basis = if fault == 4 { none } else { Frozen.of(kept) }
+  expect Books.of(paid) fails Problem.bad_basis(2)
+}
