@@ -1,6 +1,6 @@
 // Puts the differences between two replays into words and figures.
 import ./basis { Use }
-import ./changes { Change, Pair }
+import ./changes { Change, Pair, Shift }
 import ./claims { Claim }
 import ./figures
 import ./ledger
@@ -172,11 +172,7 @@ fn lines_of(change: Change, before: Books, after: Books) -> List<Line> {
         - change.loss.before
         - change.shifts[..done].sum(each => each.removed.after - each.removed.before)
 
-    lines.push(:figures(wording.title(shift.term), Pair {
-      before: -shift.removed.before,
-      after: -shift.removed.after,
-    }))
-
+    lines.push(reduction_line(shift))
     if was is some(old_c) and now is some(new_c) {
       lines.push(:reason(reason(shift.term.id, before, old_c, after, new_c)))
     }
@@ -190,6 +186,13 @@ fn lines_of(change: Change, before: Books, after: Books) -> List<Line> {
   lines
 }
 
+pub fn reduction_line(shift: Shift) -> Line {
+  :figures(wording.title(shift.term), Pair {
+    before: -shift.removed.before,
+    after: -shift.removed.after,
+  })
+}
+
 // Why a term removes a different amount from the claim that was at position old_c, and is at new_c.
 fn reason(id: Int, before: Books, old_c: Size, after: Books, new_c: Size) -> Text {
   old_t = before.year.terms.find_where(term => term.id == id) else return "The term is new."
@@ -199,8 +202,7 @@ fn reason(id: Int, before: Books, old_c: Size, after: Books, new_c: Size) -> Tex
   rule = now.term.rule
 
   var reasons = List<Text>()
-  if was.term.rule != now.term.rule
-      or was.term.category?.match_key() != now.term.category?.match_key() {
+  if not was.term.says_the_same_as(now.term) {
     reasons.push("The term used to be: {wording.statement(was.term)}")
   }
 

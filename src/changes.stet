@@ -103,7 +103,7 @@ pub spec fn removed_on(settled: Settlement?, id: Int) -> Money {
   if settled is some(each) { removed_in(each.steps, id) } else { 0 }
 }
 
-spec fn removed_in(steps: [Step], id: Int) -> Money {
+pub spec fn removed_in(steps: [Step], id: Int) -> Money {
   if steps.first_where(step => step.term.id == id) is some(step) { step.cuts.sum() } else { 0 }
 }
 
@@ -167,7 +167,8 @@ fn steps_of(settled: read Settlement?) -> [Step] {
   if settled is some(each) { each.steps } else { [] }
 }
 
-fn shifts_between(before: [Step], after: [Step]) -> List<Shift> {
+// A term that's in both is given as it is after.
+pub fn shifts_between(before: [Step], after: [Step]) -> List<Shift> {
   proved require before.all_distinct(step => step.term.id)
   proved require after.all_distinct(step => step.term.id)
   claim result.all_distinct(shift => shift.term.id)

@@ -26,6 +26,11 @@ pub fn Term.applies_to(self, item: Item) -> Bool {
   category.match_key() == item.category.match_key()
 }
 
+// Whether the two differ in no more than their ids and names.
+pub fn Term.says_the_same_as(self, other: Term) -> Bool {
+  @rule == other.rule and @category?.match_key() == other.category?.match_key()
+}
+
 pub fn Wear.at_age(self, age: u16) -> Percent { min(@yearly * age, @at_most) }
 
 // Returns the deductible or ceiling, if it's one that claims share.

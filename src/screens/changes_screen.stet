@@ -4,7 +4,7 @@ import extra/tui { Style }
 import ../app { App }
 import ../breakdown { Breakdown, Line }
 import ../changes { Pair }
-import ../money
+import ../money { Money }
 import ../wording
 import ./parts { Row }
 
@@ -36,11 +36,16 @@ fn lines(compared: Breakdown) {
   if compared.lines.is_empty() { return ui.text("No payment or reduction has changed.") }
 
   total = figures("The year's payments", compared.year_payment, parts.strong)
-  width = cell_width(compared)
-  outside_list(Row { label: "", cells: ["Before", "After", "Change"], style: parts.muted }, width)
-  ui.scroll_list("changes", compared.lines.size, i => line(compared.lines[i], width))
+  width = cell_width(compared.lines, max(compared.year_payment.before, compared.year_payment.after))
+  line_list("changes", compared.lines, width)
   ui.separator()
   outside_list(total, width)
+}
+
+// The lines scroll, under the headings of their columns.
+pub fn line_list(name: Str, shown: [Line], width: Size) {
+  outside_list(Row { label: "", cells: ["Before", "After", "Change"], style: parts.muted }, width)
+  ui.scroll_list(name, shown.size, i => line(shown[i], width))
 }
 
 // Leaves room for the list's scroll bar, so that the columns line up.
@@ -52,10 +57,10 @@ fn outside_list(row: Row, width: Size) {
 }
 
 // Any amount fits in the width of the largest one with a sign before it.
-fn cell_width(compared: Breakdown) -> Size {
-  var largest = max(compared.year_payment.before, compared.year_payment.after)
-  for each in compared.lines {
-    if each is :figures(_, amounts) {
+pub fn cell_width(shown: [Line], total: Money = 0) -> Size {
+  var largest = total
+  for each in shown {
+    if each is :figures(_, amounts) | :total(_, amounts) {
       largest = max(largest, max(amounts.before.abs(), amounts.after.abs()))
     }
   }

@@ -1,12 +1,15 @@
-// What has been paid out on each claim and what's owed, and the entries of the selected one.
+// What has been paid out on each claim and what's owed, and the selected one's entries and why its
+// balance has moved.
 import extra/term_ui as ui
 import extra/term_ui { TableColumn }
 import ../app { App }
 import ../figures
 import ../ledger { Entry }
 import ../money
+import ../movement
 import ../wording
 import ../year { Books }
+import ./changes_screen
 import ./parts { number_column }
 
 pub fn show(edit state: App) {
@@ -21,7 +24,8 @@ pub fn show(edit state: App) {
     height = min(books.settled.size + 4, max(rows * 2 / 5, 9))
     ui.panel("Payouts", height: :fixed(height), () => account_table(edit state))
     number = books.year.claims[state.claim_row].number
-    ui.panel("Entries of claim {number}", () => entry_list(books.value, number, rows / 5))
+    ui.panel("Entries of claim {number}", () => entry_list(books.value, number, rows / 7))
+    since_payout(books.value, state.claim_row)
   })
 
   if ui.is_pressed(:char('p'), help: "payout") { state.start_entry(:payout, Clock.now()) }
@@ -95,5 +99,15 @@ fn entry_row(entry: Entry, number: Int) {
     ui.label(kind)
     ui.text(entry.reference?.text else "", width: :fill)
     ui.label(money.text(entry.adds_to(number)))
+  })
+}
+
+fn since_payout(books: Books, c: Size) {
+  number = books.year.claims[c].number
+  ui.panel("Since claim {number}'s last payout", height: :fill, () => {
+    lines =
+      movement.lines(books, c) else return ui.text("It has had no payout.", style: parts.muted)
+    if lines.is_empty() { return ui.text("Nothing has changed.") }
+    changes_screen.line_list("since {number}", lines, changes_screen.cell_width(lines))
   })
 }
