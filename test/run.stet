@@ -70,10 +70,20 @@ fn main() {
   terminal.add("1d".bytes)
   wait_for(terminal, edit screen, "Claim 2: Loss")
   wait_for(terminal, edit screen, "Claim 1001: Loss")
+
+  // The last claim is paid out without the ceiling, and keeps what 1,998 others used of each term.
+  // Then a new ceiling of 1 a year leaves it overpaid.
+  terminal.add("3\x1b[Fd5\x1b[Fp\x152026-12-01\r".bytes)
+  wait_for(terminal, edit screen, "1,000.00 paid out, owed 1,948,000.00")
+  terminal.add("3n\x1b[C\t\t1\t\x1b[C\r5".bytes)
+  wait_for(terminal, edit screen, "1.00 payable, 1,000.00 paid out, overpaid 999.00")
+  wait_for(terminal, edit screen, "claim 2 uses 1.00 more of it")
   terminal.add("q".bytes)
 
   // Read to the end, since it can't end while the terminal's buffer is full.
   while tasks.limit_waits(60s, () => terminal.next()) is not none {}
   if not exec.wait_for_end(child) is :exited(0) { panic("it didn't end cleanly") }
-  if io.read_text("year.json").count(`"number"`) != 1999 { panic("the revision wasn't saved") }
+  saved = io.read_text("year.json")
+  if saved.count(`"title"`) != 1999 { panic("the revision wasn't saved") }
+  if saved.count(`"payout"`) != 1 { panic("the payout wasn't saved") }
 }
