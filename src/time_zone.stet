@@ -11,7 +11,7 @@ pub fn local() -> Zone {
 // TZ is a zone's name, such as Europe/Berlin, or else is itself a rule, such as JST-9.
 fn rules() -> List<u8> {
   setting = Env.get("TZ") else return io.read("/etc/localtime")
-  name = setting.trim_prefix(":")
+  name = setting.trim_prefix(":").trim_prefix("/usr/share/zoneinfo/")
   if name == "/etc/localtime" { return io.read("/etc/localtime") }
   zones: Path = "/usr/share/zoneinfo"
   file = zones.inside(name) else return copy name.bytes

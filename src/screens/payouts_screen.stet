@@ -40,7 +40,7 @@ fn account_table(edit state: App) {
     number_column("No."),
     TableColumn { title: "Claim" },
     number_column("Payment"),
-    number_column("Paid out"),
+    number_column(" Paid out"),
     number_column("Balance"),
   ]
   selected = ui.table_list(
