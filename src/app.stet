@@ -103,6 +103,9 @@ pub fn App.start_set_off(edit self, now: Moment) {
 // Makes the open form's revision and closes it. If it's refused, the form stays open, and this
 // returns the field to correct, if one is to blame.
 pub fn App.submit(edit self) -> Field? {
+  claim (old @form)?.subject is some(:entry(_, _))
+    or @books.year.entries == (old @books).year.entries
+
   submitted = @form else return none
   var revised = @books.year
   what = submitted.revise(@books.value, edit revised) catch invalid {
@@ -139,6 +142,8 @@ pub fn App.submit(edit self) -> Field? {
 // This is refused if a claim after the year's end depends on the selected one, or if that has
 // entries.
 pub fn App.delete_claim(edit self) {
+  claim @books.year.entries == (old @books).year.entries
+
   var revised = @books.year
   deleted = revised.claims.remove(@claim_row)
   _ = @revise(revised, "Deleted claim {deleted.number}") catch problem {
@@ -156,6 +161,8 @@ pub fn App.delete_claim(edit self) {
 }
 
 pub fn App.delete_item(edit self) {
+  claim @books.year.entries == (old @books).year.entries
+
   var revised = @books.year
   deleted = revised.claims[@claim_row].items.remove(@item_row)
   number = revised.claims[@claim_row].number
@@ -179,6 +186,8 @@ pub fn App.delete_entry(edit self) {
 }
 
 pub fn App.delete_term(edit self) {
+  claim @books.year.entries == (old @books).year.entries
+
   var revised = @books.year
   deleted = revised.terms.remove(@term_row)
   @rearrange(revised, "Deleted the term {wording.title(deleted)}")
@@ -186,6 +195,8 @@ pub fn App.delete_term(edit self) {
 
 // Moves the selected term one step earlier or later, unless it's already first or last.
 pub fn App.move_term(edit self, is_earlier: Bool) {
+  claim @books.year.entries == (old @books).year.entries
+
   to = if is_earlier { @term_row - 1 } else { @term_row + 1 }
   if not (0 <= to < @books.year.terms.size) { return }
   var revised = @books.year
@@ -210,6 +221,9 @@ fn App.rearrange(edit self, take revised: Year, what: Str) {
 // Every new revision goes through here. One that's refused changes nothing. Returns false if the
 // year is as it was.
 fn App.revise(edit self, take revised: Year, what: Str) -> Bool {
+  claim @books.year.entries
+    == if succeeds { (old revised).entries } else { (old @books).year.entries }
+
   books = Books.of(revised)
   if books.year == @books.year { return false }
   @history.record(what, @books.year)
@@ -219,6 +233,8 @@ fn App.revise(edit self, take revised: Year, what: Str) -> Bool {
 
 // Switches to the books that the history's last revision has led to.
 fn App.show(edit self, take books: Books) {
+  claim @books.value == old books
+
   number = @selected()?.claim.number
   @books = Frozen.of(books)
   @claim_row = row_within(@claim_row, @books.settled.size)

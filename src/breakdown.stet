@@ -17,11 +17,11 @@ pub type Line =
   | total(label: Text, amounts: Pair)
   | balance(Money)
 
-spec fn Line.is_total_of(self, before: Money, after: Money) -> Bool {
+pub spec fn Line.is_total_of(self, before: Money, after: Money) -> Bool {
   self is :total(_, amounts) and amounts.before == before and amounts.after == after
 }
 
-spec fn Line.contribution(self) -> Money {
+pub spec fn Line.contribution(self) -> Money {
   if self is :figures(_, amounts) { amounts.after - amounts.before } else { 0 }
 }
 
@@ -167,6 +167,7 @@ fn lines_of(change: Change, before: Books, after: Books) -> List<Line> {
   var lines: List<Line> = [:heading(change.number, title)]
   if change.loss.rise() != 0 { lines.push(:figures("Claimed loss", change.loss)) }
   for done, shift in change.shifts {
+    invariant are_all_of(lines, change.number, before, after)
     invariant lines.sum(line => line.contribution())
       == change.loss.after
         - change.loss.before
@@ -180,7 +181,9 @@ fn lines_of(change: Change, before: Books, after: Books) -> List<Line> {
 
   lines.push(:total("Payment", change.payment))
   if ledger.has_entries(after.year.entries, change.number) {
-    lines.push(:balance(figures.account(after, after.position(change.number)).balance))
+    balance = Line.balance(figures.account(after, after.position(change.number)).balance)
+    prove balance.is_of(change.number, before, after)
+    lines.push(balance)
   }
 
   lines

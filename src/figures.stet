@@ -1,8 +1,8 @@
 // The figures that the processor reads out and that a settlement doesn't store. The screens and the
 // wording take them from here, where each is proved to agree with the settlements.
 import ./basis { Basis, Reduction, Use }
-import ./claims { Item }
-import ./ledger
+import ./claims { Claim, Item }
+import ./ledger { Entry }
 import ./money { Money }
 import ./replay
 import ./settlement { Settlement, Step }
@@ -189,6 +189,7 @@ pub fn year_account(books: Books) -> Account {
   claim result.paid_out == ledger.paid_out_in_year(books.year.entries)
   claim result.paid_out + result.balance == result.payment
 
+  proof claims_add_up(books.year.entries, books.year.claims)
   (payment, paid_out) = (books.payment(), books.year.entries.sum(entry => entry.sent()))
   Account { payment, paid_out, balance: payment - paid_out }
 }
@@ -253,4 +254,42 @@ proof fn items_add_up(steps: [Step], items: [Item]) {
         == settlement.left_after(rest, items[i], i) - last.cuts[i]
     }
   }
+}
+
+// Each entry is counted under just its own claims, and a set-off's two sides cancel.
+proof fn claims_add_up(entries: [Entry], claims: [Claim]) {
+  require claims.all_distinct(filed => filed.number)
+  require every entry in entries { year.is_for_claims(entry, claims) }
+  claim claims.sum(filed => ledger.paid_out_on(entries, filed.number))
+    == ledger.paid_out_in_year(entries)
+
+  if entries.last() is some(last) {
+    rest = entries[..entries.size - 1]
+    claims_add_up(rest, claims)
+    one_entry(last, claims)
+    prove every filed in claims {
+      ledger.paid_out_on(entries, filed.number)
+        == ledger.paid_out_on(rest, filed.number) + last.adds_to(filed.number)
+    }
+  }
+}
+
+proof fn one_entry(entry: Entry, claims: [Claim]) {
+  require claims.all_distinct(filed => filed.number) and entry.kind != :set_off(entry.number)
+
+  spec own = if claims.any(filed => filed.number == entry.number) {
+    entry.adds_to(entry.number)
+  } else {
+    Money(0)
+  }
+
+  spec other = if entry.kind is :set_off(to) and claims.any(filed => filed.number == to) {
+    Money(entry.amount)
+  } else {
+    Money(0)
+  }
+
+  claim claims.sum(filed => entry.adds_to(filed.number)) == own + other
+
+  if not claims.is_empty() { one_entry(entry, claims[..claims.size - 1]) }
 }

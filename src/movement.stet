@@ -66,12 +66,33 @@ spec fn removed_then(was: Basis, id: Int) -> Money {
 // What has changed for the claim at position c since its last payout, unless it has had none. The
 // list is empty if nothing differs.
 pub fn lines(books: Books, c: Size) -> List<Line>? {
+  spec latest = books.year.entries.last_where(entry => {
+    entry.kind == :payout and entry.number == books.settled[c].claim.number
+  })
+
+  // It goes by the claim's last payout, whatever entries have followed.
+  claim (result is none) == (latest is none)
+  claim if result is some(shown) and latest?.basis is some(was) {
+    then = was.loss - was.reductions.sum(each => each.removed)
+    shown.sum(line => line.contribution()) == books.settled[c].paid.sum() - then
+      and if shown.last() is some(line) {
+        line.is_total_of(then, books.settled[c].paid.sum())
+      } else {
+        true
+      }
+  }
+
   payout = try last_payout(books.year.entries, books.settled[c].claim.number)
   was = payout.basis else panic("a payout has a basis")
   moved = between(was.value, books.settled[c])
   var shown = List<Line>()
   if moved.loss.rise() != 0 { shown.push(:figures("Claimed loss", moved.loss)) }
-  for shift in moved.shifts {
+  for done, shift in moved.shifts {
+    invariant shown.sum(line => line.contribution())
+      == moved.loss.after
+        - moved.loss.before
+        - moved.shifts[..done].sum(each => each.removed.after - each.removed.before)
+
     shown.push(breakdown.reduction_line(shift))
     why = reason(
       was.reductions.first_where(each => each.term.id == shift.term.id),

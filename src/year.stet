@@ -109,14 +109,15 @@ spec fn Year.is_valid(self) -> Bool {
 }
 
 pub spec fn Year.has_valid_entries(self) -> Bool {
-  @entries.all(entry => @can_hold(entry) and @has_valid_basis(entry))
+  @entries.all(entry => is_for_claims(entry, @claims) and @has_valid_basis(entry))
     and @claims.all(filed => ledger.stays_in_range(@entries, filed.number))
 }
 
-spec fn Year.can_hold(self, entry: Entry) -> Bool {
-  @claims.any(filed => filed.number == entry.number)
+// The entry's claim is among these, and so is a set-off's other claim.
+pub spec fn is_for_claims(entry: Entry, among: [Claim]) -> Bool {
+  among.any(filed => filed.number == entry.number)
     and if entry.kind is :set_off(to) {
-      to != entry.number and @claims.any(filed => filed.number == to)
+      to != entry.number and among.any(filed => filed.number == to)
     } else {
       true
     }
@@ -259,6 +260,14 @@ pub proof fn later_claims_change_nothing(one: Books, other: Books, c: Size, d: S
   // So both years begin with the same claims, in the same order, as far as this one.
   prove c == d and one.year.claims[..c + 1] == other.year.claims[..c + 1]
   replay.start_alike(one.year.terms, one.settled, other.settled, c + 1)
+}
+
+// Two years with the same terms and claims are settled alike, whatever entries they have.
+pub proof fn entries_change_no_payment(one: Books, other: Books) {
+  require one.year.terms == other.year.terms and is_permutation(one.year.claims, other.year.claims)
+  claim one.settled == other.settled
+
+  same_members_sorted(one.year.claims, other.year.claims, (a, b) => a.is_before(b))
 }
 
 pub fn Books.from_json(saved: [u8]) -> Books { Books.of(json.decode_saved<Year>(saved)) }
