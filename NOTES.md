@@ -48,8 +48,9 @@
 - A set-off's form offers just the claims that are owed, and starts at the earliest. Choosing another
   changes the amount too, unless I've changed that myself.
 - If the year limits a payout, the first 20 overpaid claims are named, and the rest are counted.
-- What has changed since a payout also says if a term is new or was deleted. An earlier claim that's
-  been deleted or redated, or no longer shares the term, counts as using none of it.
+- What has changed since a payout also says if a term is new or was deleted, or what it used to say.
+  A claim that has been deleted, is no longer earlier or no longer shares the term counts as using
+  none of it.
 - A file isn't a valid year if a claim's paid out is below 0.00, or past the largest amount, after any
   of its entries. Nor is one with a set-off from a claim to itself, or a payout whose record of the
   claim's figures is missing or can't be right.

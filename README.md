@@ -2,7 +2,8 @@
 
 A full-screen terminal program that explains why a property claim pays less than its loss. Enter a
 policy's terms in their stated order and a year's claims, and step each claim through the terms.
-Revise an earlier claim, and it replays the year and breaks down every payment that changed.
+Revise an earlier claim, and it replays the year and breaks down every payment that changed. Record
+what you've paid out, and it shows what's owed or overpaid, and why.
 
 ```
 ╭ Claim 4: Flooded shop floor · 2026-09-15 · River flood ──────────────────────╮
@@ -37,8 +38,9 @@ and `d` to see what the flood would have paid without the burst pipe, and `u` to
 | `2` Steps | Space or Down applies the next term, Up goes back, End goes to the payment. Left and Right change the claim. Tab to scroll the explanation. |
 | `3` Policy | `n` new term, `e` edit, `d` delete, `[` and `]` move it, `p` the policy's name and first day. |
 | `4` Changes | What the last revision changed. Left takes in earlier revisions too, and Right drops them. |
+| `5` Payouts | `p` payout, `b` recovery, `s` set-off, `d` delete the claim's last entry. Tab goes to its entries and its changes, to scroll them. |
 | Any | `u` undo, `r` redo, Esc back to the claims, `q` quit. |
-| A form | Tab next field, Left and Right choose, Ctrl-N a known incident or category, Enter save, Esc cancel. |
+| A form | Tab next field, Left and Right choose (Up and Down for a set-off's claim), Ctrl-N a known incident or category, Enter save, Esc cancel. |
 
 ## The terms
 
@@ -74,6 +76,32 @@ and a file like that isn't a valid year.
 **One file knows nothing of another,** so a late claim has to be entered in its incident's year. In
 the next year's file it would bear the deductible again.
 
+## Payouts
+
+A claim's payment is what it should pay. What has really been sent is recorded in entries, each with a
+date, an amount above 0.00 and an optional reference.
+
+| Entry | What it is | It can't exceed |
+|-|-|-|
+| Payout | money sent on a claim | what's owed on the claim, or for the year |
+| Recovery | money returned on a claim | the claim's paid out |
+| Set-off | an overpayment moved to a claim that's owed | what's overpaid on the one, or owed on the other |
+
+A claim's **paid out** is its payouts and the set-offs to it, less its recoveries and the set-offs
+from it. Its **balance** is its payment less that, and the year's is the sum of the claims'. An entry
+can't be dated before its claim's loss, or for a set-off before either's. These checks apply only when
+it's made, so a later revision can leave a claim overpaid. The breakdown gives the balance of each
+claim in it that has entries.
+
+Entries can't be edited. A claim's last one can be deleted, unless it's a set-off whose other claim
+has a later one. A claim that has entries can't be deleted, though its items can.
+
+Each payout is saved with its claim's loss and reductions, and what each earlier claim had used of the
+shared terms. So screen 5 can show what has changed since the last payout, even after you've quit.
+That makes the file grow with the square of the claims: 300 paid claims that share three yearly terms
+take 14 MB, and 1,000 take 150 MB. Older files open with no entries, but a version from before
+payouts can't open a file that this one has saved.
+
 NOTES.md has the smaller rules.
 
 ## What's proved
@@ -103,8 +131,10 @@ These stop at names that have been matched, and don't say which item gets an odd
   of date and then of number.
 - Adding, revising or deleting a later claim never changes how an earlier one is settled.
 - A year is accepted just when no claim is before its first day, every claim's incident has a claim
-  within the year, its losses are within the limit, and its claims and terms have valid numbers of
-  their own. Which days are within it is only tested.
+  within the year, its losses are within the limit, its claims and terms have valid numbers of
+  their own, and its entries are valid. That is, each is for claims that it has, none takes a paid out
+  below 0.00 or past the limit, and each payout has figures that add up. Which days are within the
+  year is only tested.
 - A late claim is in that same replay, so it shares its incident's one deductible.
 
 **The figures that are read out** (src/figures.stet)
@@ -129,10 +159,29 @@ These stop at the amounts. Putting each in the right sentence or column is only 
 - The payments that are counted as changed are just those that have, and the breakdown has a line
   with the old and new amount of each.
 - Every line is under a heading with a claim's own number and title, and its amounts are that claim's
-  loss, payment or one of its reductions, before and after.
+  loss, payment or one of its reductions, before and after. A balance is that claim's own now, and
+  ends its lines just when it has entries.
 
 These stop at two given years, and at the list of lines. That the right two are compared is only
 tested, as are the labels, that each reason is its own claim's, and drawing the lines in their order.
+
+**Payouts** (src/payouts.stet, ledger.stet, figures.stet, movement.stet, year.stet and app.stet)
+
+- No payout takes what's been paid out past what's payable, on its claim or for the year. A set-off
+  leaves the year's paid out as it was, and takes neither claim past settled.
+- An entry is refused just when its amount is over the limit above, or its date is too early.
+- What's paid out and the balance add up to the payment to the cent, for each claim and the year. The
+  year's figures are the sums of the claims'.
+- Making an entry adds that one and changes nothing else, and entries have no effect on any payment.
+- Deleting an entry removes just the claim's last, and is refused just when a set-off's other claim
+  has a later one.
+- Saving a form for a claim, an item, a term or the policy leaves the entries as they were. So does
+  deleting a claim, an item or a term, or moving a term.
+- A payout keeps its claim's loss and reductions. The comparison with the last payout finds just the
+  reductions that differ, and its lines add up to the change in the payment.
+
+These stop at the amounts. Passing on what was typed and selected is only tested. So are the starting
+amounts, the words, which earlier claims are named, and undoing, saving and drawing the entries.
 
 **What was entered** (src/form.stet, year_file.stet and main.stet)
 
@@ -156,6 +205,8 @@ Besides what's named above:
 - That a reason in the breakdown tells its cause, on generated revisions.
 - Revising, deleting, undo and redo, against a plain list of years. So is that a refused revision
   changes nothing, and names the late claim.
+- Entries, balances and what has changed since a payout, against a slow model, on generated runs of
+  entries, revisions and undos in the example's year.
 - Saving through a kill, a power cut, a panic or a failing disk, and with two windows on one file.
 
 ## What's checked as it runs
