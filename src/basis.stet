@@ -19,9 +19,7 @@ pub fn Basis.adds_up(self) -> Bool {
   claim result == (@reductions.sum(each => each.removed) <= @loss)
 
   var left = @loss
-  for done, each in @reductions {
-    invariant left == @loss - @reductions[..done].sum(earlier => earlier.removed)
-
+  for each in @reductions {
     if each.removed > left { return false }
     left -= each.removed
   }

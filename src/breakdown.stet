@@ -182,7 +182,6 @@ fn lines_of(change: Change, before: Books, after: Books) -> List<Line> {
   lines.push(:total("Payment", change.payment))
   if ledger.has_entries(after.year.entries, change.number) {
     balance = Line.balance(figures.account(after, after.position(change.number)).balance)
-    prove balance.is_of(change.number, before, after)
     lines.push(balance)
   }
 

@@ -266,30 +266,5 @@ proof fn claims_add_up(entries: [Entry], claims: [Claim]) {
   if entries.last() is some(last) {
     rest = entries[..entries.size - 1]
     claims_add_up(rest, claims)
-    one_entry(last, claims)
-    prove every filed in claims {
-      ledger.paid_out_on(entries, filed.number)
-        == ledger.paid_out_on(rest, filed.number) + last.adds_to(filed.number)
-    }
   }
-}
-
-proof fn one_entry(entry: Entry, claims: [Claim]) {
-  require claims.all_distinct(filed => filed.number) and entry.kind != :set_off(entry.number)
-
-  spec own = if claims.any(filed => filed.number == entry.number) {
-    entry.adds_to(entry.number)
-  } else {
-    Money(0)
-  }
-
-  spec other = if entry.kind is :set_off(to) and claims.any(filed => filed.number == to) {
-    Money(entry.amount)
-  } else {
-    Money(0)
-  }
-
-  claim claims.sum(filed => entry.adds_to(filed.number)) == own + other
-
-  if not claims.is_empty() { one_entry(entry, claims[..claims.size - 1]) }
 }

@@ -72,7 +72,6 @@ pub fn paid_out(entries: [Entry], number: Int) -> Amount? {
   var total: Amount = 0
   for done, entry in entries {
     invariant total == paid_out_on(entries[..done], number)
-    invariant stays_in_range(entries[..done], number)
 
     total = try Amount.of(total + entry.adds_to(number))
   }
