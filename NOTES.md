@@ -1,11 +1,10 @@
 # Notes
 
 ## Open questions
-- Should deleting a recovery be refused if a payout on another claim has relied on it? The limits are
-  only checked when an entry is made, so it's allowed, and the year then shows as overpaid.
-- Should a payout also be held to each ceiling? It's held to what's owed on its claim and for the
-  year. So while one claim is overpaid and others are still unpaid, the money that has been sent under
-  a ceiling can pass it, until the overpayment is recovered or set off.
+- Should an incident's cheque be reduced when a claim is overpaid? It's always all that's owed on the
+  incident's claims, even if another of them is overpaid. If that's more than the year is owed, it
+  would break rule 10, so `i` says why and opens no form. I can set off or recover the overpayment
+  first, or pay part with `p`.
 
 ## Rules that must always hold
 1. My payment and the named reductions add up to the loss I claimed, to the cent.
@@ -22,6 +21,9 @@
 10. No payout takes what I've been paid out past what's payable, on its claim or for the year.
 11. What's paid out and the balance add up to the payment to the cent, for each claim and the year.
 12. Revising a claim or a term never alters or loses an entry, and an entry never changes a payment.
+13. The payouts that are recorded for an incident add up to the total that its form showed, to the
+    cent.
+14. An incident's payouts are recorded all together or not at all.
 
 ## Other rules
 - A file holds one policy for one year. A date of loss before its first day is refused, and so is a
@@ -47,6 +49,10 @@
   is the last one made, whatever its date.
 - A set-off's form offers just the claims that are owed, and starts at the earliest. Choosing another
   changes the amount too, unless I've changed that myself.
+- An incident's form spells its name as the selected claim does. If its date is too early, the claim
+  that's named is the latest of those to be paid.
+- A recovery that's its claim's last entry can be deleted whatever came after it on other claims,
+  since a cheque can bounce. That can leave the year overpaid.
 - If the year limits a payout, the first 20 overpaid claims are named, and the rest are counted.
 - What has changed since a payout also says if a term is new or was deleted, or what it used to say.
   A claim that has been deleted, is no longer earlier or no longer shares the term counts as using

@@ -93,6 +93,9 @@ can't be dated before its claim's loss, or for a set-off before either's. These 
 it's made, so a later revision can leave a claim overpaid. The breakdown gives the balance of each
 claim in it that has entries.
 
+A payout isn't split among items, so it isn't checked against each ceiling. While one claim is
+overpaid and others are unpaid, the money that has been sent under a ceiling can pass it.
+
 Entries can't be edited. A claim's last one can be deleted, unless it's a set-off whose other claim
 has a later one. A claim that has entries can't be deleted, though its items can.
 
