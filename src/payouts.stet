@@ -19,6 +19,14 @@ pub type Refusal = before_loss(number: Int, date: Date) | over(Limit)
 // The entry to be deleted is a set-off, and its other claim has a later one.
 pub data NotLast { other: Int }
 
+// What's owed on the claim at that position in the books.
+pub data Due { position: Size, amount: Positive }
+
+// What paying out an incident would send. It has the claims that are owed, earliest first.
+pub data Cheque { incident: Name, dues: List<Due> }
+
+pub fn Cheque.total(self) -> Money { @dues.sum(due => due.amount) }
+
 // The limit on an entry of this kind, for the claim with that number.
 pub fn limit(books: Books, number: Int, kind: Kind) -> Limit {
   claim result.most == most_allowed(books, number, kind)
@@ -26,9 +34,9 @@ pub fn limit(books: Books, number: Int, kind: Kind) -> Limit {
   own = figures.account(books, books.position(number))
   match kind {
     :payout => {
-      of_year = figures.year_account(books).balance
-      if own.balance > 0 and of_year < own.balance {
-        Limit { most: of_year, bound: :year_balance(of_year) }
+      of_year = year_limit(books)
+      if own.balance > 0 and of_year.most < own.balance {
+        of_year
       } else {
         Limit { most: own.balance, bound: :balance(number, own.balance) }
       }
@@ -45,6 +53,12 @@ pub fn limit(books: Books, number: Int, kind: Kind) -> Limit {
   }
 }
 
+// The limit on all further payouts together.
+pub fn year_limit(books: Books) -> Limit {
+  balance = figures.year_account(books).balance
+  Limit { most: balance, bound: :year_balance(balance) }
+}
+
 // The numbers of the claims that are owed, earliest first.
 pub fn owed_claims(books: Books) -> List<Int> { claims_where(books, balance => balance > 0) }
 
@@ -59,7 +73,7 @@ fn claims_where(books: Books, is_wanted: fn(Money) -> Bool) -> List<Int> {
   numbers
 }
 
-// Returns the year with one more entry. Every entry is made here.
+// Returns the year with one more entry.
 pub fn record(
   books: Books,
   number: Int,
@@ -120,6 +134,45 @@ pub fn record(
   var revised = books.year
   revised.entries.push(Entry { number, kind, date, amount, reference, basis })
   revised
+}
+
+// The cheque for the incident of the claim with that number, which needn't be owed itself.
+pub fn cheque_for(books: Books, number: Int) -> Cheque {
+  incident = books.year.claims[books.position(number)].incident
+  var dues = List<Due>()
+  for position, filed in books.year.claims {
+    if filed.incident.match_key() != incident.match_key() { continue }
+    balance = figures.account(books, position).balance
+    if balance > 0 { dues.push(Due { position, amount: balance }) }
+  }
+
+  Cheque { incident, dues }
+}
+
+// Returns the year with a payout for each claim on that cheque.
+pub fn record_incident(books: Books, number: Int, date: Date, reference: Name?) -> Year {
+  cheque = cheque_for(books, number)
+
+  // The latest claim to be paid sets the earliest date.
+  if cheque.dues.last() is some(last) {
+    latest = books.year.claims[last.position]
+    if date < latest.date { fail Refusal.before_loss(latest.number, latest.date) }
+  }
+
+  // Each payout could be within what the year is owed, and their total still be over it.
+  allowed = year_limit(books)
+  if cheque.total() > allowed.most { fail Refusal.over(allowed) }
+
+  made = cheque.dues.map(due => Entry {
+    number: books.year.claims[due.position].number,
+    kind: :payout,
+    date,
+    amount: due.amount,
+    reference,
+    basis: Frozen.of(figures.basis_now(books, due.position)),
+  })
+
+  Year { ..books.year, entries: books.year.entries + made }
 }
 
 // Removes that claim's last entry and returns it, unless it has none.

@@ -1,4 +1,4 @@
-import ./samples { day, entry, paid_year, revised_year }
+import ./samples { claim_for, day, entry, item, named, paid_year, revised_year }
 
 fn Books.after(self, number: Int, kind: Kind, amount: Positive, date: Str = "2026-12-01") -> Books {
   Books.of(record(self, number, kind, day(date), amount, none))
@@ -69,4 +69,45 @@ test "a payout keeps its claim's figures, and what earlier claims had used" {
     == [420, 5952, 1935, 1075, 5328.75, 13_853.01, 0]
   expect kept.reductions.map(each => each.earlier_uses.map(use => use.number))
     == [[], [], [], [3], [], [1], [1, 2]]
+}
+
+fn Books.after_incident(self, number: Int, date: Str = "2026-12-01") -> Books {
+  Books.of(record_incident(self, number, day(date), none))
+}
+
+test "an incident's payouts are just those that could be made one by one" {
+  books = year.example()
+  expect cheque_for(books, 3).total() == 34_823.94
+  expect books.after_incident(each(3, 4, 5)).year
+    == books.after(4, :payout, 34_105.74).after(5, :payout, 718.20).year
+}
+
+test "an incident's claims are matched by name, and paid in order of date and then of number" {
+  var floods = year.blank(day("2026-06-01")).year
+  floods.put_claim(claim_for(1, "st judes-flood", [item("stock", 1)], "2027-03-01"))
+  floods.put_claim(claim_for(4, "St. Jude’s flood", [item("stock", 0.01)]))
+  floods.put_claim(claim_for(3, "St Judesflood", [item("stock", 3)]))
+  floods.put_claim(claim_for(2, "ST JUDES FLOOD", [item("stock", 2)]))
+  books = Books.of(floods)
+  expect cheque_for(books, 4).incident == named("St. Jude’s flood")
+  expect books.after_incident(4, "9999-12-31").year.entries.map(made => made.number) == [2, 4, 1]
+}
+
+test "an incident's payouts can't be dated before the loss of any claim to be paid" {
+  books = year.example()
+  expect books.after_incident(4, "2026-10-02").year.entries.size == 2
+  expect books.after_incident(4, each("2026-10-01", "2026-01-01")) fails Refusal.before_loss(5, _)
+}
+
+test "an incident's payouts are held to what's owed for the year between them" {
+  // Claims 1 and 2 are owed 12,247.20, so any more than that on claim 1 comes out of the flood's.
+  just_enough = Books.of(Year { ..year.example().year, entries: [entry(1, :payout, 12_247.20)] })
+  expect just_enough.after_incident(4).balances() == [-666, 666, 0, 0, 0]
+  cent_short = Books.of(Year { ..year.example().year, entries: [entry(1, :payout, 12_247.21)] })
+  expect cent_short.after_incident(4) fails Refusal.over(Limit { most: 34_823.93, .. })
+}
+
+test "an overpaid claim takes nothing off what its incident's other claims are paid" {
+  books = Books.of(Year { ..year.example().year, entries: [entry(3, :payout, 100)] })
+  expect books.after_incident(3).balances() == [11_581.20, 666, -100, 0, 0]
 }
