@@ -100,10 +100,26 @@ pub fn App.start_set_off(edit self, now: Moment) {
   }
 }
 
+// Opens the form that pays out the selected claim's incident, or says why that can't be done.
+pub fn App.start_cheque(edit self, now: Moment) {
+  books = @books
+  number = books.year.claims[@claim_row].number
+  cheque = payouts.cheque_for(books.value, number)
+  limit = payouts.year_limit(books.value)
+  if cheque.dues.is_empty() {
+    @notice = "No payout is possible, as no claim for {cheque.incident} is owed."
+  } else if cheque.total() > limit.most {
+    why = wording.bound(books.value, limit.bound)
+    @notice = "A payout of {wording.cheque(cheque)} isn't possible, as {why}."
+  } else {
+    @open(form.for_cheque(number, @time_zone.to_local(now).date))
+  }
+}
+
 // Makes the open form's revision and closes it. If it's refused, the form stays open, and this
 // returns the field to correct, if one is to blame.
 pub fn App.submit(edit self) -> Field? {
-  claim (old @form)?.subject is some(:entry(_, _))
+  claim (old @form)?.subject is some(:entry(_, _) | :cheque(_))
     or @books.year.entries == (old @books).year.entries
 
   submitted = @form else return none
@@ -133,7 +149,7 @@ pub fn App.submit(edit self) -> Field? {
     }
     :item(_, at) => @item_row = at
     :term(_) => if submitted.is_new { @term_row = @books.year.terms.size - 1 }
-    :policy | :entry(_, _) => {}
+    :policy | :entry(_, _) | :cheque(_) => {}
   }
 
   none

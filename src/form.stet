@@ -42,6 +42,7 @@ pub type Subject =
   | term(id: Int)
   | policy
   | entry(number: Int, kind: ledger.Kind)
+  | cheque(number: Int)  // pays out that claim's whole incident
 
 pub data Form {
   subject: Subject,
@@ -123,6 +124,12 @@ pub fn for_entry(books: Books, number: Int, kind: ledger.Kind, today: Date) -> F
   form
 }
 
+pub fn for_cheque(number: Int, today: Date) -> Form {
+  var form = Form { subject: :cheque(number), is_new: true }
+  form.texts[:entry_date] = "{today}"
+  form
+}
+
 // Aims a set-off at another claim. The amount follows, unless the user has changed it.
 pub fn Form.choose_claim(edit self, books: Books, to: Int) {
   :entry(number, kind) = @subject else panic("only an entry's form chooses a claim")
@@ -156,6 +163,7 @@ pub fn Form.fields(self) -> List<Field> {
     :policy => [:policy, :start]
     :entry(_, :set_off(_)) => [:to_claim, :entry_date, :amount, :reference]
     :entry(_, _) => [:entry_date, :amount, :reference]
+    :cheque(_) => [:entry_date, :reference]
   }
 }
 
@@ -171,6 +179,7 @@ pub fn Form.heading(self) -> Text {
     :policy => "The policy"
     :entry(number, kind) =>
       "New {kind.noun()} {if kind is :set_off(_) { "from" } else { "on" }} claim {number}"
+    :cheque(_) => "Pay out an incident"
   }
 }
 
@@ -194,10 +203,18 @@ pub fn Form.revise(self, books: Books, edit year: Year) -> Text {
     year.terms.has(stated) or @subject is :term(id) and id == stated.id
   }
 
-  // Only an entry's form touches the entries. It adds one, and touches nothing else.
+  // Only the forms for an entry and a cheque touch the entries. An entry's adds one, and a cheque's
+  // adds just the number and the total that it offers. They touch nothing else.
   claim if succeeds and @subject is :entry(_, _) {
     year.entries.last() is some(made)
       and year.entries == books.year.entries + [made]
+      and year == Year { ..books.year, entries: year.entries }
+  } else if succeeds and @subject is :cheque(number) {
+    offered = payouts.cheque_for(books, number)
+    made = year.entries[books.year.entries.size..]
+    year.entries == books.year.entries + made
+      and made.size == offered.dues.size
+      and made.sum(entry => entry.amount) == offered.total()
       and year == Year { ..books.year, entries: year.entries }
   } else {
     year.entries == books.year.entries
@@ -249,6 +266,14 @@ pub fn Form.revise(self, books: Books, edit year: Year) -> Text {
       year = @with_entry(books, number, kind)
       "Recorded the {wording.entry(year.entries[year.entries.size - 1])}"
     }
+    :cheque(number) => {
+      (date, reference) = (@date(:entry_date), @optional_name(:reference))
+      year = payouts.record_incident(books, number, date, reference) catch refusal {
+        fail refused(books, refusal)
+      }
+
+      "Recorded the payout of {wording.cheque(payouts.cheque_for(books, number))}"
+    }
   }
 }
 
@@ -262,15 +287,19 @@ fn Form.with_entry(self, books: Books, number: Int, kind: ledger.Kind) -> Year {
 
   reference = @optional_name(:reference)
   payouts.record(books, number, kind, date, amount, reference) catch refusal {
-    fail match refusal {
-      :before_loss(of, first) => Invalid {
-        field: :entry_date,
-        message: "That's before claim {of}'s date of loss, {first}.",
-      }
-      :over(limit) => Invalid {
-        field: :amount,
-        message: "That's too much. {wording.limit(books, limit)}",
-      }
+    fail refused(books, refusal)
+  }
+}
+
+fn refused(books: Books, refusal: payouts.Refusal) -> Invalid {
+  match refusal {
+    :before_loss(of, first) => Invalid {
+      field: :entry_date,
+      message: "That's before claim {of}'s date of loss, {first}.",
+    }
+    :over(limit) => Invalid {
+      field: :amount,
+      message: "That's too much. {wording.limit(books, limit)}",
     }
   }
 }

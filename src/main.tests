@@ -249,6 +249,6 @@ test "an entry's form is dated the day that it's opened, in the user's time zone
   early.claims[0].date = early.start
   Fs.files["shop.json"] = early.to_json().into_bytes()
   expected = time.date(Clock.now() + 24h + offset)
-  Stdin.after(24h, "5p\rq")
+  Stdin.after(24h, each("5p\rq", "5i\rq"))
   expect main() == 0 and saved_year().entries[0].date == expected
 }

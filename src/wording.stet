@@ -2,7 +2,7 @@
 import ./figures
 import ./ledger { Entry }
 import ./money { Money }
-import ./payouts { Bound, Limit }
+import ./payouts { Bound, Cheque, Limit }
 import ./settlement { Settlement }
 import ./terms { Term }
 import ./year { Books }
@@ -110,6 +110,12 @@ pub fn entry(made: Entry) -> Text {
   what = "{made.kind.noun()} of {money.text(made.amount)}"
   if made.kind is :set_off(to) { return "{what} from claim {made.number} to claim {to}" }
   "{what} on claim {made.number}"
+}
+
+// As in "34,823.94 on 2 claims for River flood".
+pub fn cheque(offered: Cheque) -> Text {
+  count = offered.dues.size.with_noun("claim", "claims")
+  "{money.text(offered.total())} on {count} for {offered.incident}"
 }
 
 // Gives the most that an entry can be, and why.

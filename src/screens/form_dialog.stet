@@ -29,6 +29,12 @@ pub fn show(edit state: App) {
       }
     }
 
+    // This stays beside a refusal, since no field has the total.
+    if state.form?.subject is some(:cheque(number)) {
+      cheque = payouts.cheque_for(books.value, number)
+      ui.text("This pays {wording.cheque(cheque)}.", style: parts.strong)
+    }
+
     if state.form_error.is_empty() and state.form?.subject is some(:entry(number, kind)) {
       limit = payouts.limit(books.value, number, kind)
       ui.text(wording.limit(books.value, limit), style: parts.hint)

@@ -28,10 +28,12 @@ pub fn show(edit state: App) {
     since_payout(books.value, state.claim_row)
   })
 
+  // With undo, redo and quit, these only just fit on 80 columns.
   if ui.is_pressed(:char('p'), help: "payout") { state.start_entry(:payout, Clock.now()) }
+  if ui.is_pressed(:char('i'), help: "incident") { state.start_cheque(Clock.now()) }
   if ui.is_pressed(:char('b'), help: "recovery") { state.start_entry(:recovery, Clock.now()) }
   if ui.is_pressed(:char('s'), help: "set-off") { state.start_set_off(Clock.now()) }
-  if ui.is_pressed(:char('d'), help: "delete last entry") { state.delete_entry() }
+  if ui.is_pressed(:char('d'), help: "delete") { state.delete_entry() }
 }
 
 fn account_table(edit state: App) {

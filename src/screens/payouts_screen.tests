@@ -22,7 +22,7 @@ test "with no entries, each claim is owed its payment" {
 
 test "a year with no claims has nothing to list" {
   var at = Desk.new(year.blank(day("2026-06-01")))
-  expect at.press("5pbsd").contains("Enter a claim first.")
+  expect at.press("5pibsd").contains("Enter a claim first.")
 }
 
 test "the selected claim's entries are in the order made, and a set-off is under both claims" {
@@ -294,4 +294,118 @@ test "changes that don't fit can be scrolled, and start at the top for another c
   expect not at.press("3dddddd5" + to_flood).contains("Payment 34,105.74")
   expect at.press("\t\t" + end).contains("Payment 34,105.74")
   expect at.press("\t" + down).contains("Before After Change Overall limit")
+}
+
+// From screen 5 of the example, this pays out the flood by its settled claim 3.
+const pay_flood = down + down + "i" + clear + "2026-10-20\tCheque 1050\r"
+
+fn Desk.entries(self) -> List<Text> { @state.books.year.entries.map(made => wording.entry(made)) }
+
+const flood_payouts: List<Text> = ["payout of 34,105.74 on claim 4", "payout of 718.20 on claim 5"]
+
+test "one cheque pays each of an incident's claims that's owed" {
+  expect after("5" + down + down + "i").contains("This pays 34,823.94 on 2 claims for River flood.")
+  var at = Desk.new()
+  screen = at.press("5" + pay_flood)
+  expect screen.contains("Recorded the payout of 34,823.94 on 2 claims for River flood.")
+  expect screen.contains("34,823.94 paid out, owed 12,247.20")
+  expect at.entries() == flood_payouts
+  for made in at.state.books.year.entries {
+    expect made.date == day("2026-10-20") and made.reference == named("Cheque 1050")
+  }
+}
+
+test "an incident's payouts are one revision, and then each is an ordinary payout" {
+  var at = Desk.new()
+  _ = at.press("5" + pay_flood)
+  paid = at.state.books.year
+  expect at.press("u").contains("Undid") and at.state.books.year == year.example().year
+  expect at.press("r").contains("Redid") and at.state.books.year == paid
+
+  at = at.reopened()
+  expect at.state.books.year == paid and at.entries() == flood_payouts
+  expect at.press("5" + to_flood + "i")
+    .contains("No payout is possible, as no claim for River flood is owed.")
+  expect at.state.form is none
+  expect at.press(down + "d").contains("Deleted") and at.entries() == flood_payouts[..1]
+  expect at.press(up + "i").contains("This pays 718.20 on 1 claim for River flood.")
+}
+
+test "a cheque pays the rest of a claim that's partly paid, and Esc records nothing" {
+  var at = Desk.new()
+  _ = at.press("5" + to_flood + "p" + dated + clear + "10,000.00\r")
+  expect at.press(down + "i").contains("This pays 24,823.94 on 2 claims")
+  _ = at.press(escape)
+  expect at.state.form is none and at.entries() == ["payout of 10,000.00 on claim 4"]
+  _ = at.press("i" + dated + "\r")
+  expect at.entries() == [
+    "payout of 10,000.00 on claim 4",
+    "payout of 24,105.74 on claim 4",
+    "payout of 718.20 on claim 5",
+  ]
+}
+
+test "a cheque's date is held to the claims that it pays, and to no others" {
+  var at = Desk.new()
+  screen = at.in_dialog("5" + to_flood + "i" + clear + "2026-10-01\t\r")
+  expect screen.contains("That's before claim 5's date of loss, 2026-10-02.")
+  expect screen.contains("This pays 34,823.94") and at.session.focused_name() == "entry_date"
+  expect at.entries().is_empty() and at.state.history.log.is_empty()
+
+  _ = at.press(escape)
+  _ = at.press(down + "p" + dated + "\r" + up + "i" + clear + "2026-09-15\r")
+  expect at.entries() == flood_payouts.reversed()
+  expect at.state.books.year.entries[1].date == day("2026-09-15")
+}
+
+test "a cheque needs a real date" {
+  var at = Desk.new()
+  expect at.in_dialog("5i" + clear + each("", "2026-02-30") + "\r").contains("Enter a real date")
+  expect at.entries().is_empty()
+}
+
+test "a cheque takes in a late claim, however it spells the incident" {
+  var at = Desk.new()
+  _ = at.press("nDamp carpet\t2027-01-04\triver-flood\r" + "Carpet\tfixtures\t1,000.00\t0\r")
+  expect at.press("5").contains("6 Damp carpet 900.00 0.00 owed 900.00")
+  expect at.press(up + up + "i").contains("This pays 35,723.94 on 3 claims for River flood.")
+  expect at.press(clear + "2027-01-05\r").contains(
+    "34,105.74 settled 5 Mould in the maps 718.20 718.20 settled "
+      + "6 Damp carpet 900.00 900.00 settled"
+  )
+}
+
+test "what has changed since a claim's last payout starts from its part of a cheque" {
+  var at = Desk.new()
+  _ = at.press("5" + pay_flood + "3" + down.repeat(4) + "d")
+  expect at.press("5" + down).contains("Coinsurance -5,328.75 0.00")
+  expect at.press(down).contains("Coinsurance -389.80 0.00")
+  expect at.press("i").contains("This pays 536.00 on 2 claims")
+  screen = at.press(dated + "\r")
+  expect at.entries()[2..] == ["payout of 456.20 on claim 4", "payout of 79.80 on claim 5"]
+  expect screen.contains("Nothing has changed.") and screen.contains("paid out, owed 13,608.00")
+  expect at.press(up).contains("Nothing has changed.")
+}
+
+test "an incident that's owed more than the year can't be paid out, until that's set off" {
+  var at = Desk.new(revised_year())
+  expect at.press("5i").contains(
+    "A payout of 3,600.00 on 1 claim for Burst pipe isn't possible, "
+      + "as the year is owed 41.37, with claim 4 overpaid."
+  )
+  expect at.state.form is none and at.state.books.year == revised_year().year
+  expect at.press(set_off + to_pipe + "i").contains("This pays 41.37 on 1 claim for Burst pipe.")
+}
+
+test "no key revises the year behind a cheque's form" {
+  var at = Desk.new()
+  _ = at.press("5" + pay_flood + down + down + "d")
+  before = at.state.books.year
+  expect at.press("i\turd1d3d" + up + up + up).contains("This pays 718.20 on 1 claim")
+  expect at.state.books.year == before
+}
+
+test "every key is listed on 80 columns" {
+  expect after("5" + pay_flood + down + "du")
+    .ends_with("p payout i incident b recovery s set-off d delete u undo r redo q quit")
 }
