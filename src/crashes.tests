@@ -3,7 +3,9 @@ import tasks
 import extra/tui
 import server/scenarios { read_file, start_command, write_file }
 import ./main
-import ./year
+import ./payouts
+import ./samples { day, named }
+import ./year { Books }
 
 // The example, without its first so many terms.
 fn shop_without(count: Size) -> Text {
@@ -103,5 +105,36 @@ test "whenever a panic comes, the file never has a revision that the screen took
     })
 
     expect code == 0 and read_file("shop.json") == shop_without(deletions_shown(output))
+  })
+}
+
+// Pays out claims 4 and 5 with one cheque, and quits. Returns the exit code.
+fn pay_flood() -> Int? {
+  window = start_command("shop.json", has_terminal: true)
+  window.type_text("5\x1b[Fi\x152026-10-20\tCheque 1050\r")
+  _ = tasks.sleep(1s)
+  window.type_text("q")
+  window.wait_for_exit(10m)
+}
+
+test "a kill, a power cut or a failing disk leaves all of an incident's payouts or none"
+    with scenarios {
+  paid =
+    payouts.record_incident(year.example(), 5, day("2026-10-20"), named("Cheque 1050")).to_json()
+  scenarios.run(main.main, autostart: false, () => {
+    write_file("shop.json", shop_without(0))
+    code = simulate(except: [:task_panic], () => pay_flood())
+    saved = read_file("shop.json")
+    expect saved == paid or code != 0 and saved == shop_without(0)
+  })
+}
+
+// A panic undoes a key, so the date, the reference or even the incident may be another.
+test "a panic never leaves just some of an incident's payouts" with scenarios {
+  scenarios.run(main.main, autostart: false, () => {
+    write_file("shop.json", shop_without(0))
+    _ = simulate(only: [:task_panic], () => pay_flood())
+    saved = Books.from_json(read_file("shop.json") else panic("it's still there")).year
+    expect saved.entries.map(made => made.number) is [] | [1] | [4, 5]
   })
 }

@@ -77,6 +77,7 @@ type Sum = most | over | half | whole(u16)
 
 type Action =
   | payout(Sum)
+  | pay_incident(month: Month?)
   | recovery(Sum)
   | set_off(to: u8, Sum)
   | delete_entry
@@ -115,6 +116,34 @@ fn App.transfer(edit self, edit paper: Paper, from: Int, to: Int, most: Int, sum
   }
 }
 
+// The payouts are made one at a time, each by the rules for one, and are kept if all are allowed.
+fn App.pay_incident(edit self, edit paper: Paper, date: Str) {
+  var paid = copy paper, total = 0, is_within_year = true, is_too_early = false
+  for c, filed in paper.claims {
+    balances = paid.balances()
+    cents = balances[c]
+    if filed.incident.text != paper.claims[@claim_row].incident.text or cents <= 0 { continue }
+    if cents > balances.sum() { is_within_year = false }
+    if day(date) < filed.date { is_too_early = true }
+    total += cents
+    paid.transfers.push(Transfer {
+      from: 0,
+      to: filed.number,
+      cents,
+      terms: paper.terms,
+      claims: paper.claims,
+    })
+  }
+
+  @start_cheque(Clock.now())
+  expect (@form is not none) == (total > 0 and is_within_year)
+  @fill_in([(:entry_date, date)])
+  if total > 0 and is_within_year and not is_too_early {
+    expect @notice.starts_with("Recorded the payout of {money.text(Money.units(total))} on ")
+    paper = paid
+  }
+}
+
 fn App.act(edit self, action: Action, edit paper: Paper) {
   (c, balances) = (@claim_row, paper.balances())
   number = paper.claims[c].number
@@ -123,6 +152,10 @@ fn App.act(edit self, action: Action, edit paper: Paper) {
       @start_entry(:payout, Clock.now())
       @transfer(edit paper, 0, number, min(balances[c], balances.sum()), sum)
     }
+    :pay_incident(month) => @pay_incident(
+      edit paper,
+      if month is some(early) { "2026-0{early}-15" } else { "2026-12-31" },
+    )
     :recovery(sum) => {
       @start_entry(:recovery, Clock.now())
       @transfer(edit paper, number, 0, paper.paid_out(c), sum)

@@ -13,6 +13,7 @@ const moves: List<Text> = [
   "b",
   "d",
   "e",
+  "i",
   "n",
   "p",
   "s",
@@ -40,6 +41,7 @@ const moves: List<Text> = [
   "1\te\t\t" + clear + "0\r",
   "3n" + right + "\t\t1,000\r",
   "5p" + clear + "2026-12-31\r",
+  "5i" + clear + "2026-12-31\r",
   "5b" + clear + "2026-12-31\t" + clear + "7\r",
   "5s\t" + clear + "2026-12-31\r",
 ]
