@@ -17,8 +17,8 @@ fn wait_for(terminal: net.Conn, edit screen: tui.Pane, text: Str) {
 
 // Each incident has two claims of 1,000. The first term takes 50 an incident, the next 18 never
 // bite, and the last is a yearly ceiling that runs out just at the end of claim 1,000.
-fn large_year() -> Text {
-  terms = List.filled_by(20, t => {
+fn large_year(term_count: Size = 20, claims_per_incident: Size = 2) -> Text {
+  terms = List.filled_by(term_count, t => {
     rule = match t {
       0 => `{"deductible": {"amount": 50, "per": "incident"}}`
       19 => `{"ceiling": {"amount": 975000, "per": "year"}}`
@@ -33,7 +33,7 @@ fn large_year() -> Text {
     `{"number": `
       + "{c + 1}"
       + `, "title": "Loss", "date": "2026-06-01", "incident": "Storm `
-      + "{c / 2}"
+      + "{c / claims_per_incident}"
       + `", "items": [`
       + items
       + "]}"
@@ -47,8 +47,9 @@ fn large_year() -> Text {
     + "]}"
 }
 
-fn main() {
-  io.save("year.json", large_year())
+// Opens the year, lets `work` type into it, and quits. Returns what was saved.
+fn session<E>(year: Str, work: fn(net.Conn, edit tui.Pane) fails E) -> Text {
+  io.save("year.json", year)
   program = settings.program("PROGRAM") else panic("PROGRAM isn't set")
   options = exec.Start {
     input: :terminal,
@@ -61,6 +62,16 @@ fn main() {
   :started(child) = exec.start("{program} year.json", options) else panic("it didn't start")
   terminal = Exec.stream(child, :input) else panic("it has no terminal")
   var screen = tui.Pane.new(80, 24, 0)
+  work(terminal, edit screen)
+  terminal.add("q".bytes)
+
+  // Read to the end, since it can't end while the terminal's buffer is full.
+  while tasks.limit_waits(60s, () => terminal.next()) is not none {}
+  if not exec.wait_for_end(child) is :exited(0) { panic("it didn't end cleanly") }
+  io.read_text("year.json")
+}
+
+fn revise_and_pay(terminal: net.Conn, edit screen: tui.Pane) {
   wait_for(terminal, edit screen, "2,000,000.00 claimed, 975,000.00 payable")
   terminal.add("\r ".bytes)
   wait_for(terminal, edit screen, "-50.00")
@@ -78,12 +89,22 @@ fn main() {
   terminal.add("3n\x1b[C\t\t1\t\x1b[C\r5".bytes)
   wait_for(terminal, edit screen, "1.00 payable, 1,000.00 paid out, overpaid 999.00")
   wait_for(terminal, edit screen, "claim 2 uses 1.00 more of it")
-  terminal.add("q".bytes)
+}
 
-  // Read to the end, since it can't end while the terminal's buffer is full.
-  while tasks.limit_waits(60s, () => terminal.next()) is not none {}
-  if not exec.wait_for_end(child) is :exited(0) { panic("it didn't end cleanly") }
-  saved = io.read_text("year.json")
+fn pay_incident(terminal: net.Conn, edit screen: tui.Pane) {
+  wait_for(terminal, edit screen, "2,000,000.00 claimed")
+  terminal.add("5i".bytes)
+  wait_for(terminal, edit screen, "This pays 1,999,950.00 on 2,000 claims")
+  terminal.add("\x152026-12-01\r".bytes)
+  wait_for(terminal, edit screen, "1,999,950.00 paid out, settled")
+}
+
+fn main() {
+  saved = session(large_year(), revise_and_pay)
   if saved.count(`"title"`) != 1999 { panic("the revision wasn't saved") }
   if saved.count(`"payout"`) != 1 { panic("the payout wasn't saved") }
+
+  // One cheque pays all the claims. With the yearly ceilings, their payouts would take gigabytes.
+  paid = session(large_year(term_count: 1, claims_per_incident: 2000), pay_incident)
+  if paid.count(`"payout"`) != 2000 { panic("the incident's payouts weren't saved") }
 }
