@@ -2,6 +2,7 @@
 // can leave a claim overpaid.
 import time { Date }
 import ./changes
+import ./claims { Claim }
 import ./figures
 import ./ledger { Entry, Kind, Positive }
 import ./money { Money }
@@ -138,9 +139,26 @@ pub fn record(
 
 // The cheque for the incident of the claim with that number, which needn't be owed itself.
 pub fn cheque_for(books: Books, number: Int) -> Cheque {
+  claim result.incident == books.year.claims[books.position(number)].incident
+
+  // It has just the incident's claims that are owed, for what's owed, each once and earliest first.
+  claim every due in result.dues { is_due(due, books, result.incident) }
+  claim every c, filed in books.year.claims {
+    if is_to_pay(filed, books, result.incident) { result.dues.any(due => due.position == c) }
+  }
+
+  claim are_in_order(result.dues)
+
   incident = books.year.claims[books.position(number)].incident
   var dues = List<Due>()
   for position, filed in books.year.claims {
+    invariant every due in dues { due.position < position and is_due(due, books, incident) }
+    invariant every c in 0..position {
+      if is_to_pay(books.year.claims[c], books, incident) { dues.any(due => due.position == c) }
+    }
+
+    invariant are_in_order(dues)
+
     if filed.incident.match_key() != incident.match_key() { continue }
     balance = figures.account(books, position).balance
     if balance > 0 { dues.push(Due { position, amount: balance }) }
@@ -151,6 +169,55 @@ pub fn cheque_for(books: Books, number: Int) -> Cheque {
 
 // Returns the year with a payout for each claim on that cheque.
 pub fn record_incident(books: Books, number: Int, date: Date, reference: Name?) -> Year {
+  spec offered = cheque_for(books, number)
+  spec before = books.year.entries
+
+  // It's refused just when the date is too early for a claim to be paid, or the year is owed less.
+  claim succeeds
+    == (offered.total() <= owed_for_year(books) and every filed in books.year.claims {
+      if is_to_pay(filed, books, offered.incident) { filed.date <= date }
+    })
+
+  // It adds payouts that come to the cheque's total, and changes nothing else.
+  claim if succeeds {
+    added = result.entries[before.size..]
+    result == Year { ..books.year, entries: result.entries }
+      and result.entries == before + added
+      and added.size == offered.dues.size
+      and added.sum(entry => entry.amount) == offered.total()
+  }
+
+  // Each is an ordinary payout, which keeps its own claim's figures.
+  claim if succeeds {
+    every at, due in offered.dues {
+      entry = result.entries[before.size + at]
+      entry.number == books.year.claims[due.position].number
+        and entry.kind == :payout
+        and entry.date == date
+        and entry.amount == due.amount
+        and entry.reference == reference
+        and entry.basis is some(kept)
+        and figures.is_basis_of(kept.value, books, due.position)
+    }
+  }
+
+  // Every claim of the incident that was owed is now settled, and no other claim gets anything.
+  claim if succeeds {
+    every filed in books.year.claims {
+      ledger.paid_out_on(result.entries, filed.number)
+        == if is_to_pay(filed, books, offered.incident) {
+          changes.payment_of(books.settled, filed.number)
+        } else {
+          ledger.paid_out_on(before, filed.number)
+        }
+    }
+  }
+
+  // It doesn't take what's paid out past what's payable for the year.
+  claim if succeeds {
+    ledger.paid_out_in_year(result.entries) <= books.settled.sum(settled => settled.paid.sum())
+  }
+
   cheque = cheque_for(books, number)
 
   // The latest claim to be paid sets the earliest date.
@@ -171,6 +238,18 @@ pub fn record_incident(books: Books, number: Int, date: Date, reference: Name?) 
     reference,
     basis: Frozen.of(figures.basis_now(books, due.position)),
   })
+
+  prove made.all_distinct(entry => entry.number)
+  prove every filed in books.year.claims {
+    ledger.paid_out_on(made, filed.number)
+      == if is_to_pay(filed, books, cheque.incident) {
+        owed_on(books, filed.number)
+      } else {
+        Money(0)
+      }
+  } by {
+    paid_once(made, filed.number)
+  }
 
   Year { ..books.year, entries: books.year.entries + made }
 }
@@ -206,14 +285,44 @@ spec fn owed_on(books: Books, number: Int) -> Money {
   changes.payment_of(books.settled, number) - ledger.paid_out_on(books.year.entries, number)
 }
 
+spec fn owed_for_year(books: Books) -> Money {
+  books.settled.sum(settled => settled.paid.sum()) - ledger.paid_out_in_year(books.year.entries)
+}
+
 // It's 0 or less if no amount is allowed.
 spec fn most_allowed(books: Books, number: Int, kind: Kind) -> Money {
-  owed_for_year =
-    books.settled.sum(settled => settled.paid.sum()) - ledger.paid_out_in_year(books.year.entries)
   match kind {
     :payout if owed_on(books, number) <= 0 => owed_on(books, number)
-    :payout => min(owed_on(books, number), owed_for_year)
+    :payout => min(owed_on(books, number), owed_for_year(books))
     :recovery => ledger.paid_out_on(books.year.entries, number)
     :set_off(to) => min(-owed_on(books, number), owed_on(books, to))
   }
+}
+
+spec fn is_to_pay(filed: Claim, books: Books, incident: Name) -> Bool {
+  filed.incident.match_key() == incident.match_key() and owed_on(books, filed.number) > 0
+}
+
+spec fn is_due(due: Due, books: Books, incident: Name) -> Bool {
+  books.year.claims.get(due.position) is some(filed)
+    and is_to_pay(filed, books, incident)
+    and due.amount == owed_on(books, filed.number)
+}
+
+spec fn are_in_order(dues: [Due]) -> Bool {
+  every later in 0..dues.size {
+    every earlier in 0..later { dues[earlier].position < dues[later].position }
+  }
+}
+
+// Of payouts on different claims, a claim gets just its own, or nothing.
+proof fn paid_once(made: [Entry], number: Int) {
+  require made.all(entry => entry.kind == :payout) and made.all_distinct(entry => entry.number)
+  claim every entry in made {
+    if entry.number == number { ledger.paid_out_on(made, number) == entry.amount }
+  }
+
+  claim made.any(entry => entry.number == number) or ledger.paid_out_on(made, number) == 0
+
+  if not made.is_empty() { paid_once(made[..made.size - 1], number) }
 }
