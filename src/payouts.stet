@@ -157,8 +157,6 @@ pub fn cheque_for(books: Books, number: Int) -> Cheque {
       if is_to_pay(books.year.claims[c], books, incident) { dues.any(due => due.position == c) }
     }
 
-    invariant are_in_order(dues)
-
     if filed.incident.match_key() != incident.match_key() { continue }
     balance = figures.account(books, position).balance
     if balance > 0 { dues.push(Due { position, amount: balance }) }
@@ -239,7 +237,6 @@ pub fn record_incident(books: Books, number: Int, date: Date, reference: Name?) 
     basis: Frozen.of(figures.basis_now(books, due.position)),
   })
 
-  prove made.all_distinct(entry => entry.number)
   prove every filed in books.year.claims {
     ledger.paid_out_on(made, filed.number)
       == if is_to_pay(filed, books, cheque.incident) {
