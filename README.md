@@ -38,7 +38,7 @@ and `d` to see what the flood would have paid without the burst pipe, and `u` to
 | `2` Steps | Space or Down applies the next term, Up goes back, End goes to the payment. Left and Right change the claim. Tab to scroll the explanation. |
 | `3` Policy | `n` new term, `e` edit, `d` delete, `[` and `]` move it, `p` the policy's name and first day. |
 | `4` Changes | What the last revision changed. Left takes in earlier revisions too, and Right drops them. |
-| `5` Payouts | `p` payout, `b` recovery, `s` set-off, `d` delete the claim's last entry. Tab goes to its entries and its changes, to scroll them. |
+| `5` Payouts | `p` payout, `i` pay out the claim's whole incident, `b` recovery, `s` set-off, `d` delete the claim's last entry. Tab goes to its entries and its changes, to scroll them. |
 | Any | `u` undo, `r` redo, Esc back to the claims, `q` quit. |
 | A form | Tab next field, Left and Right choose (Up and Down for a set-off's claim), Ctrl-N a known incident or category, Enter save, Esc cancel. |
 
@@ -92,6 +92,12 @@ from it. Its **balance** is its payment less that, and the year's is the sum of 
 can't be dated before its claim's loss, or for a set-off before either's. These checks apply only when
 it's made, so a later revision can leave a claim overpaid. The breakdown gives the balance of each
 claim in it that has entries.
+
+To pay out a whole incident with one cheque, press `i` on any of its claims. That records a payout on
+each of its claims that's owed, late ones included, earliest first, for what's owed on it. They share
+a date and a reference, and are one revision to save, undo and redo. Afterwards each is an ordinary
+payout. Nothing is recorded if the date is before the loss of a claim to be paid, or if the total is
+more than the year is owed.
 
 A payout isn't split among items, so it isn't checked against each ceiling. While one claim is
 overpaid and others are unpaid, the money that has been sent under a ceiling can pass it.
@@ -172,10 +178,15 @@ tested, as are the labels, that each reason is its own claim's, and drawing the 
 
 - No payout takes what's been paid out past what's payable, on its claim or for the year. A set-off
   leaves the year's paid out as it was, and takes neither claim past settled.
-- An entry is refused just when its amount is over the limit above, or its date is too early.
+- A single entry is refused just when its amount is over the limit above, or its date is too early.
 - What's paid out and the balance add up to the payment to the cent, for each claim and the year. The
   year's figures are the sums of the claims'.
 - Making an entry adds that one and changes nothing else, and entries have no effect on any payment.
+- Paying out an incident adds one payout for each of its claims that's owed, earliest first, all with
+  one date and reference. That settles those claims, pays no other, and changes nothing else. It's
+  refused just when the date is too early for one of them, or the total is more than the year is owed.
+- Those payouts add up to the total that's worked out for the incident's form, to the cent. The form
+  adds all of them, or none if it's refused.
 - Deleting an entry removes just the claim's last, and is refused just when a set-off's other claim
   has a later one.
 - Saving a form for a claim, an item, a term or the policy leaves the entries as they were. So does
@@ -185,6 +196,8 @@ tested, as are the labels, that each reason is its own claim's, and drawing the 
 
 These stop at the amounts. Passing on what was typed and selected is only tested. So are the starting
 amounts, the words, which earlier claims are named, and undoing, saving and drawing the entries.
+For an incident, so are when its form opens, that it draws that total, and that the year stays as it
+is while the form is open.
 
 **What was entered** (src/form.stet, year_file.stet and main.stet)
 
@@ -209,8 +222,9 @@ Besides what's named above:
 - Revising, deleting, undo and redo, against a plain list of years. So is that a refused revision
   changes nothing, and names the late claim.
 - Entries, balances and what has changed since a payout, against a slow model, on generated runs of
-  entries, revisions and undos in the example's year.
+  entries, incidents paid out, revisions and undos in the example's year.
 - Saving through a kill, a power cut, a panic or a failing disk, and with two windows on one file.
+  So is that the file has all of an incident's payouts or none, after any of those four failures.
 
 ## What's checked as it runs
 
