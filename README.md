@@ -115,8 +115,12 @@ NOTES.md has the smaller rules.
 
 ## What's proved
 
-The proofs cover any terms and claims. They don't say that the program never panics or always
-finishes.
+The proofs cover any terms and claims within one file. They don't say that the program never panics or
+always finishes. Three jobs that many of the rules rely on are only tested:
+
+- deciding which spellings name the same incident or category;
+- taking what you typed and selected to the proved code, and making its result the year on screen;
+- putting the proved figures into words, and drawing each in its place.
 
 **Payments** (src/terms.stet, settlement.stet and replay.stet)
 
@@ -124,7 +128,7 @@ finishes.
 - The terms apply in their stated order, each to what the ones before it left.
 - No reduction is negative, and no item is paid less than nothing or more than its loss.
 - The final payments under a ceiling never exceed it, whether it's per item, claim, incident or year,
-  and it removes only what's over the room that's left.
+  and it removes only what's over the room that's left. This is about what's payable, not what's sent.
 - A deductible is taken exactly once for each item, claim, incident or year, or all that came to it
   if that's less. So an incident's claims bear its deductible only once between them.
 - Wear removes its percentage of each item, and coinsurance its percentage of the total that comes to
@@ -132,19 +136,21 @@ finishes.
 - Coinsurance, and a deductible or a ceiling that isn't per item, are spread over the items in
   proportion, to within a cent.
 
-These stop at names that have been matched, and don't say which item gets an odd cent.
+Which item gets an odd cent is only tested.
 
 **The year that the screens show** (src/year.stet)
 
-- Its settlements are the replay of its own terms, over exactly the claims that were entered, in order
-  of date and then of number.
+- Its payments come from applying its own terms to exactly its own claims, in order of date and then
+  of number.
 - Adding, revising or deleting a later claim never changes how an earlier one is settled.
-- A year is accepted just when no claim is before its first day, every claim's incident has a claim
-  within the year, its losses are within the limit, its claims and terms have valid numbers of
-  their own, and its entries are valid. That is, each is for claims that it has, none takes a paid out
-  below 0.00 or past the limit, and each payout has figures that add up. Which days are within the
-  year is only tested.
-- A late claim is in that same replay, so it shares its incident's one deductible.
+- A late claim is settled with the others, so it shares its incident's one deductible.
+- A year is accepted just when all of these hold:
+  - No claim is before its first day, and every incident has a claim within the year.
+  - Each claim and term has a valid number of its own, and each entry is for claims that exist.
+  - Its losses don't pass the largest amount. No entry takes a paid out past that, or below 0.00.
+  - Each payout has saved figures, whose reductions come to no more than their loss.
+
+Which days are within the year is only tested.
 
 **The figures that are read out** (src/figures.stet)
 
@@ -157,28 +163,28 @@ These stop at names that have been matched, and don't say which item gets an odd
 - What's said to be payable of a shared ceiling is the earlier claims' final payments for the
   items under it. What later terms took is the rest of what they used, and neither is negative.
 
-These stop at the amounts. Putting each in the right sentence or column is only tested.
-
 **The breakdown** (src/changes.stet and breakdown.stet)
 
-- Comparing two replays lists a claim just when its loss or one of its reductions differs, and lists
-  it once. So no changed payment is left out.
-- The loss, the payment and each term's reduction that it gives are that claim's in the two replays.
-  It names just the terms whose reductions differ, and the figures add up to the change in payment.
-- The payments that are counted as changed are just those that have, and the breakdown has a line
-  with the old and new amount of each.
+- Comparing the year before and after finds just the claims whose loss or reductions differ, each
+  once. So it misses no changed payment.
+- For each, it finds just the reductions that differ. With any change in the loss, they add up to the
+  change in its payment.
+- The count of changed payments is right, and each one's old and new amounts are on some line.
 - Every line is under a heading with a claim's own number and title, and its amounts are that claim's
   loss, payment or one of its reductions, before and after. A balance is that claim's own now, and
   ends its lines just when it has entries.
 
-These stop at two given years, and at the list of lines. That the right two are compared is only
-tested, as are the labels, that each reason is its own claim's, and drawing the lines in their order.
+It's only tested that every claim and reduction that's found gets a line of its own. The proofs would
+miss a claim that was left out if another had the same old and new payment. It's also only tested that
+the right two versions of the year are compared, and that each reason is its own claim's.
 
 **Payouts** (src/payouts.stet, ledger.stet, figures.stet, movement.stet, year.stet and app.stet)
 
-- No payout takes what's been paid out past what's payable, on its claim or for the year. A set-off
-  leaves the year's paid out as it was, and takes neither claim past settled.
-- A single entry is refused just when its amount is over the limit above, or its date is too early.
+- When it's made, no payout takes what's been paid out past what's payable, on its claim or for the
+  year. A later revision, or deleting a recovery, can still leave either overpaid.
+- A set-off leaves the year's paid out as it was, and takes neither claim past settled.
+- An entry is refused just when its amount is over its limit in the table of entries, or its date is
+  too early.
 - What's paid out and the balance add up to the payment to the cent, for each claim and the year. The
   year's figures are the sums of the claims'.
 - Making an entry adds that one and changes nothing else, and entries have no effect on any payment.
@@ -186,7 +192,7 @@ tested, as are the labels, that each reason is its own claim's, and drawing the 
   one date and reference. That settles those claims, pays no other, and changes nothing else. It's
   refused just when the date is too early for one of them, or the total is more than the year is owed.
 - Those payouts add up to the total that's worked out for the incident's form, to the cent. The form
-  adds all of them, or none if it's refused.
+  makes all of them, or none if it's refused.
 - Deleting an entry removes just the claim's last, and is refused just when a set-off's other claim
   has a later one.
 - Saving a form for a claim, an item, a term or the policy leaves the entries as they were. So does
@@ -194,10 +200,9 @@ tested, as are the labels, that each reason is its own claim's, and drawing the 
 - A payout keeps its claim's loss and reductions. The comparison with the last payout finds just the
   reductions that differ, and its lines add up to the change in the payment.
 
-These stop at the amounts. Passing on what was typed and selected is only tested. So are the starting
-amounts, the words, which earlier claims are named, and undoing, saving and drawing the entries.
-For an incident, so are when its form opens, that it draws that total, and that the year stays as it
-is while the form is open.
+It's only tested that each of those reductions gets a line, and that the right earlier claims are
+named. So are the amounts that a form starts with, and undoing and saving the entries. For an incident,
+so are when its form opens, and that the year stays as it is while the form is open.
 
 **What was entered** (src/form.stet, year_file.stet and main.stet)
 
@@ -205,9 +210,9 @@ is while the form is open.
 - The only code that writes a file is the year's save. A save that fails is never marked as done.
 - The last try to save ends with the year marked as saved, or else prints something.
 
-What a form does to its own claim or term is only tested, as is that it adds no other and keeps the
-terms in order. So are that a save is tried after each revision, what it writes or prints, the exit
-code, and leaving someone else's changes alone.
+It's only tested that a form revises its own claim or term correctly, adds no other, and keeps the terms
+in order. The rest of saving is only tested too: trying after each revision, what's written or printed,
+the exit code, and leaving someone else's changes alone.
 
 ## What's only tested
 
@@ -215,7 +220,7 @@ Besides what's named above:
 
 - Every reduction against a slow model, including the odd cents. It's tried on small, busy years, and
   on any amounts and percentages up to the limits.
-- Which spellings name the same incident or category, and reading and writing amounts and files.
+- Reading and writing amounts and files.
 - The screens and the wording. The list of steps, a term's rows and the sentences about
   coinsurance and about what's payable of a ceiling are checked on generated years.
 - That a reason in the breakdown tells its cause, on generated revisions.
