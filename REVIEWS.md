@@ -61,3 +61,48 @@ The owner has already accepted these three, and they behave as described:
 - Money sent can pass a ceiling: I paid out 2,000.00 for stock under a ceiling of 1,000.00.
 - Deleting a recovery can leave the year overpaid: 2,000.00 paid out, with 1,000.00 payable.
 - A ceiling of 10,000.00 that comes before a deductible of 2,500.00 is used up by a payment of 7,500.00.
+
+## 2027-01-07, second review, at 6f038d2
+
+The code is as it was for the review above, so I looked elsewhere, running the built program on a
+terminal. In 36 random years, 964 breakdowns on screen 4, of one to five revisions and undos together,
+had just the lines and amounts of my own model. The totals in their reasons agreed too. In 22 random
+runs, keys sent in one burst left the same file and screen as keys sent one at a time. I also tried the
+focus between screens, small terminals, wide and right-to-left scripts, pasted invisible characters,
+time zones, and an explanation that names 199 claims. For files I tried repeated and misspelled fields,
+a size limit, a hard link, one renamed while open, and reopening and revising one of 149 MB.
+
+I found no wrong sum, panic or lost save, and one minor bug.
+
+### Bugs
+
+1. **A pasted name with an invisible direction mark is refused** (minor).
+   - Input: in the example, add a claim dated 2026-11-01. For its incident, paste "River flood"
+     followed by U+200E, the left-to-right mark.
+   - Right: it joins claims 3, 4 and 5, as it does with U+200B or U+FEFF. README.md says that invisible
+     characters are ignored, and neither it nor NOTES.md makes an exception.
+   - Seen: the field shows just "River flood", and the form says "Enter a name, in printable
+     characters", with nothing to show what's wrong. So too for U+200F, U+061C, U+202A and U+2066, and
+     for a payout's reference between U+202A and U+202C. Typing the name afresh works.
+
+### Gaps for the owner to decide
+
+I tried each, and none is in the review above.
+
+- **A term for the category "all" applies to nothing.** Screen 3 shows "all" for a term that covers
+  every item. Type `all` as a new deductible's category, and it shows "all" there too, and says "The
+  policyholder bears the first 2,500.00 per incident for all". But a claim of 4,000.00 pays 4,000.00,
+  not 1,500.00. An exclusion of "stock, fixtures" likewise covers neither. The form does say that the
+  year has 0 items in the category, but it would say that of any category before the first claim.
+- **A look at another screen changes what `d` deletes.** In the example, select claim 2, Tab to its
+  items, and choose one. Press Enter for the steps, Esc, and `d`. The focus has gone back to the claims,
+  so the whole claim is deleted and saved. The same happens after `4` and Esc, though a breakdown that
+  opens by itself returns to the items. The message says what was deleted, and `u` restores it.
+- **Greek in capitals makes a second incident.** Greek drops its accents in capitals, so "Πλημμύρα" and
+  "ΠΛΗΜΜΥΡΑ" each bear the deductible. With the figures of bug 1 in the first review, claim 2 pays
+  500.00 and not 3,000.00. So it does for "Tempête" and "TEMPETE", and for "台風19号" and "台風１９号".
+  These may count as other spellings, but decide that along with the Turkish names.
+- **Two terms can have one name in the breakdown.** With an unnamed ceiling per claim and another per
+  year, screen 4 has two lines called "Ceiling", with no step number to tell them apart. At 80 columns
+  and amounts in the millions, screens 2 and 4 also cut longer names short, as in "Ceiling for
+  electron…". Giving the terms short names of their own avoids both.
