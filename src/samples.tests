@@ -36,6 +36,14 @@ pub fn entry(number: Int, kind: Kind, amount: Positive) -> Entry {
   Entry { number, kind, date: day("2026-12-01"), amount, basis }
 }
 
+// The year 2026, with these claims and one term: a deductible of 2,500.00 per incident.
+pub fn under_deductible(filed: [Claim]) -> Books {
+  var shop = year.blank(day("2026-01-01")).year
+  shop.put_term(term(1, deductible(2500, :incident)))
+  for each in filed { shop.put_claim(each) }
+  Books.of(shop)
+}
+
 // The example, after one payout in full on each claim that pays anything.
 pub fn paid_year() -> Books {
   var books = year.example()

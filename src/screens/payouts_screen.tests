@@ -1,5 +1,5 @@
 import ../desk { Desk, after, clear, down, end, escape, up }
-import ../samples { claim_for, day, entry, item, named, paid_year, revised_year }
+import ../samples { claim_for, day, entry, item, named, paid_year, revised_year, under_deductible }
 import ../year { Year }
 
 fn with_entries(entries: [Entry]) -> Desk {
@@ -395,6 +395,67 @@ test "an incident that's owed more than the year can't be paid out, until that's
   )
   expect at.state.form is none and at.state.books.year == revised_year().year
   expect at.press(set_off + to_pipe + "i").contains("This pays 41.37 on 1 claim for Burst pipe.")
+}
+
+// Claim 2 is paid out, and then claim 1 is redated to after it, so that claim 2 bears the storm's
+// deductible. This ends on screen 5, with claim 1 selected and claim 2 above it.
+fn overpaid_storm() -> Desk {
+  var at = Desk.new(under_deductible([
+    claim_for(1, "Storm", [item("stock", 4000)], "2026-03-01"),
+    claim_for(2, "Storm", [item("stock", 3000)], "2026-03-02"),
+    claim_for(3, "Fire", [item("stock", 9000)], "2026-06-01"),
+  ]))
+  _ = at.press("5" + down + "p" + dated + "\r" + "1" + up + "e\t" + clear + "2026-03-03\r5")
+  at
+}
+
+test "an incident with an overpaid claim gets no cheque, though the year is owed enough" {
+  var at = overpaid_storm()
+  expect at.press(each("", up) + "i").contains(
+    "No payout is possible, as Storm has claim 2 overpaid 2,500.00. "
+      + "Set that off or recover it first."
+  )
+  expect at.state.form is none and at.entries() == ["payout of 3,000.00 on claim 2"]
+}
+
+test "an overpaid claim holds up neither another incident's cheque nor a single payout" {
+  var at = overpaid_storm()
+  expect at.starting_amount("p") == "4,000.00"
+  _ = at.press(escape)
+  expect at.press(down + "i").contains("This pays 6,500.00 on 1 claim for Fire.")
+}
+
+test "a cheque is offered once the overpayment is set off, or recovered to the last cent" {
+  var at = overpaid_storm()
+  expect at.press(up + "s\t" + dated + "\r" + down + "i").contains("This pays 1,500.00 on 1 claim")
+  _ = at.press(escape)
+  expect at.press("u" + up + "b" + dated + clear + "2,499.99\r" + down + "i")
+    .contains("Storm has claim 2 overpaid 0.01.")
+  expect at.state.form is none
+  expect at.press(up + "b" + dated + "\r" + down + "i").contains("This pays 4,000.00 on 1 claim")
+}
+
+test "if none of an incident's claims is owed, that's the reason, even if one is overpaid" {
+  var at = with_entries([entry(1, :payout, 12_000)])
+  expect at.press("5i").contains("No payout is possible, as no claim for Burst pipe is owed.")
+}
+
+// With the smaller loss, the year is owed less than the cheque too.
+test "the incident's first 20 overpaid claims are named, and all of them are in the total" {
+  var many = year.blank(day("2026-06-01")).year
+  many.put_claim(claim_for(1, "Fire", [item("stock", 1000)]))
+  many.put_claim(claim_for(301, "Theft", [item("stock", each(1, 1000))]))
+  for number in 2..=300 {
+    many.put_claim(claim_for(number, if number == 3 { "Theft" } else { "FIRE" }, []))
+    many.entries.push(entry(number, :payout, 1))
+  }
+
+  var at = Desk.new(Books.of(many))
+  screen = at.press("5i")
+  expect screen.contains("as Fire has claim 2, claim 4, ")
+  expect screen.contains(
+    "claim 22 and 278 more overpaid 298.00 in all. Set that off or recover it first."
+  )
 }
 
 test "no key revises the year behind a cheque's form" {
