@@ -216,6 +216,15 @@ pub fn record_incident(books: Books, number: Int, date: Date, reference: Name?) 
     ledger.paid_out_in_year(result.entries) <= books.settled.sum(settled => settled.paid.sum())
   }
 
+  // Nor past what's payable on the incident, counting the claims that it doesn't pay.
+  claim if succeeds {
+    own = books.year.claims.filter(
+      filed => filed.incident.match_key() == offered.incident.match_key()
+    )
+    own.sum(filed => ledger.paid_out_on(result.entries, filed.number))
+      <= own.sum(filed => changes.payment_of(books.settled, filed.number))
+  }
+
   cheque = cheque_for(books, number)
 
   // The latest claim to be paid sets the earliest date.
