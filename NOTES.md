@@ -1,10 +1,7 @@
 # Notes
 
 ## Open questions
-- Should an incident's cheque be reduced when a claim is overpaid? It's always all that's owed on the
-  incident's claims, even if another of them is overpaid. If that's more than the year is owed, it
-  would break rule 10, so `i` says why and opens no form. I can set off or recover the overpayment
-  first, or pay part with `p`.
+None.
 
 ## Rules that must always hold
 1. My payment and the named reductions add up to the loss I claimed, to the cent.
@@ -24,6 +21,7 @@
 13. The payouts that are recorded for an incident add up to the total that its form showed, to the
     cent.
 14. An incident's payouts are recorded all together or not at all.
+15. An incident's cheque never takes what's been paid out on that incident past what's payable on it.
 
 ## Other rules
 - A file holds one policy for one year. A date of loss before its first day is refused, and so is a
@@ -51,9 +49,11 @@
   changes the amount too, unless I've changed that myself.
 - An incident's form spells its name as the selected claim does. If its date is too early, the claim
   that's named is the latest of those to be paid.
+- `i` gives only the first reason that applies: no claim of the incident is owed, one is overpaid, or
+  the year is owed less than the cheque.
 - A recovery that's its claim's last entry can be deleted whatever came after it on other claims,
   since a cheque can bounce. That can leave the year overpaid.
-- If the year limits a payout, the first 20 overpaid claims are named, and the rest are counted.
+- If overpaid claims limit a payout or stop a cheque, the first 20 are named, and the rest are counted.
 - What has changed since a payout also says if a term is new or was deleted, or what it used to say.
   A claim that has been deleted, is no longer earlier or no longer shares the term counts as using
   none of it.

@@ -99,6 +99,10 @@ a date and a reference, and are one revision to save, undo and redo. Afterwards 
 payout. Nothing is recorded if the date is before the loss of a claim to be paid, or if the total is
 more than the year is owed.
 
+A cheque is never reduced. While any of the incident's claims is overpaid, `i` opens no form. If another
+is owed, it names the overpaid ones and gives their total, for you to set off or recover first. `p`
+doesn't look at the incident, so it can still pay the claim that's owed.
+
 A payout isn't split among items, so it isn't checked against each ceiling. While one claim is
 overpaid and others are unpaid, the money that has been sent under a ceiling can pass it.
 
@@ -190,7 +194,9 @@ the right two versions of the year are compared, and that each reason is its own
 - Making an entry adds that one and changes nothing else, and entries have no effect on any payment.
 - Paying out an incident adds one payout for each of its claims that's owed, earliest first, all with
   one date and reference. That settles those claims, pays no other, and changes nothing else. It's
-  refused just when the date is too early for one of them, or the total is more than the year is owed.
+  refused just when a claim of the incident is overpaid, the date is too early for one to be paid, or
+  the total is more than the year is owed.
+- An incident's cheque never takes what's been paid out on that incident past what's payable on it.
 - Those payouts add up to the total that's worked out for the incident's form, to the cent. The form
   makes all of them, or none if it's refused.
 - Deleting an entry removes just the claim's last, and is refused just when a set-off's other claim
@@ -202,7 +208,8 @@ the right two versions of the year are compared, and that each reason is its own
 
 It's only tested that each of those reductions gets a line, and that the right earlier claims are
 named. So are the amounts that a form starts with, and undoing and saving the entries. For an incident,
-so are when its form opens, and that the year stays as it is while the form is open.
+so are when its form opens, the total overpayment that's given if it doesn't, and that the year stays as
+it is while the form is open.
 
 **What was entered** (src/form.stet, year_file.stet and main.stet)
 

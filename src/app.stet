@@ -108,6 +108,8 @@ pub fn App.start_cheque(edit self, now: Moment) {
   limit = payouts.year_limit(books.value)
   if cheque.dues.is_empty() {
     @notice = "No payout is possible, as no claim for {cheque.incident} is owed."
+  } else if not cheque.overpayments.is_empty() {
+    @notice = wording.overpaid_incident(cheque)
   } else if cheque.total() > limit.most {
     why = wording.bound(books.value, limit.bound)
     @notice = "A payout of {wording.cheque(cheque)} isn't possible, as {why}."

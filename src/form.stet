@@ -301,6 +301,7 @@ fn refused(books: Books, refusal: payouts.Refusal) -> Invalid {
       field: :amount,
       message: "That's too much. {wording.limit(books, limit)}",
     }
+    :overpaid(cheque) => Invalid { field: :amount, message: wording.overpaid_incident(cheque) }
   }
 }
 

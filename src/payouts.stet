@@ -15,7 +15,7 @@ pub type Bound = balance(number: Int, Money) | year_balance(Money) | paid_out(nu
 // No amount is possible unless `most` is above 0.
 pub data Limit { most: Money, bound: Bound }
 
-pub type Refusal = before_loss(number: Int, date: Date) | over(Limit)
+pub type Refusal = before_loss(number: Int, date: Date) | over(Limit) | overpaid(Cheque)
 
 // The entry to be deleted is a set-off, and its other claim has a later one.
 pub data NotLast { other: Int }
@@ -23,8 +23,12 @@ pub data NotLast { other: Int }
 // What's owed on the claim at that position in the books.
 pub data Due { position: Size, amount: Positive }
 
-// What paying out an incident would send. It has the claims that are owed, earliest first.
-pub data Cheque { incident: Name, dues: List<Due> }
+// What has been paid out past its payment, on the claim with that number.
+pub data Overpayment { number: Int, amount: Money }
+
+// What paying out an incident would send. `dues` has the claims that are owed, earliest first. It
+// can't be sent while the incident has overpayments, and is never reduced by them.
+pub data Cheque { incident: Name, dues: List<Due>, overpayments: List<Overpayment> }
 
 pub fn Cheque.total(self) -> Money { @dues.sum(due => due.amount) }
 
@@ -149,20 +153,30 @@ pub fn cheque_for(books: Books, number: Int) -> Cheque {
 
   claim are_in_order(result.dues)
 
+  // Likewise for those that are overpaid.
+  claim result.overpayments == overpayments_among(books.year.claims, books, result.incident)
+  claim result.overpayments.is_empty()
+    == every filed in books.year.claims { not is_overpaid(filed, books, result.incident) }
+
   incident = books.year.claims[books.position(number)].incident
-  var dues = List<Due>()
+  var dues = List<Due>(), overpayments = List<Overpayment>()
   for position, filed in books.year.claims {
     invariant every due in dues { due.position < position and is_due(due, books, incident) }
     invariant every c in 0..position {
       if is_to_pay(books.year.claims[c], books, incident) { dues.any(due => due.position == c) }
     }
 
+    invariant overpayments == overpayments_among(books.year.claims[..position], books, incident)
+
     if filed.incident.match_key() != incident.match_key() { continue }
     balance = figures.account(books, position).balance
     if balance > 0 { dues.push(Due { position, amount: balance }) }
+    if balance < 0 {
+      overpayments.push(Overpayment { number: filed.number, amount: -balance })
+    }
   }
 
-  Cheque { incident, dues }
+  Cheque { incident, dues, overpayments }
 }
 
 // Returns the year with a payout for each claim on that cheque.
@@ -170,10 +184,12 @@ pub fn record_incident(books: Books, number: Int, date: Date, reference: Name?) 
   spec offered = cheque_for(books, number)
   spec before = books.year.entries
 
-  // It's refused just when the date is too early for a claim to be paid, or the year is owed less.
+  // It's refused just when a claim of the incident is overpaid, the date is too early for one to be
+  // paid, or the year is owed less.
   claim succeeds
     == (offered.total() <= owed_for_year(books) and every filed in books.year.claims {
-      if is_to_pay(filed, books, offered.incident) { filed.date <= date }
+      not is_overpaid(filed, books, offered.incident)
+        and if is_to_pay(filed, books, offered.incident) { filed.date <= date }
     })
 
   // It adds payouts that come to the cheque's total, and changes nothing else.
@@ -226,6 +242,7 @@ pub fn record_incident(books: Books, number: Int, date: Date, reference: Name?) 
   }
 
   cheque = cheque_for(books, number)
+  if not cheque.overpayments.is_empty() { fail Refusal.overpaid(cheque) }
 
   // The latest claim to be paid sets the earliest date.
   if cheque.dues.last() is some(last) {
@@ -307,6 +324,16 @@ spec fn most_allowed(books: Books, number: Int, kind: Kind) -> Money {
 
 spec fn is_to_pay(filed: Claim, books: Books, incident: Name) -> Bool {
   filed.incident.match_key() == incident.match_key() and owed_on(books, filed.number) > 0
+}
+
+spec fn is_overpaid(filed: Claim, books: Books, incident: Name) -> Bool {
+  filed.incident.match_key() == incident.match_key() and owed_on(books, filed.number) < 0
+}
+
+spec fn overpayments_among(among: [Claim], books: Books, incident: Name) -> List<Overpayment> {
+  among
+    .filter(filed => is_overpaid(filed, books, incident))
+    .map(filed => Overpayment { number: filed.number, amount: -owed_on(books, filed.number) })
 }
 
 spec fn is_due(due: Due, books: Books, incident: Name) -> Bool {

@@ -107,7 +107,8 @@ test "an incident's payouts are held to what's owed for the year between them" {
   expect cent_short.after_incident(4) fails Refusal.over(Limit { most: 34_823.93, .. })
 }
 
-test "an overpaid claim takes nothing off what its incident's other claims are paid" {
+test "an incident's payouts are refused while one of its claims is overpaid" {
   books = Books.of(Year { ..year.example().year, entries: [entry(3, :payout, 100)] })
-  expect books.after_incident(3).balances() == [11_581.20, 666, -100, 0, 0]
+  expect books.after_incident(each(3, 4, 5)) fails Refusal.overpaid(_)
+  expect books.after_incident(1).balances() == [0, 666, -100, 34_105.74, 718.20]
 }

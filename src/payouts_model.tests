@@ -116,14 +116,15 @@ fn App.transfer(edit self, edit paper: Paper, from: Int, to: Int, most: Int, sum
   }
 }
 
-// The payouts are made one at a time, each by the rules for one, and are kept if all are allowed.
+// The payouts are made one at a time, each by the rules for one, and are kept if all are allowed
+// and none of the incident's claims is overpaid.
 fn App.pay_incident(edit self, edit paper: Paper, date: Str) {
-  var paid = copy paper, total = 0, is_within_year = true, is_too_early = false
+  var paid = copy paper, total = 0, is_allowed = true, is_too_early = false
   for c, filed in paper.claims {
     balances = paid.balances()
     cents = balances[c]
-    if filed.incident.text != paper.claims[@claim_row].incident.text or cents <= 0 { continue }
-    if cents > balances.sum() { is_within_year = false }
+    if filed.incident.text != paper.claims[@claim_row].incident.text or cents == 0 { continue }
+    if cents < 0 or cents > balances.sum() { is_allowed = false }
     if day(date) < filed.date { is_too_early = true }
     total += cents
     paid.transfers.push(Transfer {
@@ -136,9 +137,9 @@ fn App.pay_incident(edit self, edit paper: Paper, date: Str) {
   }
 
   @start_cheque(Clock.now())
-  expect (@form is not none) == (total > 0 and is_within_year)
+  expect (@form is not none) == (total > 0 and is_allowed)
   @fill_in([(:entry_date, date)])
-  if total > 0 and is_within_year and not is_too_early {
+  if total > 0 and is_allowed and not is_too_early {
     expect @notice.starts_with("Recorded the payout of {money.text(Money.units(total))} on ")
     paper = paid
   }

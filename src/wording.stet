@@ -118,6 +118,15 @@ pub fn cheque(offered: Cheque) -> Text {
   "{money.text(offered.total())} on {count} for {offered.incident}"
 }
 
+// Why a cheque that has overpayments can't be sent, and what to do about it.
+pub fn overpaid_incident(held: Cheque) -> Text {
+  numbers = held.overpayments.map(each => each.number)
+  total = money.text(held.overpayments.sum(each => each.amount))
+  in_all = if numbers.size > 1 { " in all" } else { "" }
+  "No payout is possible, as {held.incident} has {claim_list(numbers)} overpaid {total}{in_all}. "
+    + "Set that off or recover it first."
+}
+
 // Gives the most that an entry can be, and why.
 pub fn limit(books: Books, allowed: Limit) -> Text {
   "The most is {money.text(allowed.most)}, as {bound(books, allowed.bound)}."
@@ -127,7 +136,8 @@ pub fn limit(books: Books, allowed: Limit) -> Text {
 pub fn bound(books: Books, cause: Bound) -> Text {
   match cause {
     :balance(number, amount) => "claim {number} is {balance(amount)}"
-    :year_balance(amount) => "the year is {balance(amount)}, with {overpaid_claims(books)} overpaid"
+    :year_balance(amount) =>
+      "the year is {balance(amount)}, with {claim_list(payouts.overpaid_claims(books))} overpaid"
     :paid_out(number, amount) => "claim {number} has {money.text(amount)} paid out"
   }
 }
@@ -135,8 +145,7 @@ pub fn bound(books: Books, cause: Bound) -> Text {
 // With more than this, a form wouldn't fit on 24 rows. The screen's table has them all.
 const most_claims_named = 20
 
-fn overpaid_claims(books: Books) -> Text {
-  numbers = payouts.overpaid_claims(books)
+fn claim_list(numbers: [Int]) -> Text {
   named = numbers.first_items(most_claims_named).map(number => "claim {number}").join(", ")
   if numbers.size > most_claims_named {
     "{named} and {numbers.size - most_claims_named} more"
