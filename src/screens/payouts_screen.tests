@@ -289,6 +289,17 @@ test "a term that was deleted before quitting is still named" {
   )
 }
 
+// This was saved when a term for "all" applied to nothing.
+const paid_in_full: [u8] = embed "paid-under-all.json"
+
+test "a saved term for “all” applies to every item, and its payout is left as it was" {
+  var at = Desk.new(Books.from_json(paid_in_full))
+  screen = at.press("5")
+  expect screen.contains("1,500.00 4,000.00 overpaid 2,500.00")
+  expect screen.contains("Change Deductible 0.00 -2,500.00 -2,500.00 Payment 4,000.00 1,500.00")
+  expect at.state.books.year.to_json().bytes == paid_in_full
+}
+
 test "changes that don't fit can be scrolled, and start at the top for another claim" {
   var at = Desk.new(paid_year())
   expect not at.press("3dddddd5" + to_flood).contains("Payment 34,105.74")

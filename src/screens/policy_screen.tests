@@ -1,5 +1,6 @@
 import ../desk { Desk, after, clear, down, right }
 import ../model { WideClaim, WideTerm }
+import ../samples { claim_for, item, under_deductible }
 
 test "the terms are listed in order, with what each removed in the year" {
   expect after("3").contains(
@@ -71,4 +72,21 @@ test "wear and coinsurance are entered with their own fields" {
   expect after("3n" + right.repeat(2) + "\t\t12.5\t40\r")
     .contains("8 Wear all 12.5% a year, up to 40%")
   expect after("3n" + right.repeat(3) + "\t\t7.25\r").contains("8 Coinsurance all 7.25% off")
+}
+
+// A claim of 4,000.00 for stock, after that's typed as its deductible's category.
+fn with_deductible_on(category: Str) -> Books {
+  var at = Desk.new(under_deductible([claim_for(1, "Storm", [item("stock", 4000)])]))
+  _ = at.press("3e\t{category}\r")
+  expect at.state.form is none
+  at.state.books.value
+}
+
+test "a term whose category is typed as “all” applies to every item" {
+  books = with_deductible_on(each("all", "ALL", "All."))
+  expect books.payment() == 1500 and wording.title(books.year.terms[0]) == "Deductible"
+}
+
+test "any other text is one category" {
+  expect with_deductible_on(each("all stock", "stock, fixtures")).payment() == 4000
 }
