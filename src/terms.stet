@@ -20,7 +20,10 @@ pub type Rule =
 pub data Term { id: Int, name: Name? = none, category: Name? = none, rule: Rule }
 
 pub fn Term.applies_to(self, item: Item) -> Bool {
-  claim result == (@category is none or @category?.match_key() == item.category.match_key())
+  claim result
+    == (@category is none
+      or @category?.match_key() == "all"
+      or @category?.match_key() == item.category.match_key())
 
   category = @category else return true
   category.match_key() == item.category.match_key()

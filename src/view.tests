@@ -1,3 +1,4 @@
+import sim
 import ./desk { Desk, clear, down, end, escape, left, right, up }
 import ./samples { day }
 import ./year { Books }
@@ -77,6 +78,41 @@ test "whatever is pressed, what's shown is what would be saved, and it can all b
   while at.state.history.can_undo() { at.state.undo() }
   expect at.state.books.settled == first.settled and at.state.books.year.terms == first.year.terms
   expect at.state.books.year.entries == first.year.entries
+}
+
+// Opens a file that has this in place of each blank category, even in the payouts' figures.
+fn with_blanks_as(category: Str, books: Books) -> Books {
+  var saved = books.year
+  spelled = samples.named(category)
+  for edit term in saved.terms { term.category = term.category else spelled }
+  for edit entry in saved.entries {
+    edit kept = entry.basis else continue
+    kept.edit_value(basis => {
+      for edit each in basis.reductions { each.term.category = each.term.category else spelled }
+    })
+  }
+
+  Books.from_json(saved.to_json())
+}
+
+// These reach the example's deductible in its form, among the known categories, and once it's only
+// in a payout's figures.
+const deductible_moves: List<Text> = [
+  "",
+  "3" + down + down + down + "e",
+  "3" + down + down + down + "e\r",
+  "3" + down + down + down + "d5",
+  "a",
+]
+
+test "whatever is pressed, a term for “all” shows just as one with a blank category does" (
+  choices: Choices,
+) {
+  var blank = Desk.new(samples.revised_year())
+  var spelled = Desk.new(with_blanks_as(sim.one_of(["all", "ALL", "All."]), samples.revised_year()))
+  for keys in [sim.one_of(deductible_moves)] + choices.map(choice => moves[choice % moves.size]) {
+    expect spelled.press(keys) == blank.press(keys)
+  }
 }
 
 test "the largest amounts are shown whole, on 80 columns" {
