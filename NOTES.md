@@ -33,6 +33,8 @@ None.
   name matches.
 - The earlier claim is the one with the earlier date of loss, and on one day the one entered first.
 - A new term goes last, so a new exclusion usually has to be moved up.
+- A term's category that's typed as "all" is saved as blank. One that's already in a file stays there
+  until the term is revised. An item's category can be "all", but no term can single that out.
 - If an incident's first claim is smaller than its deductible, its next claims bear the rest.
 - Amounts have no currency. Commas have to mark thousands, so 12,50 is refused. No amount, nor a
   year's losses together, can pass 999,999,999,999.99.

@@ -44,7 +44,10 @@ and `d` to see what the flood would have paid without the burst pipe, and `u` to
 
 ## The terms
 
-A term applies to one category of items, or to all, and works on what the terms before it left.
+A term applies to one category of items, or to all, and works on what the terms before it left. For
+every item, leave its category blank or type "all", in any spelling that matches, such as "ALL" or
+"All.". Those act and read just as a blank does, in a file too. **Any other text is one category,** so
+"stock, fixtures" covers neither stock nor fixtures.
 
 - **Wear** removes a percentage for each whole year of an item's age, up to a most.
 - A **deductible** removes the first so much, and a **ceiling** what's over so much. Each is counted
@@ -130,6 +133,7 @@ always finishes. Three jobs that many of the rules rely on are only tested:
 
 - The payment and the reductions add up to the claimed loss to the cent, for each claim and item.
 - The terms apply in their stated order, each to what the ones before it left.
+- A term applies to every item if its category is blank or "all", and otherwise to just that category.
 - No reduction is negative, and no item is paid less than nothing or more than its loss.
 - The final payments under a ceiling never exceed it, whether it's per item, claim, incident or year,
   and it removes only what's over the room that's left. This is about what's payable, not what's sent.

@@ -88,7 +88,7 @@ pub fn for_new_term(year: Year) -> Form {
 pub fn for_term(term: Term) -> Form {
   var form = Form { subject: :term(term.id), is_new: false }
   form.texts[:term_name] = term.name?.text else ""
-  form.texts[:applies_to] = term.category?.text else ""
+  form.texts[:applies_to] = term.limited_to()?.text else ""
   match term.rule {
     :deductible(allowance) | :ceiling(allowance) => {
       form.kind = if term.rule is :ceiling(_) { :ceiling } else { :deductible }
@@ -252,10 +252,12 @@ pub fn Form.revise(self, books: Books, edit year: Year) -> Text {
       "{verb} {item.name} in claim {number}"
     }
     :term(id) => {
-      category = @optional_name(:applies_to)
+      category = terms.one_category(@optional_name(:applies_to))
       rule = @rule()
       term = Term { id, name: @optional_name(:term_name), category, rule }
-      year.put_term(term)
+
+      // A saved "all" is blank in the form, and leaving it so isn't a revision.
+      if not year.terms.any(stated => for_term(stated) == for_term(term)) { year.put_term(term) }
       "{verb} the term {wording.title(term)}"
     }
     :policy => {

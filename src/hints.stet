@@ -2,6 +2,7 @@
 // bear a second deductible, or slip past a ceiling, with nothing to show for it.
 import ./form { Field, Form }
 import ./name { Name }
+import ./terms
 import ./wording
 import ./year { Year }
 
@@ -9,17 +10,27 @@ import ./year { Year }
 pub fn known_names(year: Year, field: Field) -> List<Name> {
   all: List<Name> = match field {
     :incident => year.claims.map(filed => filed.incident)
-    :category | :applies_to => year.terms.filter_map(term => term.category)
+    :category | :applies_to => year.terms.filter_map(term => term.limited_to())
       + year.claims.flat_map(filed => filed.items.map(item => item.category))
     else => []
   }
 
   var seen = Set<Text>(), names = List<Name>()
   for each in all {
-    if seen.add(each.match_key()) { names.push(each) }
+    if not is_blank_in(field, each) and seen.add(each.match_key()) { names.push(each) }
   }
 
   names
+}
+
+// As a term's category, "all" counts as blank.
+fn is_blank_in(field: Field, typed: Name) -> Bool {
+  field == :applies_to and terms.one_category(typed) is none
+}
+
+fn typed_name(open: Form, field: Field) -> Name? {
+  typed = try Name.read(open.typed(field))
+  if is_blank_in(field, typed) { none } else { typed }
 }
 
 // The known name that comes after the typed one, or else the first.
@@ -37,7 +48,7 @@ pub fn next_name(year: Year, field: Field, typed: Str) -> Text? {
 
 pub fn hint(year: Year, open: Form, field: Field) -> Text? {
   if field is not (:incident | :category | :applies_to) { return none }
-  typed = Name.read(open.typed(field)) else {
+  typed = typed_name(open, field) else {
     names = known_names(year, field).map(each => each.text)
     return if names.is_empty() { "" } else { "Known: {names.join(", ")}" }
   }
@@ -51,7 +62,7 @@ pub fn hint(year: Year, open: Form, field: Field) -> Text? {
 
   if field == :category {
     titles = year.terms
-      .filter(term => term.category?.match_key() == typed.match_key())
+      .filter(term => term.limited_to()?.match_key() == typed.match_key())
       .map(term => wording.title(term))
     return if titles.is_empty() { "No term names this category." } else { titles.join(", ") }
   }

@@ -78,11 +78,12 @@ pub fn real_year(policy: [SmallTerm], filed: [SmallClaim]) -> Year {
 }
 
 // These reach all that can be typed: any amount, age or fraction of a percent, and a name that's
-// spelled in two ways.
+// spelled in two ways or that means every item.
 table Spelling | text: Str {
   plain        | "flood"
   capitals     | "FLOOD"
   other        | "fire"
+  every_item   | "All"
 }
 
 pub data WideTerm { rule: Rule, category: Spelling? }
@@ -141,6 +142,7 @@ pub fn model_cuts(policy: [Term], filed: [Claim]) -> List<List<List<Int>>> {
     var left: List<Int> = each.items.map(lost => lost.loss.units), by_term = List<List<Int>>()
     for t, stated in policy {
       amounts = List.filled_by(left.size, i => match stated.category {
+        some(only) if only.text.equals_no_case_ascii("all") => left[i]
         some(only) if not only.text.equals_no_case_ascii(each.items[i].category.text) => 0
         else => left[i]
       })

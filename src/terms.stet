@@ -16,8 +16,16 @@ pub type Rule =
   | coinsurance(Percent)   // removes the policyholder's share
   | exclusion              // removes everything
 
-// A term with no category applies to every item. Its id stays the same when it's revised or moved.
+// A term's id stays the same when it's revised or moved. `category` is as it was saved, and may be
+// "all", so go by `limited_to`.
 pub data Term { id: Int, name: Name? = none, category: Name? = none, rule: Rule }
+
+// The one category that a term which states this applies to, or none if it applies to every item.
+pub fn one_category(stated: Name?) -> read Name? {
+  if stated is some(category) and category.match_key() != "all" { category } else { none }
+}
+
+pub fn Term.limited_to(self) -> read Name? { one_category(@category) }
 
 pub fn Term.applies_to(self, item: Item) -> Bool {
   claim result
@@ -25,13 +33,13 @@ pub fn Term.applies_to(self, item: Item) -> Bool {
       or @category?.match_key() == "all"
       or @category?.match_key() == item.category.match_key())
 
-  category = @category else return true
+  category = @limited_to() else return true
   category.match_key() == item.category.match_key()
 }
 
 // Whether the two differ in no more than their ids and names.
 pub fn Term.says_the_same_as(self, other: Term) -> Bool {
-  @rule == other.rule and @category?.match_key() == other.category?.match_key()
+  @rule == other.rule and @limited_to()?.match_key() == other.limited_to()?.match_key()
 }
 
 pub fn Wear.at_age(self, age: u16) -> Percent { min(@yearly * age, @at_most) }

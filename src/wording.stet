@@ -18,7 +18,7 @@ pub fn title(term: Term) -> Text {
     :exclusion => ("Exclusion", "of")
   }
 
-  if term.category is some(category) { "{kind} {link} {category}" } else { kind }
+  if term.limited_to() is some(category) { "{kind} {link} {category}" } else { kind }
 }
 
 // What a term says, in a few words.
@@ -35,7 +35,7 @@ pub fn figures(term: Term) -> Text {
 
 // What a term says, in a sentence.
 pub fn statement(term: Term) -> Text {
-  of = if term.category is some(category) { " for {category}" } else { "" }
+  of = if term.limited_to() is some(category) { " for {category}" } else { "" }
   match term.rule {
     :wear(wear) =>
       "Wear{of} takes {money.percent_text(wear.yearly)} for each year of an item's age, "

@@ -51,7 +51,7 @@ fn term_table(edit state: App) {
     match column {
       0 => ui.label("{t + 1}", align: :right)
       1 => ui.label(wording.title(term))
-      2 => ui.label(term.category?.text else "all")
+      2 => ui.label(term.limited_to()?.text else "all")
       3 => ui.label(wording.figures(term))
       else => parts.amount(books.settled.sum(settled => settled.steps[t].removed()), parts.removed)
     }

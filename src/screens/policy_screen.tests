@@ -90,3 +90,14 @@ test "a term whose category is typed as “all” applies to every item" {
 test "any other text is one category" {
   expect with_deductible_on(each("all stock", "stock, fixtures")).payment() == 4000
 }
+
+test "in a term's form, “all” is hinted and saved as a blank is" {
+  expect after("3n\tAll").contains("Known: cash, fixtures, equipment, stock, building")
+  expect with_deductible_on("All").year == with_deductible_on("").year
+}
+
+test "an item's category can be “all”, but that isn't offered for a term" {
+  var at = Desk.new(under_deductible([claim_for(1, "Storm", [item("All", 1), item("stock", 1)])]))
+  (keys, known) = each(("a", "Known: All, stock"), ("3n", "Known: stock"))
+  expect at.press(keys).contains(known)
+}
