@@ -1,5 +1,6 @@
 import ../desk { Desk, after, clear, down, escape, right, up }
-import ../samples { day }
+import ../money
+import ../samples { claim_for, day, item, under_deductible }
 
 const next_name = "\x0e"
 
@@ -85,4 +86,39 @@ test "a deletion that's refused says which late claim is in the way" {
   _ = at.press("nDamp\t2027-01-05\tBurst pipe\r" + escape)
   expect at.press(up.repeat(5) + "d")
     .contains("Claim 1 can't be deleted. Claim 6's date, 2027-01-05, isn't in the year")
+}
+
+// Claim 1 is 4,000.00, and this enters claim 2, of 3,000.00. Returns whether its form said that
+// they have the same incident, and what it pays.
+fn second_claim(first: Str, second: Str) -> (Bool, money.Money) {
+  var at = Desk.new(under_deductible([claim_for(1, first, [item("stock", 4000)], "2026-03-01")]))
+  is_same = at.press("nRoof\t2026-03-02\t{second}").contains("The same incident as claim 1.")
+  _ = at.press("\rAtlases\tstock\t3,000\r")
+  (is_same, at.state.books.settled[1].payment())
+}
+
+test "an incident in capitals, or without its accents, doesn't bear a second deductible" {
+  (first, second) = each(
+    ("İzmir depremi", "İZMİR DEPREMİ"),
+    ("İzmir flood", "izmir flood"),
+    ("Kadıköy seli", "KADIKÖY SELİ"),
+    ("Πλημμύρα", "ΠΛΗΜΜΥΡΑ"),
+    ("Tempête", "TEMPETE"),
+  )
+  expect second_claim(first, second) == (true, 3000)
+}
+
+test "a stroke, a mark in another script or a digit's width makes another incident" {
+  (first, second) =
+    each(("Bodø", "Bodo"), ("ガス", "カス"), ("Май", "Маи"), ("台風19号", "台風１９号"))
+  expect second_claim(first, second) == (false, 500)
+}
+
+test "a category in Turkish capitals doesn't escape its exclusion, and is saved as it was typed" {
+  var at = Desk.new(under_deductible([claim_for(1, "Storm", [])]))
+  _ = at.press("3n" + right.repeat(4) + "\tKırtasiye\r" + "1aPens\tKIRTASİYE\t4,000\r")
+  books = Books.from_json(at.state.books.year.to_json())
+  expect books.payment() == 0 and books.settled[0].steps.map(step => step.removed()) == [2500, 1500]
+  expect books.year.terms[1].category?.text == "Kırtasiye"
+  expect books.year.claims[0].items[0].category.text == "KIRTASİYE"
 }
