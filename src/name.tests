@@ -91,3 +91,68 @@ test "a name is shown with its punctuation" (first: Word, rest: List<Word>) {
   typed = punctuated([first] + rest)
   expect Name.read(typed)?.text == typed.words().list().join(" ")
 }
+
+// Each of these has some ways to write one letter, and no two are the same letter.
+const letters: List<Text> = [
+  "i I ı İ í Î i\u{307} I\u{307} ı\u{301}",
+  "e E é É ê ệ Ệ e\u{302}\u{323}",
+  "o O ö Ö ő",
+  "ø Ø ǿ",
+  "c C ç Ç",
+  "q Q q\u{303}",
+  "ß ẞ SS",
+  "υ Υ ύ Ύ ΰ Ϋ ὗ",
+  "ι Ι ί ΐ Ϊ",
+  "σ ς Σ",
+  "и И",
+  "й Й и\u{306}",
+  "і І",
+  "ї Ї",
+  "カ",
+  "ガ カ\u{3099}",
+  "क",
+  "कु",
+  "1",
+  "１",
+  "=",
+  "≠",
+]
+
+fn spelled(picks: [Int]) -> Text {
+  picks.map(pick => Text(sim.one_of(letters[pick].words().list()))).join("")
+}
+
+test "two names match just when they have the same letters, whatever their capitals and accents" (
+  first: u8,
+  rest: List<u8>,
+) {
+  picks = ([first] + rest).map(pick => Int(pick) % letters.size)
+  at = Sim.below(picks.size)
+  for letter in 0..letters.size {
+    var other = copy picks
+    other[at] = letter
+    expect (key_of(spelled(picks)) == key_of(spelled(other))) == (picks == other)
+  }
+}
+
+test "every character matches its capital and its small letter" {
+  for code in 0..=0x10ffff {
+    char = Char.of(u32(code)) else continue
+    for cased in [unicode.upper("{char}"), unicode.lower("{char}")] {
+      if cased != "{char}" { expect key_of("a{cased}") == key_of("a{char}") }
+    }
+  }
+}
+
+test "the marks that Unicode can separate from a character are ignored just if it's a Latin or Greek letter" {
+  for code in 0..=0x10ffff {
+    char = Char.of(u32(code)) else continue
+    parts = unicode.nfd("{char}").char_list()
+    if parts.size == 1 { continue }
+
+    // In capitals, an iota under a letter is written beside it.
+    bare = if parts.has('\u{345}') { "{parts[0]}ι" } else { "{parts[0]}" }
+    is_accented = unicode.is_letter(char) and unicode.script(char) is :latin | :greek
+    expect (key_of("{char}") == key_of(unicode.upper(bare))) == is_accented
+  }
+}
