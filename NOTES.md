@@ -1,7 +1,9 @@
 # Notes
 
 ## Open questions
-None.
+- Is the iota under a letter in old Greek spelling, as in ᾳ, an accent? Unicode can separate it, but
+  its capital is a letter (ΑΙ), so ᾳ has always matched αι. If it matched α too, αι and α would be one
+  spelling. So it stays an iota, and "Θρᾴκη" matches "ΘΡΑΙΚΗ" but not "ΘΡΑΚΗ".
 
 ## Rules that must always hold
 1. My payment and the named reductions add up to the loss I claimed, to the cent.
@@ -22,6 +24,7 @@ None.
     cent.
 14. An incident's payouts are recorded all together or not at all.
 15. An incident's cheque never takes what's been paid out on that incident past what's payable on it.
+16. Writing a name in capitals, with or without its Latin or Greek accents, never changes a payment.
 
 ## Other rules
 - A file holds one policy for one year. A date of loss before its first day is refused, and so is a

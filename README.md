@@ -68,8 +68,13 @@ Capitals, extra spaces, invisible characters and apostrophes are ignored, and hy
 stops and commas count as spaces. So "St. Jude’s storm" is "st judes storm". A name that has nothing
 but those marks is matched by them. Names are shown and saved as they were typed.
 
+Accents on Latin and Greek letters are ignored too, and i, ı, İ and I are one letter, whatever the
+language. An accent is any mark that Unicode can separate from its letter, as in é, ö, ç and ύ. So
+"Kadıköy seli" is "KADIKÖY SELİ", and "Πλημμύρα" is "ΠΛΗΜΜΥΡΑ".
+
 **Any other difference in spelling still makes another name.** "Breakin" isn't "Break-in", and bears
-its own deductible.
+its own deductible. Nor is ø an o. Marks in other scripts count, so "Май" isn't "Маи", and so does a
+digit's width, so "19" isn't "１９". An iota under a Greek letter counts as an iota, so ᾳ is αι and not α.
 
 An incident belongs to the year in which it began. A claim that's dated after the year's last day is
 accepted if a claim within the year has the same incident. It's settled in order of date, with this

@@ -1,16 +1,13 @@
-// Names that people type. Categories and incidents are matched by name, so a stray capital, space,
-// apostrophe, hyphen or invisible character mustn't make a second incident, which would bear a
-// second deductible.
+// Names that people type. Categories and incidents are matched by name, so a stray capital, accent,
+// space, apostrophe, hyphen or invisible character mustn't make a second incident, which would bear
+// a second deductible.
 import unicode
 
-// The text is kept as it was typed, for showing and saving. `key` still has its punctuation, and
-// `words` is what's left without that, if it has both.
-pub type Name { pub readonly text: Text, key: Text, words: Text? }
+// The text is kept as it was typed, for showing and saving.
+pub type Name { pub readonly text: Text, key: Text }
 
 // Two names are the same if this is.
-pub fn Name.match_key(self) -> Str {
-  if @words is some(words) { words } else { @key }
-}
+pub fn Name.match_key(self) -> Str { @key }
 
 pub Name is Shown {
   fn text(self) -> Text { @text }
@@ -29,8 +26,7 @@ pub Name is FromText {
 
     text = spaced.words().list().join(" ")
     if text.is_empty() { return none }
-    key = key_for(text)
-    Name { words: without_punctuation(key), key, text }
+    Name { key: without_accents(without_punctuation(key_for(text))), text }
   }
 }
 
@@ -44,18 +40,36 @@ fn key_for(text: Str) -> Text {
   unicode.name_key(visible.words().list().join(" "))
 }
 
-// A dash or a stop leaves a space, so that Unit 1-12 isn't taken for Unit 11-2.
-fn without_punctuation(key: Str) -> Text? {
+// A dash or a stop leaves a space, so that Unit 1-12 isn't taken for Unit 11-2. A name that has
+// nothing else keeps its punctuation.
+fn without_punctuation(key: Str) -> Text {
   var rest = ""
   for char in key.chars {
     if char is '\'' | '‘' | '’' | 'ʼ' { continue }
     rest.push_char(if char is '.' | ',' or is_dash(char) { ' ' } else { char })
   }
 
-  if rest == key or rest.is_blank() { none } else { key_for(rest) }
+  if rest == key or rest.is_blank() { key } else { key_for(rest) }
 }
 
 // Unicode files the minus signs and the swung dash apart from its other dashes.
 fn is_dash(char: Char) -> Bool {
   unicode.category(char) == :dash_punctuation or char is '−' | '⁻' | '₋' | '⁓'
+}
+
+// Drops the marks on Latin and Greek letters, and makes ı an i. In a key, İ is already an i with a
+// mark, and an iota under a Greek letter is already a letter of its own.
+fn without_accents(key: Str) -> Text {
+  var bare = "", is_latin_or_greek = false
+  for char in unicode.nfd(key).chars {
+    if unicode.category(char) is :nonspacing_mark | :spacing_mark | :enclosing_mark {
+      if is_latin_or_greek { continue }
+    } else {
+      is_latin_or_greek = unicode.is_letter(char) and unicode.script(char) is :latin | :greek
+    }
+
+    bare.push_char(if char == 'ı' { 'i' } else { char })
+  }
+
+  bare
 }
