@@ -56,11 +56,16 @@ test "a panic during a save leaves a whole year, and no revision is dropped sile
   })
 }
 
-// How many of the example's terms were gone from the last screen that was drawn.
-fn deletions_shown(output: Str) -> Size {
+// The last screen that was drawn, as one line.
+fn last_screen(output: Str) -> Text {
   var pane = tui.Pane.new(80, 24, 0)
   _ = pane.push(output.cut_text("\x1b[?1049l").0.bytes)
-  screen = pane.frame(0).text().words().list().join(" ")
+  pane.frame(0).text().words().list().join(" ")
+}
+
+// How many of the example's terms were gone from that.
+fn deletions_shown(output: Str) -> Size {
+  screen = last_screen(output)
   if screen.contains(" 1 Wear on equipment") { return 2 }
   if screen.contains(" 1 Wear on fixtures") { 1 } else { 0 }
 }
@@ -136,5 +141,31 @@ test "a panic never leaves just some of an incident's payouts" with scenarios {
     _ = simulate(only: [:task_panic], () => pay_flood())
     saved = Books.from_json(read_file("shop.json") else panic("it's still there")).year
     expect saved.entries.map(made => made.number) is [] | [1] | [4, 5]
+  })
+}
+
+test "of two windows that record the same payout, the second says that it isn't saved"
+    with scenarios {
+  paid = payouts.record(year.example(), 1, :payout, day("2026-10-20"), 5000, none).to_json()
+  warning = "Not saved: something else has changed the file since it was opened"
+  scenarios.run(main.main, autostart: false, () => {
+    write_file("shop.json", shop_without(0))
+    first = start_command("shop.json", has_terminal: true)
+    second = start_command("shop.json", has_terminal: true)
+    for window in [first, second] {
+      _ = tasks.sleep(1s)
+      window.type_text("5p\x152026-10-20\t\x155,000.00\r")
+    }
+
+    for pause in [1s, 10s] {
+      _ = tasks.sleep(pause)
+      expect last_screen(second.terminal_output()).contains(warning)
+      expect not last_screen(first.terminal_output()).contains("Not saved")
+    }
+
+    for window in [first, second] { window.type_text("q") }
+    expect first.wait_for_exit(10m) == 0 and second.wait_for_exit(10m) == 1
+    expect second.terminal_output().replace("\r\n", "\n").contains(paid)
+    expect read_file("shop.json") == paid
   })
 }
