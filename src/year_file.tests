@@ -76,7 +76,7 @@ test "a window replaces just what it last read or saved itself" (saves: List<Sav
   var on_disk = Version.first
   for each in saves {
     w = if each.is_left { 0 } else { 1 }
-    if on_disk == last_seen[w] or on_disk == each.version {
+    if on_disk == last_seen[w] {
       windows[w].save("year", each.version.name)
       (on_disk, last_seen[w]) = (each.version, each.version)
     } else {
@@ -97,4 +97,33 @@ test "a save that's known not to have gone through is no longer taken for this w
   Fs.files["year"] = copy "second".bytes
   Fs.free_bytes = 1 << 20
   expect file.save("year", "third") fails ChangedElsewhere {}
+}
+
+// A window records the same payout as ever, or else just tries again. The disk may fail that many
+// changes into its save, which can be before the file is replaced or after.
+type Changes = Int where 0 <= it <= 9
+type Turn { is_left: Bool, records: Bool, fails_after: Changes? }
+
+test "a payout is its own in the file or its window is told, whichever saves fail" (
+  turns: List<Turn>,
+) {
+  var windows = List.filled(2, YearFile.open("year").0), years = List.filled(2, Text("first"))
+  var writer: Int? = none
+  for turn in turns {
+    w = if turn.is_left { 0 } else { 1 }
+    if turn.records or years[w] == "first" { years[w].add(" payout") }
+    before = copy Fs.files["year"]
+    Fs.failing_changes = if turn.fails_after is some(count) { [count] } else { [] }
+    var is_saved = true
+    windows[w].save("year", years[w]) catch e {
+      is_saved = false
+      expect if e is ChangedElsewhere(_) { writer == 1 - w } else { turn.fails_after is not none }
+    }
+
+    // Once one window has written the file, the other can neither write it nor count it as saved.
+    if is_saved or Fs.files["year"] != before {
+      expect writer != 1 - w and Fs.files["year"] == years[w]
+      writer = w
+    }
+  }
 }
