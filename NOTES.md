@@ -4,6 +4,9 @@
 - Is the iota under a letter in old Greek spelling, as in ᾳ, an accent? Unicode can separate it, but
   its capital is a letter (ΑΙ), so ᾳ has always matched αι. If it matched α too, αι and α would be one
   spelling. So it stays an iota, and "Θρᾴκη" matches "ΘΡΑΙΚΗ" but not "ΘΡΑΚΗ".
+- Should a file say which window saved it? Without that, rule 17 has one gap: if a window's save fails,
+  and during that very save another window saves just the same year, the first takes it for its own.
+  A mark would close the gap, but would change the file's format.
 
 ## Rules that must always hold
 1. My payment and the named reductions add up to the loss I claimed, to the cent.
@@ -25,6 +28,7 @@
 14. An incident's payouts are recorded all together or not at all.
 15. An incident's cheque never takes what's been paid out on that incident past what's payable on it.
 16. Writing a name in capitals, with or without its Latin or Greek accents, never changes a payment.
+17. Every entry that I record is saved as an entry of its own, or I'm told that it isn't saved.
 
 ## Other rules
 - A file holds one policy for one year. A date of loss before its first day is refused, and so is a
@@ -74,6 +78,8 @@
 - If a save fails, or something else has changed the file, the screen says so and the save is tried
   every five seconds. If it still fails at the end, the year is printed and the exit code is 1,
   unless a signal ended the program.
+- Another window's save counts as a change to the file, even if it's just what this one would save.
+- A save that seemed to fail counts as the window's own if the file changed during it, and has what it
+  wrote. If the disk can't even say whether the file changed, such a save counts as someone else's.
 - If a bug stops a key from being handled, what that key did is undone, isn't saved, and the last row
-  says so. If a bug stops a save, that's tried again in five seconds. A revision before then may be
-  refused as if something else had changed the file.
+  says so. A save that a bug stops is like any other that fails.

@@ -5,6 +5,7 @@ import cli
 import io
 import json
 import screen_io { ScreenIo }
+import tasks
 import terminal
 import time
 import extra/term_ui as ui
@@ -70,6 +71,7 @@ fn save(path: Path, edit state: State) {
     state.app.unsaved = match e {
       io.Error(problem) => "{problem}"
       year_file.ChangedElsewhere(_) => "something else has changed the file since it was opened"
+      tasks.StopReport(_) => "a bug stopped the save"
     }
 
     return

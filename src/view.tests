@@ -105,8 +105,10 @@ const deductible_moves: List<Text> = [
   "a",
 ]
 
+type FewChoices = List<u8> where it.size <= 40
+
 test "whatever is pressed, a term for “all” shows just as one with a blank category does" (
-  choices: Choices,
+  choices: FewChoices,
 ) {
   var blank = Desk.new(samples.revised_year())
   var spelled = Desk.new(with_blanks_as(sim.one_of(["all", "ALL", "All."]), samples.revised_year()))

@@ -1,11 +1,12 @@
 // Keeps the year in a file, without overwriting what anyone else has put there.
 import io
+import tasks
 
 // The file was changed by another program, or by this one in another window.
 pub data ChangedElsewhere {}
 
-// `known` is what was last read or saved. `in_doubt` is a later write that failed, and may have
-// gone through all the same. The next look at the file settles that.
+// `known` is what was last read or saved. `in_doubt` is a later write that failed, though the file
+// changed during it, so that it may have gone through. The next save settles that.
 pub type YearFile { known: Frozen<List<u8>>? = none, in_doubt: Frozen<List<u8>>? = none }
 
 const time_to_wait = 2s
@@ -17,23 +18,49 @@ pub fn YearFile.open(path: Path) -> (YearFile, List<u8>?) {
   (YearFile { known: Frozen.of(contents) }, contents)
 }
 
+// A file that already has these contents may have them from another window, whose payout would be
+// another cheque. So what counts is who wrote the file, and not whether it matches.
 pub fn YearFile.save(edit self, path: Path, contents: Str) {
   claim if succeeds { io.update returned _ }
-  claim never uses files except [io.update]
+  claim never uses files except [io.read, io.stat, io.update]
 
-  bytes = Frozen.of(copy contents.bytes)
-  io.update(path, wait: time_to_wait, found => {
-    tried = @in_doubt.take()
+  @settle_doubt(path)
+  (known, bytes, before) = (@known, Frozen.of(copy contents.bytes), io.stat(path))
 
-    // Nothing is lost if the file has been deleted, or already has these contents.
-    if found is some(there) and there != contents.bytes {
-      if tried is some(written) and written.value == there { @known = written }
-      if not (@known is some(ours) and ours.value == there) { fail ChangedElsewhere {} }
+  // If a panic got out of here, the interface would go back to a state that knows of no write.
+  tasks.isolated(() => io.update(path, wait: time_to_wait, found => {
+    // Nothing is lost if the file has been deleted.
+    if found is some(there) and not (known is some(ours) and ours.value == there) {
+      fail ChangedElsewhere {}
     }
 
-    @in_doubt = bytes
     copy contents.bytes
-  })
+  })) catch e {
+    if e is not ChangedElsewhere(_) and is_seen_to_differ(path, before) { @in_doubt = bytes }
+    fail e
+  }
 
-  (@known, @in_doubt) = (bytes, none)
+  @known = bytes
+}
+
+// If the disk still can't say after a few tries, this is false. A needless warning is better than
+// taking another window's save for this one's.
+fn is_seen_to_differ(path: Path, before: io.Stat?) -> Bool {
+  for _ in 0..3 {
+    now = io.stat(path) catch _ {
+      _ = tasks.sleep(100ms)
+      continue
+    }
+
+    return now != before
+  }
+
+  false
+}
+
+fn YearFile.settle_doubt(edit self, path: Path) {
+  if @in_doubt is none { return }
+  found = YearFile.open(path).0.known
+  if found == @in_doubt { @known = found }
+  @in_doubt = none
 }

@@ -14,7 +14,11 @@ test "a save that fails halfway isn't taken for someone else's" {
   var file = YearFile.open("year").0
   simulate(() => {
     for version in ["second", "third"] {
-      file.save("year", version) catch io.Error(_) { continue }
+      file.save("year", version) catch e {
+        expect e is not ChangedElsewhere(_)
+        continue
+      }
+
       expect Fs.files["year"] == version
     }
   })
@@ -24,7 +28,8 @@ test "a save that fails halfway isn't taken for someone else's" {
 
 test "of two windows that save at once, one wins and the other is told" {
   opened = YearFile.open("year").0
-  outcomes = simulate(only: [], () => tasks.map(["left", "right"], version => {
+  versions = ["left", each("right", "left")]
+  outcomes = simulate(only: [], () => tasks.map(versions, version => {
     var file = copy opened
     file.save("year", version) catch ChangedElsewhere(_) { return none }
     some(Text(version))
@@ -126,4 +131,28 @@ test "a payout is its own in the file or its window is told, whichever saves fai
       writer = w
     }
   }
+}
+
+test "whatever stops a save, the same year from another window afterwards isn't taken for it" {
+  var mine = YearFile.open("year").0, theirs = YearFile.open("year").0
+  simulate(() => {
+    mine.save("year", "second") catch _ {}
+  })
+
+  if Fs.files["year"] == "first" {
+    theirs.save("year", "second")
+    expect mine.save("year", "second") fails ChangedElsewhere {}
+  }
+}
+
+test "nor is it if the file couldn't even be looked at after the failure" {
+  var mine = YearFile.open("year").0, theirs = YearFile.open("year").0
+  FileInfo.stat.answer_next(FileInfo.stat(:path("year"), true))
+  for _ in 0..3 { FileInfo.stat.answer_next(:failed(:other)) }
+  Fs.free_bytes = 0
+  expect mine.save("year", "second") fails io.Error { reason: :full, .. }
+
+  Fs.free_bytes = 1 << 20
+  theirs.save("year", "second")
+  expect mine.save("year", "second") fails ChangedElsewhere {}
 }
