@@ -1,4 +1,4 @@
-import ../desk { Desk, after, down, escape, right }
+import ../desk { Desk, after, down, escape, left, right, up }
 
 test "each claim is listed with its loss and its payment" {
   screen = after("")
@@ -33,4 +33,52 @@ test "if the focus was on the claims, it stays there" {
   var at = Desk.new()
   _ = at.press(each(down, to_cash + "\t") + "\r" + escape)
   expect at.press("d").contains("Deleted claim 2.")
+}
+
+// These go between the screens and the panels, choose rows, open and close forms, and make or take
+// back revisions, some of which open the breakdown or move the chosen claim to another row.
+const moves: List<Text> = [
+  "1",
+  "2",
+  "3",
+  "4",
+  "5",
+  "\r",
+  escape,
+  "\t",
+  up,
+  down,
+  left,
+  right,
+  "d",
+  "u",
+  "r",
+  "e" + escape,
+  "n" + escape,
+]
+
+type Choices = List<u8> where it.size <= 60
+
+test "only Tab on screen 1 moves its focus, and the chosen item stays while its claim does" (
+  begins_on_item: Bool,
+  choices: Choices,
+) {
+  var at = Desk.new(), is_on_items = false
+  opening: List<Text> = if begins_on_item { ["d", "1", "\t", down] } else { [] }
+  for keys in opening + choices.map(choice => moves[choice % moves.size]) {
+    before = at.state
+    _ = at.press(keys)
+    (some(was), some(now)) = (before.selected(), at.state.selected()) else return
+    if before.screen == :claims and keys == "\t" { is_on_items = not is_on_items }
+    if at.state.screen == :claims {
+      expect at.session.focused_name() == if is_on_items { "items" } else { "claims" }
+    }
+
+    if before.screen == :claims and is_on_items and [up, down].has(keys) { continue }
+    if now.claim == was.claim {
+      expect at.state.item_row == before.item_row
+    } else if at.state.books.year == before.books.year {
+      expect at.state.item_row == 0
+    }
+  }
 }
