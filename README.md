@@ -42,6 +42,9 @@ and `d` to see what the flood would have paid without the burst pipe, and `u` to
 | Any | `u` undo, `r` redo, Esc back to the claims, `q` quit. |
 | A form | Tab next field, Left and Right choose (Up and Down for a set-off's claim), Ctrl-N a known incident or category, Enter save, Esc cancel. |
 
+Screen 1 keeps its focus and its chosen item while you look at other screens. If you choose another
+claim there, the focus still stays, and that claim's first item is the chosen one.
+
 ## The terms
 
 A term applies to one category of items, or to all, and works on what the terms before it left. For
@@ -239,6 +242,9 @@ Besides what's named above:
 - Reading and writing amounts and files.
 - The screens and the wording. The list of steps, a term's rows and the sentences about
   coinsurance and about what's payable of a ceiling are checked on generated years.
+- That capitals, and Latin and Greek accents, make no other name. That's tried on every character.
+- That a term for "all" reads as a blank one does, and that screen 1 keeps its focus and its chosen
+  item, on generated runs of keys.
 - That a reason in the breakdown tells its cause, on generated revisions.
 - Revising, deleting, undo and redo, against a plain list of years. So is that a refused revision
   changes nothing, and names the late claim.
@@ -246,6 +252,8 @@ Besides what's named above:
   entries, incidents paid out, revisions and undos in the example's year.
 - Saving through a kill, a power cut, a panic or a failing disk, and with two windows on one file.
   So is that the file has all of an incident's payouts or none, after any of those four failures.
+- That the second of two windows is told that it isn't saved, even if both made the same revision.
+  NOTES.md has the one gap in that.
 
 ## What's checked as it runs
 

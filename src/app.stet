@@ -26,8 +26,8 @@ pub data App {
   claim_row: Size = 0,
   item_row: Size = 0,
   term_row: Size = 0,
-  // Whether the breakdown was opened by a revision of an item, so that the focus goes back there.
-  returns_to_items: Bool = false,
+  // Screen 1's focus, which its widgets forget while another screen is shown.
+  is_on_items: Bool = false,
   // How far the selected claim has been stepped: 0 is its loss, and 1 is its first term.
   stage: Size = 0,
   history: History = History.new(),
@@ -60,10 +60,7 @@ pub fn App.select_claim(edit self, row: Size) {
   if row != @claim_row { (@claim_row, @item_row) = (row, 0) }
 }
 
-pub fn App.go_to(edit self, screen: Screen) {
-  if @screen == :claims { @returns_to_items = false }
-  (@screen, @notice) = (screen, "")
-}
+pub fn App.go_to(edit self, screen: Screen) { (@screen, @notice) = (screen, "") }
 
 pub fn App.start_stepping(edit self) {
   @go_to(:steps)
@@ -141,12 +138,12 @@ pub fn App.submit(edit self) -> Field? {
   if is_changed
       and not submitted.is_new
       and submitted.subject is :claim(number) | :item(number, _) {
-    @show_effect_on_others(number, is_item: submitted.subject is :item(_, _))
+    @show_effect_on_others(number)
   }
 
   match submitted.subject {
     :claim(number) => {
-      @follow_claim(number)
+      @select_claim(@books.position(number))
       if submitted.is_new { @open(form.for_new_item(@books.year.claim(number))) }
     }
     :item(_, at) => @item_row = at
@@ -175,7 +172,7 @@ pub fn App.delete_claim(edit self) {
     return
   }
 
-  @show_effect_on_others(deleted.number, is_item: false)
+  @show_effect_on_others(deleted.number)
 }
 
 pub fn App.delete_item(edit self) {
@@ -185,7 +182,7 @@ pub fn App.delete_item(edit self) {
   deleted = revised.claims[@claim_row].items.remove(@item_row)
   number = revised.claims[@claim_row].number
   @rearrange(revised, "Deleted {deleted.name} from claim {number}")
-  @show_effect_on_others(number, is_item: true)
+  @show_effect_on_others(number)
 }
 
 // Deletes the selected claim's last entry, or says why it can't.
@@ -285,20 +282,18 @@ fn App.changed_payments(self) -> [Int] {
 }
 
 // Opens the breakdown if a revision of one claim has changed the payment of another.
-fn App.show_effect_on_others(edit self, revised: Int, is_item: Bool) {
-  if @changed_payments().all(number => number == revised) { return }
-  @go_to(:changes)
-  @returns_to_items = is_item
+fn App.show_effect_on_others(edit self, revised: Int) {
+  if @changed_payments().any(number => number != revised) { @go_to(:changes) }
 }
 
 fn replayed(take version: Year) -> Books {
   Books.of(version) catch _ { panic("that version was accepted before") }
 }
 
-// Keeps a claim selected when a new date moves it.
+// Keeps a claim selected, and its item chosen, when a revision moves it to another row.
 fn App.follow_claim(edit self, number: Int) {
   if @books.year.claims.find_where(filed => filed.number == number) is some(row) {
-    @select_claim(row)
+    @claim_row = row
   }
 }
 

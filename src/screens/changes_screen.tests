@@ -46,7 +46,8 @@ expect after("4" + escape).contains("Items of claim 1")
 
 test "leaving the breakdown goes back to the item that was revised" {
   expect after(revise_pipe + "1e").contains("Revise an item of claim 1")
-  expect after(revise_pipe + "1\r1e").contains("Revise claim 1")
+  expect after(revise_pipe + "1\r1e").contains("Revise an item of claim 1")
+  expect after(revise_pipe + "1\t\r1e").contains("Revise claim 1")
 }
 
 expect not after(revise_pipe + "u").contains("press 4")

@@ -10,7 +10,7 @@ import ./parts { number_column }
 pub fn show(edit state: App) {
   ui.panel("Claims, earliest first", height: :fill, () => claim_table(edit state))
   ui.panel(items_title(state), height: :fill, () => item_table(edit state))
-  if state.returns_to_items { ui.autofocus("items") }
+  keep_focus(edit state)
   if ui.is_pressed(:char('n'), help: "new claim") {
     state.open(form.for_new_claim(state.books.year))
   }
@@ -19,6 +19,13 @@ pub fn show(edit state: App) {
   settled = books.settled.get(state.claim_row) else return
   if ui.is_pressed(:char('a'), help: "add item") { state.open(form.for_new_item(settled.claim)) }
   if ui.is_pressed(:enter, help: "steps") { state.start_stepping() }
+}
+
+// While a form is open, neither table has the focus.
+fn keep_focus(edit state: App) {
+  ui.autofocus(if state.is_on_items { "items" } else { "claims" })
+  if ui.has_focus("items") { state.is_on_items = true }
+  if ui.has_focus("claims") { state.is_on_items = false }
 }
 
 fn claim_table(edit state: App) {
