@@ -111,8 +111,8 @@ payout. Nothing is recorded if the date is before the loss of a claim to be paid
 more than the year is owed.
 
 A cheque is never reduced. While any of the incident's claims is overpaid, `i` opens no form. If another
-is owed, it names the overpaid ones and gives their total, for you to set off or recover first. `p`
-doesn't look at the incident, so it can still pay the claim that's owed.
+is owed, it names the overpaid ones and gives their total overpayment, for you to set off or recover
+first. `p` doesn't look at the incident, so it can still take one past what's payable on it.
 
 A payout isn't split among items, so it isn't checked against each ceiling. While one claim is
 overpaid and others are unpaid, the money that has been sent under a ceiling can pass it.
@@ -242,7 +242,8 @@ Besides what's named above:
 - Reading and writing amounts and files.
 - The screens and the wording. The list of steps, a term's rows and the sentences about
   coinsurance and about what's payable of a ceiling are checked on generated years.
-- That capitals, and Latin and Greek accents, make no other name. That's tried on every character.
+- That capitals, and Latin and Greek accents, make no other name, apart from the iota under a letter.
+  That's tried on every character.
 - That a term for "all" reads as a blank one does, and that screen 1 keeps its focus and its chosen
   item, on generated runs of keys.
 - That a reason in the breakdown tells its cause, on generated revisions.
