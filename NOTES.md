@@ -1,13 +1,5 @@
 # Notes
 
-## Open questions
-- Is the iota under a letter in old Greek spelling, as in ᾳ, an accent? Unicode can separate it, but
-  its capital is a letter (ΑΙ), so ᾳ has always matched αι. If it matched α too, αι and α would be one
-  spelling. So it stays an iota, and "Θρᾴκη" matches "ΘΡΑΙΚΗ" but not "ΘΡΑΚΗ".
-- Should a file say which window saved it? Without that, rule 17 has one gap: if a window's save fails,
-  and during that very save another window saves just the same year, the first takes it for its own.
-  A mark would close the gap, but would change the file's format.
-
 ## Rules that must always hold
 1. My payment and the named reductions add up to the loss I claimed, to the cent.
 2. No ceiling is exceeded, however many claims share it.
@@ -16,19 +8,22 @@
 4. No term adds money or takes more than is left, so I'm never paid more than I lost, or less than
    nothing.
 5. A later claim never changes what an earlier one pays.
-6. After a revision I'm shown every payment that changed, with reasons that add up to the change.
-7. What I entered isn't lost or overwritten without my being told.
+6. After a revision I'm shown every payment that changed, with reasons that add up to the change, and
+   every figure is under the claim that it belongs to.
+7. What I entered isn't lost or overwritten without my being told, and every entry that I record is
+   saved as an entry of its own, or I'm told that it isn't. The limit is that a file doesn't say which
+   window saved it. So if a window's save fails, and during that very save another window saves just
+   the same year, the first takes it for its own.
 8. Coinsurance removes its percentage of the total that I'm shown, rounded down to a cent.
-9. Every figure in the breakdown is under the claim that it belongs to.
-10. No payout takes what I've been paid out past what's payable, on its claim or for the year.
-11. What's paid out and the balance add up to the payment to the cent, for each claim and the year.
-12. Revising a claim or a term never alters or loses an entry, and an entry never changes a payment.
-13. The payouts that are recorded for an incident add up to the total that its form showed, to the
-    cent.
-14. An incident's payouts are recorded all together or not at all.
-15. An incident's cheque never takes what's been paid out on that incident past what's payable on it.
-16. Writing a name in capitals, with or without its Latin or Greek accents, never changes a payment.
-17. Every entry that I record is saved as an entry of its own, or I'm told that it isn't saved.
+9. No payout takes what I've been paid out past what's payable, on its claim or for the year. An
+   incident's cheque never takes it past what's payable on that incident either.
+10. What's paid out and the balance add up to the payment to the cent, for each claim and the year.
+11. Revising a claim or a term never alters or loses an entry, and an entry never changes a payment.
+12. A cheque's payouts are recorded all together or not at all, and add up to the total that its form
+    showed, to the cent.
+13. Writing a name in capitals, with or without its Latin or Greek accents, never changes a payment.
+    The limit is that the iota under a letter in old Greek spelling stays an iota, so ᾳ is αι and not
+    α. "Θρᾴκη" matches "ΘΡΑΙΚΗ", but not "ΘΡΑΚΗ".
 
 ## Other rules
 - A file holds one policy for one year. A date of loss before its first day is refused, and so is a
@@ -47,8 +42,8 @@
   year's losses together, can pass 999,999,999,999.99.
 - A claim's number is never given out again, even after a deletion or an undo.
 - Editing or deleting a claim or an item opens the breakdown if another claim's payment changes.
-  Otherwise a line says how many payments changed, and the breakdown is on screen 4.
-- The breakdown also lists a claim whose loss or reductions changed while its payment didn't.
+  Otherwise a line says how many payments changed, and the breakdown is on screen 4. It also lists a
+  claim whose loss or reductions changed while its payment didn't.
 - The reason for a change in wear, or in a term per item, names the items that differ. If a claim's
   new date or incident changes what it shares, the reason says so.
 - An entry's form starts with today's date in the local time zone, or in UTC if that's unknown. Any
@@ -56,7 +51,7 @@
   is the last one made, whatever its date.
 - A set-off's form offers just the claims that are owed, and starts at the earliest. Choosing another
   changes the amount too, unless I've changed that myself.
-- An incident's form spells its name as the selected claim does. If its date is too early, the claim
+- A cheque's form spells the incident as the selected claim does. If its date is too early, the claim
   that's named is the latest of those to be paid.
 - `i` gives only the first reason that applies: no claim of the incident is owed, one is overpaid, or
   the year is owed less than the cheque.
@@ -75,10 +70,9 @@
   comes within 50 ms of Esc counts as that key with Alt.
 - A new file is first written at the first revision. A file that isn't a valid year is left alone,
   and the program exits with 1.
-- If a save fails, or something else has changed the file, the screen says so and the save is tried
-  every five seconds. If it still fails at the end, the year is printed and the exit code is 1,
-  unless a signal ended the program.
-- Another window's save counts as a change to the file, even if it's just what this one would save.
+- If a save fails, or something else has changed the file, even to just what this window would save,
+  the screen says so and the save is tried every five seconds. If it still fails at the end, the year
+  is printed and the exit code is 1, unless a signal ended the program.
 - A save that seemed to fail counts as the window's own if the file changed during it, and has what it
   wrote. If the disk can't even say whether the file changed, such a save counts as someone else's.
 - If a bug stops a key from being handled, what that key did is undone, isn't saved, and the last row

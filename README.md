@@ -254,7 +254,7 @@ Besides what's named above:
 - Saving through a kill, a power cut, a panic or a failing disk, and with two windows on one file.
   So is that the file has all of an incident's payouts or none, after any of those four failures.
 - That the second of two windows is told that it isn't saved, even if both made the same revision.
-  NOTES.md has the one gap in that.
+  NOTES.md has the one limit to that.
 
 ## What's checked as it runs
 
