@@ -1,26 +1,27 @@
 import ./money { Money }
-import ./samples { ceiling, claim_for, day, deductible, entry, item, term }
+import ./samples { ceiling, claim_for, day, deductible, entry, example_with, item, term }
 
 fn shop() -> App { App.new(year.example()) }
 
-fn App.fill_in(edit self, take opened: Form, texts: [(Field, Str)]) {
+// Opens the form, types these texts into it and submits it. If that's refused, it stays open.
+pub fn fill_in(edit state: App, take opened: Form, texts: [(Field, Str)]) {
   for (field, text) in texts { opened.texts[field] = text }
-  @open(opened)
-  _ = @submit()
+  state.open(opened)
+  _ = state.submit()
 }
 
 fn App.numbers(self) -> List<Int> { @books.settled.map(settled => settled.claim.number) }
 
 test "a new date replays the claims in their new order, and the selection follows" {
   var state = shop()
-  state.fill_in(form.for_claim(state.books.year.claim(1)), [(:date, "2026-12-01")])
+  fill_in(edit state, form.for_claim(state.books.year.claim(1)), [(:date, "2026-12-01")])
   expect state.numbers() == [2, 3, 4, 5, 1] and state.claim_row == 4
   expect state.books.settled[4].paid[0] == 0  // The flood has now used up the ceiling for stock.
 }
 
 test "a revision that's refused leaves the year alone and the form open" {
   var state = shop()
-  state.fill_in(form.for_item(state.books.year.claim(1), 0), [
+  fill_in(edit state, form.for_item(state.books.year.claim(1), 0), [
     (:loss, each("lots", "999,999,999,999.99")),
   ])
   expect state.books.year == shop().books.year and state.history.log.is_empty()
@@ -29,7 +30,7 @@ test "a revision that's refused leaves the year alone and the form open" {
 
 test "a form that changes nothing isn't a revision" {
   var state = shop()
-  state.fill_in(form.for_claim(state.books.year.claim(1)), [])
+  fill_in(edit state, form.for_claim(state.books.year.claim(1)), [])
   expect state.form is none and state.history.log.is_empty()
 }
 
@@ -54,7 +55,7 @@ test "a claim's number isn't used again after an undo" {
   var state = shop()
   for _ in 0..2 {
     state.undo()
-    state.fill_in(form.for_new_claim(state.books.year), [
+    fill_in(edit state, form.for_new_claim(state.books.year), [
       (:title, "Sign"),
       (:date, "2026-11-03"),
       (:incident, "Gale"),
@@ -108,7 +109,7 @@ fn App.act(edit self, action: Action, edit plain: Year) {
       plain.last_claim_number += 1
       (number, date) = (plain.last_claim_number, "2026-0{month}-14")
       plain.claims.push(claim_for(number, "River flood", [], date))
-      @fill_in(form.for_new_claim(@books.year), [
+      fill_in(edit self, form.for_new_claim(@books.year), [
         (:title, "Loss {number}"),
         (:date, date),
         (:incident, "River flood"),
@@ -116,7 +117,7 @@ fn App.act(edit self, action: Action, edit plain: Year) {
     }
     :redate(_, month) => {
       plain.claims[c].date = day("2026-0{month}-14")
-      @fill_in(form.for_claim(@books.year.claims[c]), [(:date, "2026-0{month}-14")])
+      fill_in(edit self, form.for_claim(@books.year.claims[c]), [(:date, "2026-0{month}-14")])
     }
     :delete_claim(_) => {
       plain.claims.remove(c)
@@ -124,7 +125,7 @@ fn App.act(edit self, action: Action, edit plain: Year) {
     }
     :add_item(_, loss) => {
       plain.claims[c].items.push(item("stock", Money(Int(loss))))
-      @fill_in(form.for_new_item(@books.year.claims[c]), [
+      fill_in(edit self, form.for_new_item(@books.year.claims[c]), [
         (:item, "Some stock"),
         (:category, "stock"),
         (:loss, "{loss}"),
@@ -132,7 +133,7 @@ fn App.act(edit self, action: Action, edit plain: Year) {
     }
     :change_loss(_, _, loss) => {
       plain.claims[c].items[i].loss = Money(Int(loss))
-      @fill_in(form.for_item(@books.year.claims[c], i), [(:loss, "{loss}")])
+      fill_in(edit self, form.for_item(@books.year.claims[c], i), [(:loss, "{loss}")])
     }
     :delete_item(_, _) => {
       plain.claims[c].items.remove(i)
@@ -141,7 +142,7 @@ fn App.act(edit self, action: Action, edit plain: Year) {
     :add_term(amount) => {
       plain.last_term_id += 1
       plain.terms.push(term(plain.last_term_id, deductible(Money(Int(amount)), :incident)))
-      @fill_in(form.for_new_term(@books.year), [(:amount, "{amount}")])
+      fill_in(edit self, form.for_new_term(@books.year), [(:amount, "{amount}")])
     }
     :move_term(_) => {
       if t > 0 { plain.terms.swap(t - 1, t) }
@@ -211,7 +212,7 @@ fn flooded_in_december() -> App {
 }
 
 fn App.add_claim(edit self, date: Str, incident: Str) {
-  @fill_in(form.for_new_claim(@books.year), [
+  fill_in(edit self, form.for_new_claim(@books.year), [
     (:title, "Mould"),
     (:date, date),
     (:incident, incident),
@@ -223,7 +224,7 @@ fn with_late_mould() -> App {
   var state = flooded_in_december()
   state.add_claim("2027-01-05", "River flood")
   expect state.numbers() == [1, 2]
-  state.fill_in(form.for_new_item(state.books.year.claim(2)), [
+  fill_in(edit state, form.for_new_item(state.books.year.claim(2)), [
     (:item, "Maps"),
     (:category, "stock"),
     (:loss, "3000"),
@@ -254,9 +255,9 @@ test "no revision leaves a late claim without a claim for its incident in the ye
   state.select_claim(0)
   match each(0..4) {
     0 => state.delete_claim()
-    1 => state.fill_in(form.for_claim(before.claim(1)), [(:incident, "Burst pipe")])
-    2 => state.fill_in(form.for_claim(before.claim(1)), [(:date, "2027-01-02")])
-    else => state.fill_in(form.for_policy(before), [(:start, "2025-12-01")])
+    1 => fill_in(edit state, form.for_claim(before.claim(1)), [(:incident, "Burst pipe")])
+    2 => fill_in(edit state, form.for_claim(before.claim(1)), [(:date, "2027-01-02")])
+    else => fill_in(edit state, form.for_policy(before), [(:start, "2025-12-01")])
   }
 
   expect state.books.year == before and state.history == history and state.screen == :claims
@@ -324,7 +325,7 @@ fn App.make(edit self, move: Move, edit filed: List<Dated>, edit span: Span) {
       filed.push(Dated { number, when, incident })
       @add_claim(when.text, incident.text)
       if @numbers().has(number) {
-        @fill_in(form.for_new_item(@books.year.claim(number)), [
+        fill_in(edit self, form.for_new_item(@books.year.claim(number)), [
           (:item, "Maps"),
           (:category, "stock"),
           (:loss, "3000"),
@@ -334,12 +335,12 @@ fn App.make(edit self, move: Move, edit filed: List<Dated>, edit span: Span) {
     :revise(_, when, incident) => {
       selected = @books.year.claims[@claim_row]
       filed.push(Dated { number: selected.number, when, incident })
-      @fill_in(form.for_claim(selected), [(:date, when.text), (:incident, incident.text)])
+      fill_in(edit self, form.for_claim(selected), [(:date, when.text), (:incident, incident.text)])
     }
     :delete(_) => @delete_claim()
     :restart(other) => {
       span = other
-      @fill_in(form.for_policy(@books.year), [(:start, span.first)])
+      fill_in(edit self, form.for_policy(@books.year), [(:start, span.first)])
     }
   }
 }
@@ -377,8 +378,7 @@ test "a revision is refused just when it leaves a stray claim, and each incident
 }
 
 test "a claim that has entries can't be deleted, even if it only has a set-off from another" {
-  entries = [entry(1, :payout, 5), entry(1, :set_off(2), 5)]
-  books = Books.of(Year { ..year.example().year, entries })
+  books = Books.of(example_with([entry(1, :payout, 5), entry(1, :set_off(2), 5)]))
   var state = App.new(books)
   state.select_claim(each(0, 1))
   state.delete_claim()

@@ -2,6 +2,8 @@
 import extra/term_ui as ui
 import extra/tui { Frame }
 import ./app { App }
+import ./ledger { Entry }
+import ./samples
 import ./view
 import ./year { Books }
 
@@ -20,6 +22,8 @@ pub data Desk { state: App, session: ui.Session }
 pub fn Desk.new(take books: Books = year.example(), size: (Int, Int) = (80, 24)) -> Desk {
   Desk { state: App.new(books), session: ui.Session.new(size) }
 }
+
+pub fn with_entries(entries: [Entry]) -> Desk { Desk.new(Books.of(samples.example_with(entries))) }
 
 pub fn Desk.frame(edit self) -> Frame {
   @session.render((edit provider) => with ui.View = edit provider { view.show(edit @state) })

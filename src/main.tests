@@ -5,7 +5,7 @@ import system { FakeDisk, FakeEnv, FakeLog, FakeStdin, FakeStdout }
 import tasks
 import unix { FakeTerminal }
 import ./desk { Desk }
-import ./samples { claim_for, day, entry }
+import ./samples { claim_for, day, entry, example_with }
 
 with Env = FakeEnv.new(),
   Fs, Disk, FileInfo = FakeDisk.new(),
@@ -225,7 +225,7 @@ test "a file with an entry for a missing claim, or a paid out below nothing, is 
     (entry(2, :recovery, 1), "Claim 2's entries take its paid out below 0.00"),
   )
   open_shop()
-  saved = year.Year { ..year.example().year, entries: [wrong] }.to_json().into_bytes()
+  saved = example_with([wrong]).to_json().into_bytes()
   Fs.files["shop.json"] = saved
   expect main() == 1 and Fs.files["shop.json"] == saved
   expect Log.lines.any(line => line.contains(said))

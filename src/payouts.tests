@@ -1,4 +1,4 @@
-import ./samples { claim_for, day, entry, item, named, paid_year, revised_year }
+import ./samples { claim_for, day, entry, example_with, item, named, paid_year, revised_year }
 
 fn Books.after(self, number: Int, kind: Kind, amount: Positive, date: Str = "2026-12-01") -> Books {
   Books.of(record(self, number, kind, day(date), amount, none))
@@ -101,14 +101,14 @@ test "an incident's payouts can't be dated before the loss of any claim to be pa
 
 test "an incident's payouts are held to what's owed for the year between them" {
   // Claims 1 and 2 are owed 12,247.20, so any more than that on claim 1 comes out of the flood's.
-  just_enough = Books.of(Year { ..year.example().year, entries: [entry(1, :payout, 12_247.20)] })
+  just_enough = Books.of(example_with([entry(1, :payout, 12_247.20)]))
   expect just_enough.after_incident(4).balances() == [-666, 666, 0, 0, 0]
-  cent_short = Books.of(Year { ..year.example().year, entries: [entry(1, :payout, 12_247.21)] })
+  cent_short = Books.of(example_with([entry(1, :payout, 12_247.21)]))
   expect cent_short.after_incident(4) fails Refusal.over(Limit { most: 34_823.93, .. })
 }
 
 test "an incident's payouts are refused while one of its claims is overpaid" {
-  books = Books.of(Year { ..year.example().year, entries: [entry(3, :payout, 100)] })
+  books = Books.of(example_with([entry(3, :payout, 100)]))
   expect books.after_incident(each(3, 4, 5)) fails Refusal.overpaid(_)
   expect books.after_incident(1).balances() == [0, 666, -100, 34_105.74, 718.20]
 }

@@ -1,11 +1,11 @@
 // Makes entries and revisions in the interface, and in a slow model that's written from the rules
 // in README.md. The model works in whole cents, and keeps the whole year as it stood at each entry.
-import ./app { App }
+import ./app { App, fill_in }
 import ./breakdown { Line }
 import ./changes { Pair }
 import ./claims { Claim }
 import ./figures
-import ./form { Field }
+import ./form
 import ./model
 import ./money { Money }
 import ./movement
@@ -93,13 +93,6 @@ type Month = Int where 1 <= it <= 9
 // Each number picks the claim that's selected first.
 type Actions = List<(u8, Action)> where it.size <= 24
 
-fn App.fill_in(edit self, texts: [(Field, Str)]) {
-  edit open = @form else return
-  for (field, text) in texts { open.texts[field] = text }
-  _ = @submit()
-  @form = none
-}
-
 // The form is open just if `most` allows an amount.
 fn App.transfer(edit self, edit paper: Paper, from: Int, to: Int, most: Int, sum: Sum) {
   expect (@form is not none) == (most > 0)
@@ -110,7 +103,8 @@ fn App.transfer(edit self, edit paper: Paper, from: Int, to: Int, most: Int, sum
     :whole(amount) => Int(amount) * 100
   }
 
-  @fill_in([(:entry_date, "2026-12-31"), (:amount, money.text(Money.units(cents)))])
+  open = @form else return
+  fill_in(edit self, open, [(:entry_date, "2026-12-31"), (:amount, money.text(Money.units(cents)))])
   if 0 < cents <= most {
     paper.transfers.push(Transfer { from, to, cents, terms: paper.terms, claims: paper.claims })
   }
@@ -138,7 +132,8 @@ fn App.pay_incident(edit self, edit paper: Paper, date: Str) {
 
   @start_cheque(Clock.now())
   expect (@form is not none) == (total > 0 and is_allowed)
-  @fill_in([(:entry_date, date)])
+  open = @form else return
+  fill_in(edit self, open, [(:entry_date, date)])
   if total > 0 and is_allowed and not is_too_early {
     expect @notice.starts_with("Recorded the payout of {money.text(Money.units(total))} on ")
     paper = paid
@@ -180,13 +175,11 @@ fn App.act(edit self, action: Action, edit paper: Paper) {
       if ends.all(end => end == 0 or paper.last_for(end) == at) { _ = paper.transfers.remove(at) }
     }
     :change_loss(loss) => {
-      @open(form.for_item(paper.claims[c], 0))
-      @fill_in([(:loss, "{loss}")])
+      fill_in(edit self, form.for_item(paper.claims[c], 0), [(:loss, "{loss}")])
       paper.claims[c].items[0].loss = Money(Int(loss))
     }
     :redate(month) => {
-      @open(form.for_claim(paper.claims[c]))
-      @fill_in([(:date, "2026-0{month}-14")])
+      fill_in(edit self, form.for_claim(paper.claims[c]), [(:date, "2026-0{month}-14")])
       paper.claims[c].date = day("2026-0{month}-14")
       paper.claims.sort_by(each => (each.date, each.number))
     }
@@ -267,6 +260,7 @@ test "entries, balances and what has changed since a payout agree with the model
     state.select_claim(pick % paper.claims.size)
     before = copy paper
     state.act(action, edit paper)
+    state.form = none  // A form that was refused is canceled.
     if action is :undo {
       paper = past.pop() else before
     } else if paper != before {

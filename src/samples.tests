@@ -7,7 +7,7 @@ import ./money { Amount }
 import ./name { Name }
 import ./payouts
 import ./terms { Allowance, Per, Rule, Term }
-import ./year { Books }
+import ./year { Books, Year }
 
 pub fn named(text: Str) -> Name { Name.read(text) else panic("that's a name") }
 
@@ -44,6 +44,9 @@ pub fn under_deductible(filed: [Claim]) -> Books {
   Books.of(shop)
 }
 
+// The example with these entries, which needn't make a valid year.
+pub fn example_with(entries: [Entry]) -> Year { Year { ..year.example().year, entries } }
+
 // The example, after one payout in full on each claim that pays anything.
 pub fn paid_year() -> Books {
   var books = year.example()
@@ -60,4 +63,17 @@ pub fn revised_year() -> Books {
   var revised = paid_year().year
   revised.claims[0].items[0].loss = 18_000
   Books.of(revised)
+}
+
+// A year with no terms and 300 claims for Fire. Claim 1 is owed 1,000.00, and each of the others is
+// overpaid 1.00.
+pub fn many_overpaid() -> Year {
+  var many = year.blank(day("2026-06-01")).year
+  many.put_claim(claim_for(1, "Fire", [item("stock", 1000)]))
+  for number in 2..=300 {
+    many.put_claim(claim_for(number, "FIRE", []))
+    many.entries.push(entry(number, :payout, 1))
+  }
+
+  many
 }

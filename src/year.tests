@@ -1,5 +1,5 @@
 import ./model { SmallClaim, SmallTerm, WideClaim, WideTerm }
-import ./samples { ceiling, claim_for, day, entry, item, named, term }
+import ./samples { ceiling, claim_for, day, entry, example_with, item, named, term }
 
 fn year_of(filed: [Claim], start: Str = "2026-01-01") -> Year {
   var year = Year { policy: named("Shop"), start: day(start) }
@@ -97,12 +97,10 @@ test "the example's coinsurance is a tenth of what comes to it" {
   expect books.payment() == 47_071.14
 }
 
-fn shop_with(entries: [Entry]) -> Year { Year { ..example().year, entries } }
-
 expect example().year.entries.is_empty()
 
 test "entries read back as they were saved, and change no payment" {
-  shop = shop_with([
+  shop = example_with([
     Entry { ..entry(4, :payout, 500), reference: named("Cheque 1042") },
     entry(4, :set_off(1), 200.01),
     entry(1, :recovery, 200.01),
@@ -113,28 +111,28 @@ test "entries read back as they were saved, and change no payment" {
 
 test "an entry for a claim that isn't in the year is refused" {
   stray = each(entry(6, :payout, 1), entry(1, :set_off(6), 1))
-  expect Books.of(shop_with([entry(1, :payout, 1), stray])) fails Problem.missing_claim(6)
+  expect Books.of(example_with([entry(1, :payout, 1), stray])) fails Problem.missing_claim(6)
 }
 
 test "so is a set-off from a claim to itself" {
-  shop = shop_with([entry(1, :payout, 1), entry(1, :set_off(1), 1)])
+  shop = example_with([entry(1, :payout, 1), entry(1, :set_off(1), 1)])
   expect Books.of(shop) fails Problem.set_off_to_itself(1)
 }
 
 test "a paid out that's ever below nothing is refused, even if a later payout makes it up" {
-  var shop = shop_with([entry(2, :payout, 5), entry(2, each(:recovery, :set_off(1)), 5.01)])
+  var shop = example_with([entry(2, :payout, 5), entry(2, each(:recovery, :set_off(1)), 5.01)])
   if each(true, false) { shop.entries.push(entry(2, :payout, 100)) }
   expect Books.of(shop) fails Problem.bad_paid_out(2)
 }
 
 test "the largest amount can be paid out, and one cent more is refused" {
   most = entry(2, :payout, money.max_amount)
-  expect Books.of(shop_with([most])).year.entries == [most]
-  expect Books.of(shop_with([most, entry(2, :payout, 0.01)])) fails Problem.bad_paid_out(2)
+  expect Books.of(example_with([most])).year.entries == [most]
+  expect Books.of(example_with([most, entry(2, :payout, 0.01)])) fails Problem.bad_paid_out(2)
 }
 
 test "a file with an entry whose amount isn't above nothing is refused" {
-  saved = shop_with([entry(2, :payout, 123.45)]).to_json()
+  saved = example_with([entry(2, :payout, 123.45)]).to_json()
   expect Books.from_json(saved.replace("123.45", each("0", "-1"))) fails json.Error { .. }
 }
 

@@ -1,4 +1,4 @@
-import ../desk { Desk, after, clear, down, end, escape, left, right }
+import ../desk { Desk, after, clear, down, end, escape, left, right, with_entries }
 import ../model { WideClaim, WideTerm }
 import ../samples { entry, item, paid_year }
 import ../year { Books, Year }
@@ -115,7 +115,7 @@ test "a claim that has entries also gives its balance now" {
 }
 
 test "a claim with no entries doesn't, and a balance is never stale" {
-  var at = Desk.new(Books.of(Year { ..year.example().year, entries: [entry(1, :payout, 1)] }))
+  var at = with_entries([entry(1, :payout, 1)])
   expect at.press(revise_pipe).count("Balance now") == 1
   expect at.press("5p" + clear + "2026-12-02\t" + clear + "0.20\r4" + left)
     .contains("Balance now: owed 13,380.00")

@@ -1,10 +1,5 @@
-import ../desk { Desk, after, clear, down, end, escape, up }
+import ../desk { Desk, after, clear, down, end, escape, up, with_entries }
 import ../samples { claim_for, day, entry, item, named, paid_year, revised_year, under_deductible }
-import ../year { Year }
-
-fn with_entries(entries: [Entry]) -> Desk {
-  Desk.new(Books.of(Year { ..year.example().year, entries }))
-}
 
 test "with no entries, each claim is owed its payment" {
   screen = after("5")
@@ -146,14 +141,7 @@ test "if the year limits a payout, the form and its refusal name the overpaid cl
 }
 
 test "the form still fits when many claims are overpaid" {
-  var many = year.blank(day("2026-06-01")).year
-  many.put_claim(claim_for(1, "Fire", [item("stock", 1000)]))
-  for number in 2..=300 {
-    many.put_claim(claim_for(number, "Fire", []))
-    many.entries.push(entry(number, :payout, 1))
-  }
-
-  var at = Desk.new(Books.of(many))
+  var at = Desk.new(Books.of(samples.many_overpaid()))
   screen = at.in_dialog("5p")
   expect screen.contains("with claim 2, claim 3, ") and screen.contains("escape cancel")
   expect screen.contains("claim 21 and 279 more overpaid.")
@@ -453,13 +441,9 @@ test "if none of an incident's claims is owed, that's the reason, even if one is
 
 // With the smaller loss, the year is owed less than the cheque too.
 test "the incident's first 20 overpaid claims are named, and all of them are in the total" {
-  var many = year.blank(day("2026-06-01")).year
-  many.put_claim(claim_for(1, "Fire", [item("stock", 1000)]))
+  var many = samples.many_overpaid()
+  many.put_claim(claim_for(3, "Theft", []))
   many.put_claim(claim_for(301, "Theft", [item("stock", each(1, 1000))]))
-  for number in 2..=300 {
-    many.put_claim(claim_for(number, if number == 3 { "Theft" } else { "FIRE" }, []))
-    many.entries.push(entry(number, :payout, 1))
-  }
 
   var at = Desk.new(Books.of(many))
   screen = at.press("5i")
