@@ -41,3 +41,27 @@ pub fn after(keys: Str) -> Text {
   var desk = Desk.new()
   desk.press(keys)
 }
+
+// As `press`, but only the columns that a dialog covers, so that nothing beside it splits a
+// sentence.
+pub fn Desk.in_dialog(edit self, keys: Str) -> Text {
+  _ = @press(keys)
+  var shown = ""
+  for line in @frame().text().lines() {
+    for char in line.pad_end(80).char_list()[4..76] { shown.push_char(char) }
+    shown.add(" ")
+  }
+
+  shown.words().list().join(" ")
+}
+
+// The amount in the form that is open after these keys.
+pub fn Desk.starting_amount(edit self, keys: Str) -> Text {
+  _ = @press(keys)
+  @state.form?.typed(:amount) else panic("no form opened")
+}
+
+// As if the program were quit, and its file opened again.
+pub fn Desk.reopened(self) -> Desk {
+  Desk.new(Books.from_json(@state.books.year.to_json()) catch _ { panic("it reads back") })
+}
