@@ -266,7 +266,7 @@ test "no revision leaves a late claim without a claim for its incident in the ye
   expect said.contains(if is_moved { "Claim 1's date" } else { "Claim 2's date, 2027-01-05" })
 }
 
-test "once the late claim is deleted, the one before it can be" {
+test "once a late claim is deleted, the claim that it depended on can be" {
   var state = with_late_mould()
   state.delete_claim()
   expect state.numbers() == [1]

@@ -75,7 +75,7 @@ test "a term's form gives back the term that it was opened on" (small: SmallTerm
   expect submitted(for_term(term), []).terms[0] == term
 }
 
-test "so does that of a term with any amount or percentage" (rule: Rule) {
+test "a term's form gives back any amount or percentage that it was opened on" (rule: Rule) {
   term = Term { id: 1, rule }
   expect submitted(for_term(term), []).terms[0] == term
 }

@@ -5,7 +5,6 @@ fn key_of(typed: Str) -> Text? { Name.read(typed)?.match_key() }
 
 test "case, spacing and how an accent was typed don't make another name" {
   expect key_of(each("café flood", " CAFÉ  Flood ", "cafe\u{301}\u{a0}flood")) == "cafe flood"
-  expect key_of("cafe flood") == key_of("café flood")
 }
 
 expect Name.read("  March \t Flood")?.text == "March Flood"

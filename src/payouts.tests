@@ -14,7 +14,7 @@ test "a payout is held to what's owed on its claim" {
   expect books.after(1, :payout, 6581.21) fails Refusal.over(Limit { most: 6581.20, .. })
 }
 
-test "and to what's owed for the year" {
+test "a payout is held to what's owed for the year" {
   expect paid_year().balances() == [0, 0, 0, 0, 0]
   expect revised_year().balances() == [3600, 0, 0, -3558.63, 0]
   expect limit(revised_year(), 1, :payout) == Limit { most: 41.37, bound: :year_balance(41.37) }

@@ -20,7 +20,7 @@ test "an incident's claims bear its deductible once between them" {
     == [0, 0, 400, 1000]
 }
 
-test "other deductibles are taken from each claim, or once a year" {
+test "a deductible per claim is taken from each claim, and one per year just once" {
   expect payments([term(1, deductible(1000, :claim))], three_floods_and_a_theft())
     == [0, 500, 1000, 0]
   expect payments([term(1, deductible(1000, :year))], three_floods_and_a_theft())

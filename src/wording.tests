@@ -74,7 +74,7 @@ test "a ceiling's step says that not all that was used of it is payable" {
   )
 }
 
-test "it counts only what later terms took from the items under the ceiling" {
+test "a ceiling's step counts only what later terms took from the items under it" {
   books = ceiling_first("stock", [item("stock", 9000), item("building", 1000)])
   expect books.settled.map(settled => settled.payment()) == [7500, 0]
   expect explain(books, 1, 0)

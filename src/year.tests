@@ -73,7 +73,7 @@ test "a year reads back as it was saved" (policy: List<SmallTerm>, filed: List<S
   expect Books.from_json(year.to_json()).year == year
 }
 
-test "so does one with any amounts and percentages" (
+test "a year with any amounts and percentages reads back as it was saved" (
   policy: List<WideTerm>,
   filed: List<WideClaim>,
 ) {
@@ -114,7 +114,7 @@ test "an entry for a claim that isn't in the year is refused" {
   expect Books.of(example_with([entry(1, :payout, 1), stray])) fails Problem.missing_claim(6)
 }
 
-test "so is a set-off from a claim to itself" {
+test "a set-off from a claim to itself is refused" {
   shop = example_with([entry(1, :payout, 1), entry(1, :set_off(1), 1)])
   expect Books.of(shop) fails Problem.set_off_to_itself(1)
 }

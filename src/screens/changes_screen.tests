@@ -15,7 +15,7 @@ test "revising an earlier claim opens the breakdown of the later one" {
   expect screen.contains("(claim 1: +1,776.93). Payment 34,105.74 32,328.81 -1,776.93")
 }
 
-test "so does deleting it" {
+test "deleting an earlier claim opens the breakdown" {
   expect after("d").contains("Claim 1: Wet stockroom (deleted)")
 }
 
@@ -106,7 +106,7 @@ test "a reason that's taller than the screen can be scrolled past" {
   expect at.press(end).contains("Payment 718.20 1,049.40 +331.20")
 }
 
-test "a claim that has entries also gives its balance now" {
+test "the breakdown gives the balance of a claim that has entries" {
   var at = Desk.new(paid_year())
   screen = at.press("\te\t\t" + clear + "18000\r")
   expect screen.contains("15,181.20 +3,600.00 Balance now: owed 3,600.00 Claim 4")
@@ -114,7 +114,7 @@ test "a claim that has entries also gives its balance now" {
   expect at.press("u").count("Balance now: settled") == 2
 }
 
-test "a claim with no entries doesn't, and a balance is never stale" {
+test "the breakdown gives no balance for a claim with no entries, and never a stale one" {
   var at = with_entries([entry(1, :payout, 1)])
   expect at.press(revise_pipe).count("Balance now") == 1
   expect at.press("5p" + clear + "2026-12-02\t" + clear + "0.20\r4" + left)

@@ -141,13 +141,13 @@ test "a cheque is offered once the overpayment is set off, or recovered to the l
   expect at.press(up + "b" + dated + "\r" + down + "i").contains("This pays 4,000.00 on 1 claim")
 }
 
-test "if none of an incident's claims is owed, that's the reason, even if one is overpaid" {
+test "a cheque's refusal says that none of its claims is owed, even if one is overpaid" {
   var at = with_entries([entry(1, :payout, 12_000)])
   expect at.press("5i").contains("No payout is possible, as no claim for Burst pipe is owed.")
 }
 
 // With the smaller loss, the year is owed less than the cheque too.
-test "the incident's first 20 overpaid claims are named, and all of them are in the total" {
+test "a cheque's refusal names the first 20 overpaid claims, and has all of them in its total" {
   var many = samples.many_overpaid()
   many.put_claim(claim_for(3, "Theft", []))
   many.put_claim(claim_for(301, "Theft", [item("stock", each(1, 1000))]))

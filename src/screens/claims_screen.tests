@@ -1,5 +1,8 @@
 import ../desk { Desk, after, down, escape, left, right, up }
 
+// This chooses claim 2's second item.
+const to_cash = down + "\t" + down
+
 test "each claim is listed with its loss and its payment" {
   screen = after("")
   expect screen.contains("4 2026-09-15 Flooded shop floor River flood 62,669.50 34,105.74")
@@ -12,8 +15,26 @@ test "the items are those of the selected claim" {
     and screen.contains("Cash in the till cash 0 850.00 0.00")
 }
 
-// This chooses claim 2's second item.
-const to_cash = down + "\t" + down
+test "Delete acts on the claim or the item, whichever has the focus" {
+  expect after(down + "d").contains("Deleted claim 2.")
+  expect after(down + "\t" + down + "d").contains("Deleted Cash in the till from claim 2.")
+  expect after("d1".repeat(5)).contains("There are no claims yet.")
+}
+
+test "deleting items one after another doesn't go on to their claim" {
+  var at = Desk.new()
+  _ = at.press(down + "\tddd")
+  expect at.state.books.year.claims[1].items.is_empty()
+  _ = at.press("d")
+  expect at.state.books.year.claims.size == 5
+}
+
+test "a deletion that's refused says which late claim is in the way" {
+  var at = Desk.new()
+  _ = at.press("nDamp\t2027-01-05\tBurst pipe\r" + escape)
+  expect at.press(up.repeat(5) + "d")
+    .contains("Claim 1 can't be deleted. Claim 6's date, 2027-01-05, isn't in the year")
+}
 
 test "after a look at other screens, d still deletes just the chosen item" {
   var at = Desk.new()
@@ -23,13 +44,13 @@ test "after a look at other screens, d still deletes just the chosen item" {
   expect screen.contains("Break-in 3,600.00 666.00")
 }
 
-test "if another claim was chosen meanwhile, d deletes its first item" {
+test "if another claim was chosen on another screen, d deletes its first item" {
   var at = Desk.new()
   _ = at.press(to_cash + "\r" + right + escape)
   expect at.press("d").contains("Deleted Dehumidifier from claim 3")
 }
 
-test "if the focus was on the claims, it stays there" {
+test "after a look at the steps, a focus that was on the claims is still there" {
   var at = Desk.new()
   _ = at.press(each(down, to_cash + "\t") + "\r" + escape)
   expect at.press("d").contains("Deleted claim 2.")

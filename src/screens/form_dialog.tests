@@ -1,4 +1,4 @@
-import ../desk { Desk, after, clear, down, escape, right, up }
+import ../desk { Desk, after, clear, escape, right }
 import ../money
 import ../samples { claim_for, day, item, under_deductible }
 
@@ -15,6 +15,14 @@ test "a mistake keeps the dialog open, with the cursor at the mistake" {
   expect at.press("aDoor\tbuilding\t12,50\t3\r").contains("Loss: Enter an amount")
   expect at.session.focused_name() == "loss"
   expect at.press(clear + "12.50\r").contains("Door building 3 12.50")
+}
+
+test "a late date is refused, with the cursor on it, unless the incident began in the year" {
+  var at = Desk.new()
+  expect at.press("e\t" + clear + "2062-02-09\t\r").contains("Claim 1's date, 2062-02-09, isn't in")
+  expect at.state.form_error.ends_with("so that year needs a claim for the same incident.")
+  expect at.session.focused_name() == "date"
+  expect at.press("\t" + clear + "Break in\r1").contains("1 2062-02-09 Wet stockroom Break in")
 }
 
 test "Escape discards what was typed, and letters in a dialog aren't shortcuts" {
@@ -40,20 +48,6 @@ test "Ctrl-N goes round the known names" {
   expect after("n\t\t" + next_name.repeat(4)).contains("The same incident as claim 1.")
 }
 
-test "Delete acts on the claim or the item, whichever has the focus" {
-  expect after(down + "d").contains("Deleted claim 2.")
-  expect after(down + "\t" + down + "d").contains("Deleted Cash in the till from claim 2.")
-  expect after("d1".repeat(5)).contains("There are no claims yet.")
-}
-
-test "deleting items one after another doesn't go on to their claim" {
-  var at = Desk.new()
-  _ = at.press(down + "\tddd")
-  expect at.state.books.year.claims[1].items.is_empty()
-  _ = at.press("d")
-  expect at.state.books.year.claims.size == 5
-}
-
 test "an incident that's pasted with a zero-width space doesn't bear a second deductible" {
   screen = after("nSign\t2026-09-16\tRiver flood\u{200b}\r" + "Sign\tbuilding\t3,000\r")
   expect screen.contains("6 2026-09-16 Sign River flood") and screen.contains(" 3,000.00 2,700.00")
@@ -71,21 +65,6 @@ test "a category without its hyphen doesn't escape its exclusion, and stays as i
   expect ["second-hand stock", "Second hand stock"].all(
     typed => at.state.books.year.to_json().contains(typed)
   )
-}
-
-test "a late date is refused, with the cursor on it, unless the incident began in the year" {
-  var at = Desk.new()
-  expect at.press("e\t" + clear + "2062-02-09\t\r").contains("Claim 1's date, 2062-02-09, isn't in")
-  expect at.state.form_error.ends_with("so that year needs a claim for the same incident.")
-  expect at.session.focused_name() == "date"
-  expect at.press("\t" + clear + "Break in\r1").contains("1 2062-02-09 Wet stockroom Break in")
-}
-
-test "a deletion that's refused says which late claim is in the way" {
-  var at = Desk.new()
-  _ = at.press("nDamp\t2027-01-05\tBurst pipe\r" + escape)
-  expect at.press(up.repeat(5) + "d")
-    .contains("Claim 1 can't be deleted. Claim 6's date, 2027-01-05, isn't in the year")
 }
 
 // Claim 1 is 4,000.00, and this enters claim 2, of 3,000.00. Returns whether its form said that

@@ -82,7 +82,7 @@ test "a claim whose items are deleted keeps its payout, and is overpaid" {
   expect screen.contains("2026-12-01 Payout 666.00")
 }
 
-test "every key is listed on 80 columns" {
+test "every key of screen 5 is listed on 80 columns" {
   expect after("5" + pay_flood + down + "du")
     .ends_with("p payout i incident b recovery s set-off d delete u undo r redo q quit")
 }

@@ -87,7 +87,7 @@ test "a term whose category is typed as “all” applies to every item" {
   expect books.payment() == 1500 and wording.title(books.year.terms[0]) == "Deductible"
 }
 
-test "any other text is one category" {
+test "a term's category that isn't just “all” is one category" {
   expect with_deductible_on(each("all stock", "stock, fixtures")).payment() == 4000
 }
 

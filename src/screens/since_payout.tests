@@ -18,7 +18,7 @@ test "what has changed since each claim's payout survives quitting" {
   expect at.press(down).contains("Nothing has changed.")
 }
 
-test "a payout resets it until it's deleted, and a set-off or a recovery doesn't" {
+test "a payout resets a claim's changes until it's deleted, and a set-off or a recovery doesn't" {
   var at = Desk.new(revised_year())
   expect at.press(set_off).contains(flood_changes)
   expect at.press(to_pipe).contains(pipe_changes)
