@@ -19,6 +19,17 @@ test "deleting an earlier claim opens the breakdown" {
   expect after("d").contains("Claim 1: Wet stockroom (deleted)")
 }
 
+test "a claim that's redated past another of its incident is told why it bears no deductible" {
+  var at = Desk.new(size: (160, 60))
+  screen = at.press(down + down + "e\t" + clear + "2026-09-16\r")
+  expect screen.contains(
+    "Deductible -1,425.00 0.00 +1,425.00 The claim's date is now 2026-09-16, not 2026-09-14. "
+      + "Earlier claims now use 2,500.00 of it, not 0.00 (claim 4: +2,500.00). Coinsurance"
+  )
+  expect screen.contains("Payment 0.00 1,282.50") and screen.contains("Payment 34,105.74 33,713.82")
+  expect screen.contains("The year's payments 47,071.14 47,961.72")
+}
+
 test "a revision that affects no other claim only says what it did" {
   expect after(down + "d").contains("Deleted claim 2. 1 payment changed: press 4 for why.")
   expect after("e!\r").contains("Revised claim 1. No payment changed.")

@@ -1,6 +1,7 @@
 import ../desk { Desk, after, clear, escape, right }
 import ../money
 import ../samples { claim_for, day, item, under_deductible }
+import ./payout_keys { dated, to_flood, to_pipe }
 
 const next_name = "\x0e"
 
@@ -31,6 +32,20 @@ test "Escape discards what was typed, and letters in a dialog aren't shortcuts" 
   expect at.state.form is none and at.state.history.log.is_empty() and not at.session.has_quit()
 }
 
+test "each form on screen 5 is headed by what it records, and a cheque's has no amount" {
+  var at = Desk.new()
+  expect at.press("5p").contains("New payout on claim 1")
+  expect at.press(dated + "\rb").contains("New recovery on claim 1")
+  _ = at.press(escape)
+  expect at.press(to_flood + "i").contains("Pay out an incident")
+  expect at.state.form?.fields().map(field => field.label) == ["Date", "Reference"]
+
+  _ = at.press(dated + "\r" + to_pipe + "1\te\t\t" + clear + "18,000.00\r")
+  screen = at.press("5" + to_flood + "s")
+  expect screen.contains("New set-off from claim 4") and screen.contains("Amount 3,558.63")
+  expect at.in_dialog("").contains("enter save tab next escape cancel up/down choose ─")
+}
+
 test "the dialog says whether an incident is one that's already known" {
   expect after("n\t\t").contains("Known: Burst pipe, Break-in, River flood")
   expect after("n\t\triver  FLOOD").contains("The same incident as claim 3, claim 4, claim 5.")
@@ -51,6 +66,13 @@ test "Ctrl-N goes round the known names" {
 test "an incident that's pasted with a zero-width space doesn't bear a second deductible" {
   screen = after("nSign\t2026-09-16\tRiver flood\u{200b}\r" + "Sign\tbuilding\t3,000\r")
   expect screen.contains("6 2026-09-16 Sign River flood") and screen.contains(" 3,000.00 2,700.00")
+}
+
+test "an incident that's pasted with a direction mark is refused" {
+  var at = Desk.new()
+  expect at.press("nSign\t2026-11-01\tRiver flood\u{200e}\r")
+    .contains("Incident: Enter a name, in printable characters.")
+  expect at.state.form is not none and at.state.books.year == year.example().year
 }
 
 test "a category that's pasted with a soft hyphen doesn't escape its wear" {
