@@ -1,5 +1,6 @@
 import ../desk { Desk, after, clear, down, end, escape, left, right, with_entries }
 import ../model { WideClaim, WideTerm }
+import ../money
 import ../samples { entry, item, paid_year }
 import ../year { Books, Year }
 

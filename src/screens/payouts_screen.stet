@@ -9,7 +9,7 @@ import ../money
 import ../movement
 import ../wording
 import ../year { Books }
-import ./changes_screen
+import ./change_table
 import ./parts { number_column }
 
 pub fn show(edit state: App) {
@@ -110,6 +110,6 @@ fn since_payout(books: Books, c: Size) {
     lines =
       movement.lines(books, c) else return ui.text("It has had no payout.", style: parts.muted)
     if lines.is_empty() { return ui.text("Nothing has changed.") }
-    changes_screen.line_list("since {number}", lines, changes_screen.cell_width(lines))
+    change_table.show("since {number}", lines)
   })
 }
