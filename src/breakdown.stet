@@ -1,6 +1,6 @@
 // Puts the differences between two replays into words and figures.
 import ./basis { Use }
-import ./changes { Change, Pair, Shift }
+import ./changes { Change, Pair }
 import ./claims { Claim }
 import ./figures
 import ./ledger
@@ -23,6 +23,18 @@ pub spec fn Line.is_total_of(self, before: Money, after: Money) -> Bool {
 
 pub spec fn Line.contribution(self) -> Money {
   if self is :figures(_, amounts) { amounts.after - amounts.before } else { 0 }
+}
+
+// Any amounts are the change's loss, its payment or one of its reductions.
+pub spec fn Line.is_row_of(self, change: Change) -> Bool {
+  match self {
+    :figures(_, amounts) => amounts == change.loss or any shift in change.shifts {
+      amounts.before == -shift.removed.before and amounts.after == -shift.removed.after
+    }
+    :reason(_) => true
+    :total(_, amounts) => amounts == change.payment
+    :heading(_, _) | :balance(_) => false
+  }
 }
 
 // A heading has that claim's number and title, and any amounts are its own in the two years.
@@ -165,21 +177,11 @@ fn lines_of(change: Change, before: Books, after: Books) -> List<Line> {
   }
 
   var lines: List<Line> = [:heading(change.number, title)]
-  if change.loss.rise() != 0 { lines.push(:figures("Claimed loss", change.loss)) }
-  for done, shift in change.shifts {
-    invariant are_all_of(lines, change.number, before, after)
-    invariant lines.sum(line => line.contribution())
-      == change.loss.after
-        - change.loss.before
-        - change.shifts[..done].sum(each => each.removed.after - each.removed.before)
+  lines.append(rows(change, id => match (was, now) {
+    (some(old_c), some(new_c)) => reason(id, before, old_c, after, new_c)
+    else => ""  // The heading says that the claim is new or deleted.
+  }))
 
-    lines.push(reduction_line(shift))
-    if was is some(old_c) and now is some(new_c) {
-      lines.push(:reason(reason(shift.term.id, before, old_c, after, new_c)))
-    }
-  }
-
-  lines.push(:total("Payment", change.payment))
   if ledger.has_entries(after.year.entries, change.number) {
     balance = Line.balance(figures.account(after, after.position(change.number)).balance)
     lines.push(balance)
@@ -188,26 +190,47 @@ fn lines_of(change: Change, before: Books, after: Books) -> List<Line> {
   lines
 }
 
-pub fn reduction_line(shift: Shift) -> Line {
-  :figures(wording.title(shift.term), Pair {
-    before: -shift.removed.before,
-    after: -shift.removed.after,
-  })
+// The rows of a change, as screens 4 and 5 both show them: the loss if it differs, each reduction
+// that does, and the payment. `reason_for` gives the reason for a term's id, or "" for none.
+pub fn rows(change: Change, reason_for: fn(Int) -> Text) -> List<Line> {
+  claim every line in result { line.is_row_of(change) }
+  claim result.last() is some(line)
+    and line.is_total_of(change.payment.before, change.payment.after)
+  claim result.sum(line => line.contribution()) == change.payment.after - change.payment.before
+
+  var lines = List<Line>()
+  if change.loss.rise() != 0 { lines.push(:figures("Claimed loss", change.loss)) }
+  for done, shift in change.shifts {
+    invariant every line in lines { line.is_row_of(change) }
+    invariant lines.sum(line => line.contribution())
+      == change.loss.after
+        - change.loss.before
+        - change.shifts[..done].sum(each => each.removed.after - each.removed.before)
+
+    amounts = Pair { before: -shift.removed.before, after: -shift.removed.after }
+    lines.push(:figures(wording.title(shift.term), amounts))
+    why = reason_for(shift.term.id)
+    if not why.is_empty() { lines.push(:reason(why)) }
+  }
+
+  lines.push(:total("Payment", change.payment))
+  lines
 }
 
 // Why a term removes a different amount from the claim that was at position old_c, and is at new_c.
 fn reason(id: Int, before: Books, old_c: Size, after: Books, new_c: Size) -> Text {
-  old_t = before.year.terms.find_where(term => term.id == id) else return "The term is new."
-  new_t = after.year.terms.find_where(term => term.id == id) else return "The term was deleted."
+  var reasons = List<Text>()
+  if wording.term_change(before.year.term(id), after.year.term(id)) is some(sentence) {
+    reasons.push(sentence)
+  }
+
+  // There's no more to say of a term that's new or deleted.
+  (some(old_t), some(new_t)) =
+    (before.year.term_position(id), after.year.term_position(id)) else return reasons.join(" ")
+
   (was, now) = (before.settled[old_c].steps[old_t], after.settled[new_c].steps[new_t])
   (old_claim, new_claim) = (before.settled[old_c].claim, after.settled[new_c].claim)
   rule = now.term.rule
-
-  var reasons = List<Text>()
-  if not was.term.says_the_same_as(now.term) {
-    reasons.push("The term used to be: {wording.statement(was.term)}")
-  }
-
   if was.used_before != now.used_before {
     // The others may be as they were, and this claim have moved among them.
     if old_claim.date != new_claim.date {

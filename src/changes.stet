@@ -1,4 +1,6 @@
-// Compares two replays of a year. Claims are matched by their numbers, and terms by their ids.
+// Compares two replays of a year, or a claim with the figures that its payout kept. Claims are
+// matched by their numbers, and terms by their ids.
+import ./basis { Basis }
 import ./money { Money }
 import ./settlement { Settlement, Step }
 import ./terms { Term }
@@ -103,7 +105,7 @@ pub spec fn removed_on(settled: Settlement?, id: Int) -> Money {
   if settled is some(each) { removed_in(each.steps, id) } else { 0 }
 }
 
-pub spec fn removed_in(steps: [Step], id: Int) -> Money {
+spec fn removed_in(steps: [Step], id: Int) -> Money {
   if steps.first_where(step => step.term.id == id) is some(step) { step.cuts.sum() } else { 0 }
 }
 
@@ -158,7 +160,7 @@ fn change_between(number: Int, was: read Settlement?, now: read Settlement?) -> 
 
   loss = Pair { before: was?.claim.loss() else 0, after: now?.claim.loss() else 0 }
   payment = Pair { before: was?.payment() else 0, after: now?.payment() else 0 }
-  shifts = shifts_between(steps_of(was), steps_of(now))
+  shifts = shifts_between(removals_in(steps_of(was)), removals_in(steps_of(now)))
   if loss.rise() == 0 and shifts.is_empty() { return none }
   Change { number, loss, shifts, payment }
 }
@@ -167,40 +169,97 @@ fn steps_of(settled: read Settlement?) -> [Step] {
   if settled is some(each) { each.steps } else { [] }
 }
 
+// Compares the figures that a payout kept with its claim's now. Returns none if they're the same.
+pub fn since(was: Basis, now: Settlement) -> Change? {
+  proved require was.reductions.all_distinct(each => each.term.id)
+  proved require now.steps.all_distinct(step => step.term.id)
+
+  // The figures are the payout's and the claim's own.
+  spec paid_then = was.loss - was.reductions.sum(each => each.removed)
+  claim if result is some(change) {
+    change.number == now.claim.number
+      and change.loss.before == was.loss
+      and change.loss.after == lost_on(now)
+      and change.payment.before == paid_then
+      and change.payment.after == now.paid.sum()
+      and every shift in change.shifts {
+        shift.removed.before == removed_then(was, shift.term.id)
+          and shift.removed.after == removed_on(now, shift.term.id)
+      }
+  }
+
+  claim if result is none { was.loss == lost_on(now) and paid_then == now.paid.sum() }
+
+  // It names just the terms whose reductions differ.
+  claim every id: Int {
+    (result is some(change) and change.shifts.any(shift => shift.term.id == id))
+      == (removed_then(was, id) != removed_on(now, id))
+  }
+
+  loss = Pair { before: was.loss, after: now.claim.loss() }
+  payment = Pair { before: was.payment(), after: now.payment() }
+  kept = was.reductions.map(each => Removal { term: each.term, amount: each.removed })
+  shifts = shifts_between(kept, removals_in(now.steps))
+  if loss.rise() == 0 and shifts.is_empty() { return none }
+  Change { number: now.claim.number, loss, shifts, payment }
+}
+
+spec fn removed_then(was: Basis, id: Int) -> Money {
+  if was.reductions.first_where(each => each.term.id == id) is some(found) {
+    found.removed
+  } else {
+    0
+  }
+}
+
+// All that one term removed from a claim.
+data Removal { term: read Term, amount: Money }
+
+fn removals_in(steps: [Step]) -> List<Removal> {
+  claim every id: Int { removed_among(result, id) == removed_in(steps, id) }
+  claim result.sum(each => each.amount) == steps.sum(step => step.cuts.sum())
+
+  steps.map(step => Removal { term: step.term, amount: step.removed() })
+}
+
+spec fn removed_among(removals: [Removal], id: Int) -> Money {
+  if removals.first_where(each => each.term.id == id) is some(found) { found.amount } else { 0 }
+}
+
 // A term that's in both is given as it is after.
-pub fn shifts_between(before: [Step], after: [Step]) -> List<Shift> {
-  proved require before.all_distinct(step => step.term.id)
-  proved require after.all_distinct(step => step.term.id)
+fn shifts_between(before: [Removal], after: [Removal]) -> List<Shift> {
+  proved require before.all_distinct(each => each.term.id)
+  proved require after.all_distinct(each => each.term.id)
   claim result.all_distinct(shift => shift.term.id)
   claim every shift in result {
-    shift.removed.before == removed_in(before, shift.term.id)
-      and shift.removed.after == removed_in(after, shift.term.id)
+    shift.removed.before == removed_among(before, shift.term.id)
+      and shift.removed.after == removed_among(after, shift.term.id)
       and shift.removed.before != shift.removed.after
   }
 
   claim every id: Int {
-    removed_in(before, id) == removed_in(after, id) or result.any(shift => shift.term.id == id)
+    removed_among(before, id) == removed_among(after, id)
+      or result.any(shift => shift.term.id == id)
   }
 
   claim result.sum(shift => shift.removed.after - shift.removed.before)
-    == after.sum(step => step.cuts.sum()) - before.sum(step => step.cuts.sum())
+    == after.sum(each => each.amount) - before.sum(each => each.amount)
 
   var shifts =
-    after.map(step => Shift { term: step.term, removed: Pair { before: 0, after: step.removed() } })
-  for done, step in before {
+    after.map(now => Shift { term: now.term, removed: Pair { before: 0, after: now.amount } })
+  for done, was in before {
     invariant shifts.all_distinct(shift => shift.term.id)
     invariant every shift in shifts {
-      shift.removed.before == removed_in(before[..done], shift.term.id)
-        and shift.removed.after == removed_in(after, shift.term.id)
+      shift.removed.before == removed_among(before[..done], shift.term.id)
+        and shift.removed.after == removed_among(after, shift.term.id)
     }
 
     invariant every each in after { shifts.any(shift => shift.term.id == each.term.id) }
     invariant every each in before[..done] { shifts.any(shift => shift.term.id == each.term.id) }
 
-    match shifts.find_where(shift => shift.term.id == step.term.id) {
-      some(at) => shifts[at].removed.before += step.removed()
-      none =>
-        shifts.push(Shift { term: step.term, removed: Pair { before: step.removed(), after: 0 } })
+    match shifts.find_where(shift => shift.term.id == was.term.id) {
+      some(at) => shifts[at].removed.before += was.amount
+      none => shifts.push(Shift { term: was.term, removed: Pair { before: was.amount, after: 0 } })
     }
   }
 

@@ -1,3 +1,5 @@
+import ./changes { Pair }
+import ./money { Money }
 import ./samples { ceiling, day, named, paid_year, term }
 import ./terms { Term }
 import ./year { Year }

@@ -48,6 +48,14 @@ pub fn statement(term: Term) -> Text {
   }
 }
 
+// How a term differs from what it was, unless it says the same.
+pub fn term_change(was: read Term?, now: read Term?) -> Text? {
+  old_term = was else return "The term is new."
+  new_term = now else return "The term was deleted."
+  if old_term.says_the_same_as(new_term) { return none }
+  "The term used to be: {statement(old_term)}"
+}
+
 // Why the term at position t removed what it did from the claim at position c of the year.
 pub fn explain(books: Books, c: Size, t: Size) -> Text {
   step = books.settled[c].steps[t]

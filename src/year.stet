@@ -35,6 +35,11 @@ pub fn Year.claim(self, number: Int) -> read Claim {
   @claims.first_where(filed => filed.number == number) else panic("that claim is in the year")
 }
 
+// A term may have been deleted since its id was noted.
+pub fn Year.term(self, id: Int) -> read Term? { @terms.first_where(term => term.id == id) }
+
+pub fn Year.term_position(self, id: Int) -> Size? { @terms.find_where(term => term.id == id) }
+
 // Replaces the claim that has this one's number, or else adds it.
 pub fn Year.put_claim(edit self, take filed: Claim) {
   claim @claims.has(old filed)
