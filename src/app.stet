@@ -97,21 +97,14 @@ pub fn App.start_set_off(edit self, now: Moment) {
   }
 }
 
-// Opens the form that pays out the selected claim's incident, or says why that can't be done.
+// Opens the form for the cheque of the selected claim's incident, or says why it can't be sent.
 pub fn App.start_cheque(edit self, now: Moment) {
   books = @books
   number = books.year.claims[@claim_row].number
   cheque = payouts.cheque_for(books.value, number)
-  limit = payouts.year_limit(books.value)
-  if cheque.dues.is_empty() {
-    @notice = "No payout is possible, as no claim for {cheque.incident} is owed."
-  } else if not cheque.overpayments.is_empty() {
-    @notice = wording.overpaid_incident(cheque)
-  } else if cheque.total() > limit.most {
-    why = wording.bound(books.value, limit.bound)
-    @notice = "A payout of {wording.cheque(cheque)} isn't possible, as {why}."
-  } else {
-    @open(form.for_cheque(number, @time_zone.to_local(now).date))
+  match cheque.hold(books.value) {
+    some(hold) => @notice = wording.hold(books.value, cheque, hold)
+    none => @open(form.for_cheque(number, @time_zone.to_local(now).date))
   }
 }
 
@@ -124,7 +117,7 @@ pub fn App.submit(edit self) -> Field? {
   submitted = @form else return none
   var revised = @books.year
   what = submitted.revise(@books.value, edit revised) catch invalid {
-    @form_error = "{invalid.field.label}: {invalid.message}"
+    @form_error = invalid.text()
     return invalid.field
   }
 

@@ -122,10 +122,9 @@ fn pay_flood() -> Int? {
   window.wait_for_exit(10m)
 }
 
-test "a kill, a power cut or a failing disk leaves all of an incident's payouts or none"
+test "a kill, a power cut or a failing disk leaves all of a cheque's payouts or none"
     with scenarios {
-  paid =
-    payouts.record_incident(year.example(), 5, day("2026-10-20"), named("Cheque 1050")).to_json()
+  paid = payouts.record_cheque(year.example(), 5, day("2026-10-20"), named("Cheque 1050")).to_json()
   scenarios.run(main.main, autostart: false, () => {
     write_file("shop.json", shop_without(0))
     code = simulate(except: [:task_panic], () => pay_flood())
@@ -135,7 +134,7 @@ test "a kill, a power cut or a failing disk leaves all of an incident's payouts 
 }
 
 // A panic undoes a key, so the date, the reference or even the incident may be another.
-test "a panic never leaves just some of an incident's payouts" with scenarios {
+test "a panic never leaves just some of a cheque's payouts" with scenarios {
   scenarios.run(main.main, autostart: false, () => {
     write_file("shop.json", shop_without(0))
     _ = simulate(only: [:task_panic], () => pay_flood())

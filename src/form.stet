@@ -53,7 +53,12 @@ pub data Form {
   per: Per = :incident,
 }
 
-pub data Invalid { field: Field, message: Text }
+// `field` is the one to correct, if one is to blame.
+pub data Invalid { field: Field?, message: Text }
+
+pub fn Invalid.text(self) -> Text {
+  if @field is some(wrong) { "{wrong.label}: {@message}" } else { @message }
+}
 
 pub fn for_new_claim(year: Year) -> Form {
   Form { subject: :claim(year.last_claim_number + 1), is_new: true }
@@ -189,7 +194,7 @@ pub fn Form.typed(self, field: Field) -> Str {
 }
 
 // Makes the revision in `year`, a copy of the books' own, and returns a description of it. It fails
-// at a field that's wrong.
+// if a field is wrong, or an entry or a cheque is refused.
 pub fn Form.revise(self, books: Books, edit year: Year) -> Text {
   proved require year == books.year
 
@@ -270,7 +275,7 @@ pub fn Form.revise(self, books: Books, edit year: Year) -> Text {
     }
     :cheque(number) => {
       (date, reference) = (@date(:entry_date), @optional_name(:reference))
-      year = payouts.record_incident(books, number, date, reference) catch refusal {
+      year = payouts.record_cheque(books, number, date, reference) catch refusal {
         fail refused(books, refusal)
       }
 
@@ -303,7 +308,7 @@ fn refused(books: Books, refusal: payouts.Refusal) -> Invalid {
       field: :amount,
       message: "That's too much. {wording.limit(books, limit)}",
     }
-    :overpaid(cheque) => Invalid { field: :amount, message: wording.overpaid_incident(cheque) }
+    :held(cheque, hold) => Invalid { field: none, message: wording.hold(books, cheque, hold) }
   }
 }
 

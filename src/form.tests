@@ -88,3 +88,18 @@ test "a new term comes last, and wear can take everything unless it has a most" 
 expect refused_field(for_new_term(shop()), []) == :amount
 expect refused_field(for_term(shop().terms[1]), [(:at_most, "101")]) == :at_most
 expect refused_field(for_policy(shop()), [(:start, "1 Jan")]) == :start
+
+test "a cheque that's held is refused in the words that `i` gives, and no field is blamed" {
+  books = samples.revised_year()
+  (number, said) = each(
+    (1, "A payout of 3,600.00 on 1 claim for Burst pipe isn't possible"),
+    (2, "No payout is possible, as no claim for Break-in is owed."),
+  )
+  var revised = copy books.year
+  _ = for_cheque(number, day("2026-12-02")).revise(books, edit revised) catch invalid {
+    expect invalid.field is none and invalid.text().starts_with(said) and revised == books.year
+    return
+  }
+
+  panic("it was recorded")
+}

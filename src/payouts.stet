@@ -15,7 +15,7 @@ pub type Bound = balance(number: Int, Money) | year_balance(Money) | paid_out(nu
 // No amount is possible unless `most` is above 0.
 pub data Limit { most: Money, bound: Bound }
 
-pub type Refusal = before_loss(number: Int, date: Date) | over(Limit) | overpaid(Cheque)
+pub type Refusal = before_loss(number: Int, date: Date) | over(Limit) | held(Cheque, Hold)
 
 // The entry to be deleted is a set-off, and its other claim has a later one.
 pub data NotLast { other: Int }
@@ -26,11 +26,14 @@ pub data Due { position: Size, amount: Positive }
 // What has been paid out past its payment, on the claim with that number.
 pub data Overpayment { number: Int, amount: Money }
 
-// What paying out an incident would send. `dues` has the claims that are owed, earliest first. It
-// can't be sent while the incident has overpayments, and is never reduced by them.
+// A cheque pays out a whole incident. `dues` has the claims that are owed, earliest first. It can't
+// be sent while the incident has overpayments, and is never reduced by them.
 pub data Cheque { incident: Name, dues: List<Due>, overpayments: List<Overpayment> }
 
 pub fn Cheque.total(self) -> Money { @dues.sum(due => due.amount) }
+
+// Why a cheque can't be sent, whatever its date.
+pub type Hold = nothing_owed | overpaid | over(Limit)
 
 // The limit on an entry of this kind, for the claim with that number.
 pub fn limit(books: Books, number: Int, kind: Kind) -> Limit {
@@ -59,7 +62,7 @@ pub fn limit(books: Books, number: Int, kind: Kind) -> Limit {
 }
 
 // The limit on all further payouts together.
-pub fn year_limit(books: Books) -> Limit {
+fn year_limit(books: Books) -> Limit {
   balance = figures.year_account(books).balance
   Limit { most: balance, bound: :year_balance(balance) }
 }
@@ -155,6 +158,9 @@ pub fn cheque_for(books: Books, number: Int) -> Cheque {
 
   // Likewise for those that are overpaid.
   claim result.overpayments == overpayments_among(books.year.claims, books, result.incident)
+
+  // This follows from the claim above, but `record_cheque`'s proof needs it in this form, to tell
+  // that no claim is overpaid once the cheque isn't held.
   claim result.overpayments.is_empty()
     == every filed in books.year.claims { not is_overpaid(filed, books, result.incident) }
 
@@ -179,18 +185,32 @@ pub fn cheque_for(books: Books, number: Int) -> Cheque {
   Cheque { incident, dues, overpayments }
 }
 
+// The first reason that this can't be sent, if there is one. Both opening its form and recording it
+// go by this.
+pub fn Cheque.hold(self, books: Books) -> Hold? {
+  if @dues.is_empty() { return :nothing_owed }
+  if not @overpayments.is_empty() { return :overpaid }
+
+  // Each payout could be within what the year is owed, and their total still be over it.
+  allowed = year_limit(books)
+  if @total() > allowed.most { :over(allowed) } else { none }
+}
+
 // Returns the year with a payout for each claim on that cheque.
-pub fn record_incident(books: Books, number: Int, date: Date, reference: Name?) -> Year {
+pub fn record_cheque(books: Books, number: Int, date: Date, reference: Name?) -> Year {
   spec offered = cheque_for(books, number)
   spec before = books.year.entries
 
-  // It's refused just when a claim of the incident is overpaid, the date is too early for one to be
-  // paid, or the year is owed less.
+  // It's refused just when no claim of the incident is owed, one is overpaid, the date is too early
+  // for one to be paid, or the year is owed less.
+  spec is_any_owed = books.year.claims.any(filed => is_to_pay(filed, books, offered.incident))
   claim succeeds
-    == (offered.total() <= owed_for_year(books) and every filed in books.year.claims {
-      not is_overpaid(filed, books, offered.incident)
-        and if is_to_pay(filed, books, offered.incident) { filed.date <= date }
-    })
+    == (is_any_owed
+      and offered.total() <= owed_for_year(books)
+      and every filed in books.year.claims {
+        not is_overpaid(filed, books, offered.incident)
+          and if is_to_pay(filed, books, offered.incident) { filed.date <= date }
+      })
 
   // It adds payouts that come to the cheque's total, and changes nothing else.
   claim if succeeds {
@@ -242,17 +262,11 @@ pub fn record_incident(books: Books, number: Int, date: Date, reference: Name?) 
   }
 
   cheque = cheque_for(books, number)
-  if not cheque.overpayments.is_empty() { fail Refusal.overpaid(cheque) }
+  if cheque.hold(books) is some(hold) { fail Refusal.held(cheque, hold) }
 
   // The latest claim to be paid sets the earliest date.
-  if cheque.dues.last() is some(last) {
-    latest = books.year.claims[last.position]
-    if date < latest.date { fail Refusal.before_loss(latest.number, latest.date) }
-  }
-
-  // Each payout could be within what the year is owed, and their total still be over it.
-  allowed = year_limit(books)
-  if cheque.total() > allowed.most { fail Refusal.over(allowed) }
+  latest = books.year.claims[cheque.dues[cheque.dues.size - 1].position]
+  if date < latest.date { fail Refusal.before_loss(latest.number, latest.date) }
 
   made = cheque.dues.map(due => Entry {
     number: books.year.claims[due.position].number,

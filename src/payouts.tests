@@ -71,14 +71,14 @@ test "a payout keeps its claim's figures, and what earlier claims had used" {
     == [[], [], [], [3], [], [1], [1, 2]]
 }
 
-fn Books.after_incident(self, number: Int, date: Str = "2026-12-01") -> Books {
-  Books.of(record_incident(self, number, day(date), none))
+fn Books.after_cheque(self, number: Int, date: Str = "2026-12-01") -> Books {
+  Books.of(record_cheque(self, number, day(date), none))
 }
 
-test "an incident's payouts are just those that could be made one by one" {
+test "a cheque's payouts are just those that could be made one by one" {
   books = year.example()
   expect cheque_for(books, 3).total() == 34_823.94
-  expect books.after_incident(each(3, 4, 5)).year
+  expect books.after_cheque(each(3, 4, 5)).year
     == books.after(4, :payout, 34_105.74).after(5, :payout, 718.20).year
 }
 
@@ -90,25 +90,29 @@ test "an incident's claims are matched by name, and paid in order of date and th
   floods.put_claim(claim_for(2, "ST JUDES FLOOD", [item("stock", 2)]))
   books = Books.of(floods)
   expect cheque_for(books, 4).incident == named("St. Jude’s flood")
-  expect books.after_incident(4, "9999-12-31").year.entries.map(made => made.number) == [2, 4, 1]
+  expect books.after_cheque(4, "9999-12-31").year.entries.map(made => made.number) == [2, 4, 1]
 }
 
-test "an incident's payouts can't be dated before the loss of any claim to be paid" {
+test "a cheque's payouts can't be dated before the loss of any claim to be paid" {
   books = year.example()
-  expect books.after_incident(4, "2026-10-02").year.entries.size == 2
-  expect books.after_incident(4, each("2026-10-01", "2026-01-01")) fails Refusal.before_loss(5, _)
+  expect books.after_cheque(4, "2026-10-02").year.entries.size == 2
+  expect books.after_cheque(4, each("2026-10-01", "2026-01-01")) fails Refusal.before_loss(5, _)
 }
 
-test "an incident's payouts are held to what's owed for the year between them" {
+test "a cheque's payouts are held to what's owed for the year between them" {
   // Claims 1 and 2 are owed 12,247.20, so any more than that on claim 1 comes out of the flood's.
   just_enough = Books.of(example_with([entry(1, :payout, 12_247.20)]))
-  expect just_enough.after_incident(4).balances() == [-666, 666, 0, 0, 0]
+  expect just_enough.after_cheque(4).balances() == [-666, 666, 0, 0, 0]
   cent_short = Books.of(example_with([entry(1, :payout, 12_247.21)]))
-  expect cent_short.after_incident(4) fails Refusal.over(Limit { most: 34_823.93, .. })
+  expect cent_short.after_cheque(4) fails Refusal.held(_, :over(Limit { most: 34_823.93, .. }))
 }
 
-test "an incident's payouts are refused while one of its claims is overpaid" {
+test "a cheque is refused while one of its incident's claims is overpaid" {
   books = Books.of(example_with([entry(3, :payout, 100)]))
-  expect books.after_incident(each(3, 4, 5)) fails Refusal.overpaid(_)
-  expect books.after_incident(1).balances() == [0, 666, -100, 34_105.74, 718.20]
+  expect books.after_cheque(each(3, 4, 5)) fails Refusal.held(_, :overpaid)
+  expect books.after_cheque(1).balances() == [0, 666, -100, 34_105.74, 718.20]
+}
+
+test "a cheque is refused if none of its incident's claims is owed" {
+  expect paid_year().after_cheque(each(1, 3, 4)) fails Refusal.held(_, :nothing_owed)
 }

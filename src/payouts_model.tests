@@ -77,7 +77,7 @@ type Sum = most | over | half | whole(u16)
 
 type Action =
   | payout(Sum)
-  | pay_incident(month: Month?)
+  | pay_by_cheque(month: Month?)
   | recovery(Sum)
   | set_off(to: u8, Sum)
   | delete_entry
@@ -112,7 +112,7 @@ fn App.transfer(edit self, edit paper: Paper, from: Int, to: Int, most: Int, sum
 
 // The payouts are made one at a time, each by the rules for one, and are kept if all are allowed
 // and none of the incident's claims is overpaid.
-fn App.pay_incident(edit self, edit paper: Paper, date: Str) {
+fn App.pay_by_cheque(edit self, edit paper: Paper, date: Str) {
   var paid = copy paper, total = 0, is_allowed = true, is_too_early = false
   for c, filed in paper.claims {
     balances = paid.balances()
@@ -148,7 +148,7 @@ fn App.act(edit self, action: Action, edit paper: Paper) {
       @start_entry(:payout, Clock.now())
       @transfer(edit paper, 0, number, min(balances[c], balances.sum()), sum)
     }
-    :pay_incident(month) => @pay_incident(
+    :pay_by_cheque(month) => @pay_by_cheque(
       edit paper,
       if month is some(early) { "2026-0{early}-15" } else { "2026-12-31" },
     )

@@ -2,7 +2,7 @@
 import ./figures
 import ./ledger { Entry }
 import ./money { Money }
-import ./payouts { Bound, Cheque, Limit }
+import ./payouts { Bound, Cheque, Hold, Limit }
 import ./settlement { Settlement }
 import ./terms { Term }
 import ./year { Books }
@@ -126,8 +126,17 @@ pub fn cheque(offered: Cheque) -> Text {
   "{money.text(offered.total())} on {count} for {offered.incident}"
 }
 
-// Why a cheque that has overpayments can't be sent, and what to do about it.
-pub fn overpaid_incident(held: Cheque) -> Text {
+// Why a cheque can't be sent.
+pub fn hold(books: Books, held: Cheque, cause: Hold) -> Text {
+  match cause {
+    :nothing_owed => "No payout is possible, as no claim for {held.incident} is owed."
+    :overpaid => overpayments(held)
+    :over(allowed) => "A payout of {cheque(held)} isn't possible, as {bound(books, allowed.bound)}."
+  }
+}
+
+// Names the overpaid claims that hold a cheque up, and says what to do about them.
+fn overpayments(held: Cheque) -> Text {
   numbers = held.overpayments.map(each => each.number)
   total = money.text(held.overpayments.sum(each => each.amount))
   in_all = if numbers.size > 1 { " in all" } else { "" }

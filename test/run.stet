@@ -91,7 +91,7 @@ fn revise_and_pay(terminal: net.Conn, edit screen: tui.Pane) {
   wait_for(terminal, edit screen, "claim 2 uses 1.00 more of it")
 }
 
-fn pay_incident(terminal: net.Conn, edit screen: tui.Pane) {
+fn pay_by_cheque(terminal: net.Conn, edit screen: tui.Pane) {
   wait_for(terminal, edit screen, "2,000,000.00 claimed")
   terminal.add("5i".bytes)
   wait_for(terminal, edit screen, "This pays 1,999,950.00 on 2,000 claims")
@@ -105,6 +105,6 @@ fn main() {
   if saved.count(`"payout"`) != 1 { panic("the payout wasn't saved") }
 
   // One cheque pays all the claims. With the yearly ceilings, their payouts would take gigabytes.
-  paid = session(large_year(term_count: 1, claims_per_incident: 2000), pay_incident)
-  if paid.count(`"payout"`) != 2000 { panic("the incident's payouts weren't saved") }
+  paid = session(large_year(term_count: 1, claims_per_incident: 2000), pay_by_cheque)
+  if paid.count(`"payout"`) != 2000 { panic("the cheque's payouts weren't saved") }
 }

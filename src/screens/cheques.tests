@@ -33,7 +33,7 @@ test "one cheque pays each of an incident's claims that's owed" {
   }
 }
 
-test "an incident's payouts are one revision, and then each is an ordinary payout" {
+test "a cheque's payouts are one revision, and then each is an ordinary payout" {
   var at = Desk.new()
   _ = at.press("5" + pay_flood)
   paid = at.state.books.year
