@@ -33,7 +33,7 @@ pub table Field | label: Str     | placeholder: Str {
   reference     | "Reference"    | "optional, such as Cheque 1042"
 }
 
-pub type Kind = deductible | ceiling | wear | coinsurance | exclusion
+pub type TermKind = deductible | ceiling | wear | coinsurance | exclusion
 
 // An item is known by its claim's number and its position in that claim.
 pub type Subject =
@@ -49,7 +49,7 @@ pub data Form {
   is_new: Bool,
   texts: Map<Field, Text> = Map(),
   // A term's two fields that are chosen and not typed.
-  kind: Kind = :deductible,
+  term_kind: TermKind = :deductible,
   per: Per = :incident,
 }
 
@@ -96,20 +96,20 @@ pub fn for_term(term: Term) -> Form {
   form.texts[:applies_to] = term.limited_to()?.text else ""
   match term.rule {
     :deductible(allowance) | :ceiling(allowance) => {
-      form.kind = if term.rule is :ceiling(_) { :ceiling } else { :deductible }
+      form.term_kind = if term.rule is :ceiling(_) { :ceiling } else { :deductible }
       form.texts[:amount] = money.text(allowance.amount)
       form.per = allowance.per
     }
     :wear(wear) => {
-      form.kind = :wear
+      form.term_kind = :wear
       form.texts[:yearly] = money.percent_text(wear.yearly)
       form.texts[:at_most] = money.percent_text(wear.at_most)
     }
     :coinsurance(percent) => {
-      form.kind = :coinsurance
+      form.term_kind = :coinsurance
       form.texts[:percent] = money.percent_text(percent)
     }
-    :exclusion => form.kind = :exclusion
+    :exclusion => form.term_kind = :exclusion
   }
 
   form
@@ -159,7 +159,7 @@ pub fn Form.fields(self) -> List<Field> {
   match @subject {
     :claim(_) => [:title, :date, :incident]
     :item(_, _) => [:item, :category, :loss, :age]
-    :term(_) => match @kind {
+    :term(_) => match @term_kind {
       :deductible | :ceiling => [:kind, :applies_to, :amount, :per, :term_name]
       :wear => [:kind, :applies_to, :yearly, :at_most, :term_name]
       :coinsurance => [:kind, :applies_to, :percent, :term_name]
@@ -227,64 +227,59 @@ pub fn Form.revise(self, books: Books, edit year: Year) -> Text {
 
   claim if fails { year == old year }
 
-  verb = if @is_new { "Added" } else { "Revised" }
   match @subject {
-    :claim(number) => {
-      title = @name(:title)
-      date = @date(:date)
-      if date < year.start {
-        fail Invalid {
-          field: :date,
-          message: "That isn't in the policy's year, which starts on {year.start}.",
-        }
-      }
-
-      items = if @is_new { List<Item>() } else { year.claim(number).items }
-      year.put_claim(Claim { number, title, date, incident: @name(:incident), items })
-      "{verb} claim {number}"
-    }
-    :item(number, at) => {
-      item = Item {
-        name: @name(:item),
-        category: @name(:category),
-        loss: @amount(:loss),
-        age: @age(),
-      }
-
-      var filed: Claim = copy year.claim(number)
-      if @is_new { filed.items.push(item) } else { filed.items[at] = item }
-      year.put_claim(filed)
-      "{verb} {item.name} in claim {number}"
-    }
-    :term(id) => {
-      category = terms.one_category(@optional_name(:applies_to))
-      rule = @rule()
-      term = Term { id, name: @optional_name(:term_name), category, rule }
-
-      // A saved "all" is blank in the form, and leaving it so isn't a revision.
-      if not year.terms.any(stated => for_term(stated) == for_term(term)) { year.put_term(term) }
-      "{verb} the term {wording.title(term)}"
-    }
-    :policy => {
-      (year.policy, year.start) = (@name(:policy), @date(:start))
-      "Revised the policy"
-    }
-    :entry(number, kind) => {
-      year = @with_entry(books, number, kind)
-      "Recorded the {wording.entry(year.entries[year.entries.size - 1])}"
-    }
-    :cheque(number) => {
-      (date, reference) = (@date(:entry_date), @optional_name(:reference))
-      year = payouts.record_cheque(books, number, date, reference) catch refusal {
-        fail refused(books, refusal)
-      }
-
-      "Recorded the payout of {wording.cheque(payouts.cheque_for(books, number))}"
-    }
+    :claim(number) => @revise_claim(number, edit year)
+    :item(number, at) => @revise_item(number, at, edit year)
+    :term(id) => @revise_term(id, edit year)
+    :policy => @revise_policy(edit year)
+    :entry(number, kind) => @record_entry(books, number, kind, edit year)
+    :cheque(number) => @record_cheque(books, number, edit year)
   }
 }
 
-fn Form.with_entry(self, books: Books, number: Int, kind: ledger.Kind) -> Year {
+fn Form.verb(self) -> Str {
+  if @is_new { "Added" } else { "Revised" }
+}
+
+fn Form.revise_claim(self, number: Int, edit year: Year) -> Text {
+  title = @name(:title)
+  date = @date(:date)
+  if date < year.start {
+    fail Invalid {
+      field: :date,
+      message: "That isn't in the policy's year, which starts on {year.start}.",
+    }
+  }
+
+  items = if @is_new { List<Item>() } else { year.claim(number).items }
+  year.put_claim(Claim { number, title, date, incident: @name(:incident), items })
+  "{@verb()} claim {number}"
+}
+
+fn Form.revise_item(self, number: Int, at: Size, edit year: Year) -> Text {
+  item = Item { name: @name(:item), category: @name(:category), loss: @amount(:loss), age: @age() }
+  var filed: Claim = copy year.claim(number)
+  if @is_new { filed.items.push(item) } else { filed.items[at] = item }
+  year.put_claim(filed)
+  "{@verb()} {item.name} in claim {number}"
+}
+
+fn Form.revise_term(self, id: Int, edit year: Year) -> Text {
+  category = terms.one_category(@optional_name(:applies_to))
+  rule = @rule()
+  term = Term { id, name: @optional_name(:term_name), category, rule }
+
+  // A saved "all" is blank in the form, and leaving it so isn't a revision.
+  if not year.terms.any(stated => for_term(stated) == for_term(term)) { year.put_term(term) }
+  "{@verb()} the term {wording.title(term)}"
+}
+
+fn Form.revise_policy(self, edit year: Year) -> Text {
+  (year.policy, year.start) = (@name(:policy), @date(:start))
+  "Revised the policy"
+}
+
+fn Form.record_entry(self, books: Books, number: Int, kind: ledger.Kind, edit year: Year) -> Text {
   date = @date(:entry_date)
   amount = Positive.of(money.read_amount(@typed(:amount)) else 0) else fail Invalid {
     field: :amount,
@@ -293,9 +288,20 @@ fn Form.with_entry(self, books: Books, number: Int, kind: ledger.Kind) -> Year {
   }
 
   reference = @optional_name(:reference)
-  payouts.record(books, number, kind, date, amount, reference) catch refusal {
+  year = payouts.record(books, number, kind, date, amount, reference) catch refusal {
     fail refused(books, refusal)
   }
+
+  "Recorded the {wording.entry(year.entries[year.entries.size - 1])}"
+}
+
+fn Form.record_cheque(self, books: Books, number: Int, edit year: Year) -> Text {
+  (date, reference) = (@date(:entry_date), @optional_name(:reference))
+  year = payouts.record_cheque(books, number, date, reference) catch refusal {
+    fail refused(books, refusal)
+  }
+
+  "Recorded the payout of {wording.cheque(payouts.cheque_for(books, number))}"
 }
 
 fn refused(books: Books, refusal: payouts.Refusal) -> Invalid {
@@ -313,7 +319,7 @@ fn refused(books: Books, refusal: payouts.Refusal) -> Invalid {
 }
 
 fn Form.rule(self) -> Rule {
-  match @kind {
+  match @term_kind {
     :deductible => :deductible(Allowance { amount: @amount(:amount), per: @per })
     :ceiling => :ceiling(Allowance { amount: @amount(:amount), per: @per })
     :wear => {

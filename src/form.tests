@@ -81,7 +81,7 @@ test "a term's form gives back any amount or percentage that it was opened on" (
 }
 
 test "a new term comes last, and wear can take everything unless it has a most" {
-  revised = submitted(Form { ..for_new_term(shop()), kind: :wear }, [(:yearly, "12.5%")])
+  revised = submitted(Form { ..for_new_term(shop()), term_kind: :wear }, [(:yearly, "12.5%")])
   expect revised.terms[7] == Term { id: 8, rule: :wear(Wear { yearly: 12.5, at_most: 100 }) }
 }
 

@@ -2,7 +2,7 @@
 import extra/term_ui as ui
 import ../app { App }
 import ../figures
-import ../form { Field, Form, Kind }
+import ../form { Field, Form, TermKind }
 import ../hints
 import ../payouts
 import ../terms { Per }
@@ -20,8 +20,10 @@ pub fn show(edit state: App) {
     if edit state.form is some(open) {
       for field in open.fields() {
         match field {
-          :kind =>
-            open.kind = Kind.all[choice(field, Kind.all.map(kind => kind.name), Int(open.kind))]
+          :kind => {
+            names = TermKind.all.map(kind => kind.name)
+            open.term_kind = TermKind.all[choice(field, names, Int(open.term_kind))]
+          }
           :per => open.per = Per.all[choice(field, Per.all.map(per => per.name), Int(open.per))]
           :to_claim => if claim_choice(edit open, books.value) { state.form_error = "" }
           else => if input(edit open, field, books.year) { is_submitted = true }
