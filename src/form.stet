@@ -265,12 +265,11 @@ fn Form.revise_item(self, number: Int, at: Size, edit year: Year) -> Text {
 }
 
 fn Form.revise_term(self, id: Int, edit year: Year) -> Text {
-  category = terms.one_category(@optional_name(:applies_to))
-  rule = @rule()
-  term = Term { id, name: @optional_name(:term_name), category, rule }
+  (category, rule) = (@optional_name(:applies_to), @rule())
+  term = Term.new(id, @optional_name(:term_name), category, rule)
 
-  // A saved "all" is blank in the form, and leaving it so isn't a revision.
-  if not year.terms.any(stated => for_term(stated) == for_term(term)) { year.put_term(term) }
+  // A form that's saved as it was opened leaves the term just as its file has it.
+  if year.term(id)?.as_entered() != term { year.put_term(term) }
   "{@verb()} the term {wording.title(term)}"
 }
 

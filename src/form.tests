@@ -67,22 +67,19 @@ test "a mistake in an item is reported at its field" {
 }
 
 test "a term's form gives back the term that it was opened on" (small: SmallTerm, is_named: Bool) {
-  term = Term {
-    ..model.real_terms([small])[0],
-    name: if is_named { named("Clause 4") } else { none },
-  }
-
+  var term = copy model.real_terms([small])[0]
+  if is_named { term.name = named("Clause 4") }
   expect submitted(for_term(term), []).terms[0] == term
 }
 
 test "a term's form gives back any amount or percentage that it was opened on" (rule: Rule) {
-  term = Term { id: 1, rule }
+  term = samples.term(1, rule)
   expect submitted(for_term(term), []).terms[0] == term
 }
 
 test "a new term comes last, and wear can take everything unless it has a most" {
   revised = submitted(Form { ..for_new_term(shop()), term_kind: :wear }, [(:yearly, "12.5%")])
-  expect revised.terms[7] == Term { id: 8, rule: :wear(Wear { yearly: 12.5, at_most: 100 }) }
+  expect revised.terms[7] == samples.term(8, :wear(Wear { yearly: 12.5, at_most: 100 }))
 }
 
 expect refused_field(for_new_term(shop()), []) == :amount

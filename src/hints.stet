@@ -8,29 +8,35 @@ import ./year { Year }
 
 // The names that the year already has for this field, each once.
 pub fn known_names(year: Year, field: Field) -> List<Name> {
-  all: List<Name> = match field {
-    :incident => year.claims.map(filed => filed.incident)
-    :category | :applies_to => year.terms.filter_map(term => term.limited_to())
-      + year.claims.flat_map(filed => filed.items.map(item => item.category))
+  match field {
+    :incident => distinct(year.claims.map(filed => filed.incident))
+    :category => categories(year)
+    :applies_to => categories(year).filter_map(each => terms.one_category(each))
     else => []
   }
+}
 
-  var seen = Set<Text>(), names = List<Name>()
-  for each in all {
-    if not is_blank_in(field, each) and seen.add(each.match_key()) { names.push(each) }
+fn categories(year: Year) -> List<Name> {
+  distinct(
+    year.terms.filter_map(term => term.limited_to())
+      + year.claims.flat_map(filed => filed.items.map(item => item.category))
+  )
+}
+
+// Keeps the first spelling of each name.
+fn distinct(names: [Name]) -> List<Name> {
+  var seen = Set<Text>(), firsts = List<Name>()
+  for each in names {
+    if seen.add(each.match_key()) { firsts.push(each) }
   }
 
-  names
+  firsts
 }
 
-// As a term's category, "all" counts as blank.
-fn is_blank_in(field: Field, typed: Name) -> Bool {
-  field == :applies_to and terms.one_category(typed) is none
-}
-
+// The name that the field would be matched by, unless it counts as blank.
 fn typed_name(open: Form, field: Field) -> Name? {
-  typed = try Name.read(open.typed(field))
-  if is_blank_in(field, typed) { none } else { typed }
+  typed = Name.read(open.typed(field))
+  if field == :applies_to { terms.one_category(typed) } else { typed }
 }
 
 // The known name that comes after the typed one, or else the first.

@@ -141,7 +141,7 @@ pub fn model_cuts(policy: [Term], filed: [Claim]) -> List<List<List<Int>>> {
   for c, each in filed {
     var left: List<Int> = each.items.map(lost => lost.loss.units), by_term = List<List<Int>>()
     for t, stated in policy {
-      amounts = List.filled_by(left.size, i => match stated.category {
+      amounts = List.filled_by(left.size, i => match terms.saved_category(stated) {
         some(only) if only.text.equals_no_case_ascii("all") => left[i]
         some(only) if not only.text.equals_no_case_ascii(each.items[i].category.text) => 0
         else => left[i]

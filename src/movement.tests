@@ -1,6 +1,6 @@
 import ./changes { Pair }
 import ./money { Money }
-import ./samples { ceiling, day, named, paid_year, term }
+import ./samples { ceiling, day, named, paid_year }
 import ./terms { Term }
 import ./year { Year }
 
@@ -21,7 +21,7 @@ test "a term that's renamed or moved is the same term" {
   }).is_empty()
 
   expect after_revising(4, (edit shop) => {
-    shop.terms[5] = Term { ..term(6, ceiling(31_000, :year), "stock"), name: named("Clause 9") }
+    shop.terms[5] = Term.new(6, named("Clause 9"), named("stock"), ceiling(31_000, :year))
   })[..2]
     == [
       row("Clause 9", -13_853.01, -12_853.01),
@@ -31,7 +31,7 @@ test "a term that's renamed or moved is the same term" {
 
 test "a deleted term keeps its name, and isn't taken for a new one that's just like it" {
   found = after_revising(2, (edit shop) => {
-    shop.terms[4] = Term { ..shop.terms[4], id: 8, name: named("Our share") }
+    (shop.terms[4].id, shop.terms[4].name) = (8, named("Our share"))
     shop.last_term_id = 8
   })
 

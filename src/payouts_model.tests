@@ -41,7 +41,10 @@ fn worked(policy: [Term], filed: [Claim], c: Size) -> Worked {
       }
 
       for i, lost in filed[e].items {
-        if stated.category is some(only) and only.text != lost.category.text { continue }
+        if terms.saved_category(stated) is some(only) and only.text != lost.category.text {
+          continue
+        }
+
         passed = lost.loss.units - cuts[e][..t + 1].sum(each => each[i])
         uses.get_or_insert(filed[e].number, 0) += if stated.rule is :ceiling(_) {
           passed

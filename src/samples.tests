@@ -27,7 +27,7 @@ pub fn ceiling(amount: Amount, per: Per) -> Rule { :ceiling(Allowance { amount, 
 
 // A blank category means every item.
 pub fn term(id: Int, rule: Rule, category: Str = "") -> Term {
-  Term { id, category: Name.read(category), rule }
+  terms.with_saved_category(Term.new(id, none, none, rule), Name.read(category))
 }
 
 // A payout's basis is that of a claim that lost just this amount, under no terms.

@@ -1,4 +1,5 @@
 // A policy's terms, and what one of them removes from one claim.
+import json { Json }
 import ./claims { Item }
 import ./money { Amount, Money, Percent }
 import ./name { Name }
@@ -16,16 +17,27 @@ pub type Rule =
   | coinsurance(Percent)   // removes the policyholder's share
   | exclusion              // removes everything
 
-// A term's id stays the same when it's revised or moved. `category` is as it was saved, and may be
-// "all", so go by `limited_to`.
-pub data Term { id: Int, name: Name? = none, category: Name? = none, rule: Rule }
+// A term's id stays the same when it's revised or moved. `category` is private because one from an
+// older file may be "all", and has to be saved again as it was. `limited_to` gives what it means.
+pub type Term { pub id: Int, pub name: Name? = none, category: Name? = none, pub rule: Rule }
+
+pub Term is Json
+
+// A category of "all" is kept as a blank one.
+pub fn Term.new(id: Int, take name: Name?, category: Name?, rule: Rule) -> Term {
+  Term { id, name, category: one_category(category), rule }
+}
 
 // The one category that a term which states this applies to, or none if it applies to every item.
+// This is the only code that looks for the word "all".
 pub fn one_category(stated: Name?) -> read Name? {
   if stated is some(category) and category.match_key() != "all" { category } else { none }
 }
 
 pub fn Term.limited_to(self) -> read Name? { one_category(@category) }
+
+// The term as it would be saved if it were entered today.
+pub fn Term.as_entered(self) -> Term { Term.new(@id, @name, @category, @rule) }
 
 pub fn Term.applies_to(self, item: Item) -> Bool {
   claim result

@@ -1,5 +1,13 @@
 import ./samples { ceiling, deductible, item, term }
 
+// These let other tests make a term as an older file may have it, and let the models read one
+// without going through the code that they check.
+pub fn with_saved_category(stated: Term, take category: Name?) -> Term {
+  Term { ..stated, category }
+}
+
+pub fn saved_category(stated: Term) -> read Name? { stated.category }
+
 // The items are 0, 3 and 20 years old.
 fn cuts_of(rule: Rule, used: Money = 0) -> List<Money> {
   items = [item("stock", 600), item("stock", 300, age: 3), item("stock", 100, age: 20)]

@@ -1,6 +1,7 @@
 import sim
 import ./desk { Desk, clear, down, end, escape, left, right, up }
 import ./samples { day }
+import ./terms { Term }
 import ./year { Books }
 
 // Single keys would seldom fill in a form, so some of these are whole revisions.
@@ -80,15 +81,18 @@ test "whatever is pressed, what's shown is what would be saved, and it can all b
   expect at.state.books.year.entries == first.year.entries
 }
 
+fn with_blank_as(category: Str, term: Term) -> Term {
+  terms.with_saved_category(term, terms.saved_category(term) else samples.named(category))
+}
+
 // Opens a file that has this in place of each blank category, even in the payouts' figures.
 fn with_blanks_as(category: Str, books: Books) -> Books {
   var saved = books.year
-  spelled = samples.named(category)
-  for edit term in saved.terms { term.category = term.category else spelled }
+  for edit term in saved.terms { term = with_blank_as(category, term) }
   for edit entry in saved.entries {
     edit kept = entry.basis else continue
     kept.edit_value(basis => {
-      for edit each in basis.reductions { each.term.category = each.term.category else spelled }
+      for edit each in basis.reductions { each.term = with_blank_as(category, each.term) }
     })
   }
 

@@ -93,7 +93,10 @@ fn used_and_paid(policy: [Term], filed: [Claim], c: Size, t: Size, per: Per) -> 
   for e, by_term in model.model_cuts(policy, filed[..c]) {
     if per == :incident and filed[e].incident.text != filed[c].incident.text { continue }
     for i, lost in filed[e].items {
-      if policy[t].category is some(only) and only.text != lost.category.text { continue }
+      if terms.saved_category(policy[t]) is some(only) and only.text != lost.category.text {
+        continue
+      }
+
       used += lost.loss.units - by_term[..t + 1].sum(cuts => cuts[i])
       paid += lost.loss.units - by_term.sum(cuts => cuts[i])
     }

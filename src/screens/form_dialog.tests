@@ -1,6 +1,7 @@
 import ../desk { Desk, after, clear, escape, right }
 import ../money
 import ../samples { claim_for, day, item, under_deductible }
+import ../terms
 import ./payout_keys { dated, to_flood, to_pipe }
 
 const next_name = "\x0e"
@@ -120,6 +121,6 @@ test "a category in Turkish capitals doesn't escape its exclusion, and is saved 
   _ = at.press("3n" + right.repeat(4) + "\tKırtasiye\r" + "1aPens\tKIRTASİYE\t4,000\r")
   books = Books.from_json(at.state.books.year.to_json())
   expect books.payment() == 0 and books.settled[0].steps.map(step => step.removed()) == [2500, 1500]
-  expect books.year.terms[1].category?.text == "Kırtasiye"
+  expect terms.saved_category(books.year.terms[1])?.text == "Kırtasiye"
   expect books.year.claims[0].items[0].category.text == "KIRTASİYE"
 }
