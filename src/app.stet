@@ -1,7 +1,9 @@
 // The state of the interface, and what the user can do to it. This knows nothing about the
 // terminal.
 import zone { Zone }
+import ./books { Books }
 import ./breakdown { Breakdown }
+import ./example
 import ./figures
 import ./form { Field, Form }
 import ./history { History }
@@ -9,7 +11,7 @@ import ./ledger
 import ./payouts
 import ./settlement { Settlement }
 import ./wording
-import ./year { Books, Year }
+import ./year { Year }
 
 pub table Screen | title: Str | key: Char {
   claims         | "Claims"   | '1'
@@ -50,7 +52,7 @@ pub fn App.new(take books: Books) -> App { App { books: Frozen.of(books) } }
 
 pub fn App.example() -> App {
   notice = "This is an example. To keep a year of your own, run: loss-to-payment FILE"
-  App { ..App.new(year.example()), is_example: true, notice }
+  App { ..App.new(example.flooded_shop()), is_example: true, notice }
 }
 
 // The selected claim, unless there are none.

@@ -1,7 +1,7 @@
 import ./money { Money }
 import ./samples { ceiling, claim_for, day, deductible, entry, example_with, item, term }
 
-fn shop() -> App { App.new(year.example()) }
+fn shop() -> App { App.new(example.flooded_shop()) }
 
 // Opens the form, types these texts into it and submits it. If that's refused, it stays open.
 pub fn fill_in(edit state: App, take opened: Form, texts: [(Field, Str)]) {
@@ -172,7 +172,7 @@ fn App.lists_changes_since(self, before: Books) -> Bool {
 
 test "revisions, undos and their breakdowns agree with a plain list of years" (actions: Actions) {
   var state = shop(), past = List<Year>(), future = List<Year>()
-  var shown: List<Books> = [year.example()]
+  var shown: List<Books> = [example.flooded_shop()]
   for action in actions {
     current = state.books.year
     var plain = copy current
@@ -204,7 +204,7 @@ test "revisions, undos and their breakdowns agree with a plain list of years" (a
 
 // A flood at the year's end, which is claim 1, under a deductible and then a yearly ceiling.
 fn flooded_in_december() -> App {
-  var flooded = year.blank(day("2026-06-01")).year
+  var flooded = Books.blank(day("2026-06-01")).year
   flooded.put_term(term(1, deductible(2500, :incident)))
   flooded.put_term(term(2, ceiling(4000, :year)))
   flooded.put_claim(claim_for(1, "River flood", [item("stock", 4000)], "2026-12-30"))
@@ -348,7 +348,7 @@ fn App.make(edit self, move: Move, edit filed: List<Dated>, edit span: Span) {
 test "a revision is refused just when it leaves a stray claim, and each incident pays one deductible" (
   moves: Moves,
 ) {
-  var empty = year.blank(day("2026-06-01")).year
+  var empty = Books.blank(day("2026-06-01")).year
   empty.put_term(term(1, deductible(2500, :incident)))
   var state = App.new(Books.of(empty)), filed = List<Dated>(), span = Span.calendar
   for move in moves {

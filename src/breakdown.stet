@@ -1,5 +1,6 @@
 // Puts the differences between two replays into words and figures.
 import ./basis { Use }
+import ./books { Books }
 import ./changes { Change, Pair }
 import ./claims { Claim }
 import ./figures
@@ -7,7 +8,6 @@ import ./ledger
 import ./money { Money }
 import ./terms { Allowance, Rule }
 import ./wording
-import ./year { Books }
 
 // In a line of figures, `amounts` are what it adds to the payment, so a reduction's are negative.
 pub type Line =

@@ -1,12 +1,13 @@
+import ./example
 import ./model { SmallClaim, SmallItem, SmallTerm }
 import ./samples { ceiling, named, term }
 import ./settlement { Settlement }
 import ./year { Year }
 
 fn after_revising(revise: fn(edit Year)) -> Breakdown {
-  var revised = year.example().year
+  var revised = example.flooded_shop().year
   revise(edit revised)
-  between(year.example(), Books.of(revised) catch _ { panic("it's valid") })
+  between(example.flooded_shop(), Books.of(revised) catch _ { panic("it's valid") })
 }
 
 fn Breakdown.says(self, text: Str) -> Bool {

@@ -2,14 +2,15 @@
 import tasks
 import extra/tui
 import server/scenarios { read_file, start_command, write_file }
+import ./books { Books }
+import ./example
 import ./main
 import ./payouts
 import ./samples { day, named }
-import ./year { Books }
 
 // The example, without its first so many terms.
 fn shop_without(count: Size) -> Text {
-  var shop = year.example().year
+  var shop = example.flooded_shop().year
   shop.terms.remove_range(0, count)
   shop.to_json()
 }
@@ -124,7 +125,8 @@ fn pay_flood() -> Int? {
 
 test "a kill, a power cut or a failing disk leaves all of a cheque's payouts or none"
     with scenarios {
-  paid = payouts.record_cheque(year.example(), 5, day("2026-10-20"), named("Cheque 1050")).to_json()
+  paid = payouts.record_cheque(example.flooded_shop(), 5, day("2026-10-20"), named("Cheque 1050"))
+    .to_json()
   scenarios.run(main.main, autostart: false, () => {
     write_file("shop.json", shop_without(0))
     code = simulate(except: [:task_panic], () => pay_flood())
@@ -145,7 +147,7 @@ test "a panic never leaves just some of a cheque's payouts" with scenarios {
 
 test "of two windows that record the same payout, the second says that it isn't saved"
     with scenarios {
-  paid = payouts.record(year.example(), 1, :payout, day("2026-10-20"), 5000, none).to_json()
+  paid = payouts.record(example.flooded_shop(), 1, :payout, day("2026-10-20"), 5000, none).to_json()
   warning = "Not saved: something else has changed the file since it was opened"
   scenarios.run(main.main, autostart: false, () => {
     write_file("shop.json", shop_without(0))

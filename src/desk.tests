@@ -2,10 +2,11 @@
 import extra/term_ui as ui
 import extra/tui { Frame }
 import ./app { App }
+import ./books { Books }
+import ./example
 import ./ledger { Entry }
 import ./samples
 import ./view
-import ./year { Books }
 
 pub const up = "\x1b[A"
 pub const down = "\x1b[B"
@@ -19,7 +20,7 @@ pub const clear = "\x15"
 
 pub data Desk { state: App, session: ui.Session }
 
-pub fn Desk.new(take books: Books = year.example(), size: (Int, Int) = (80, 24)) -> Desk {
+pub fn Desk.new(take books: Books = example.flooded_shop(), size: (Int, Int) = (80, 24)) -> Desk {
   Desk { state: App.new(books), session: ui.Session.new(size) }
 }
 

@@ -1,13 +1,14 @@
 // The figures that the processor reads out and that a settlement doesn't store. The screens and the
 // wording take them from here, where each is proved to agree with the settlements.
 import ./basis { Basis, Reduction, Use }
+import ./books { Books }
 import ./claims { Claim, Item }
 import ./ledger { Entry }
 import ./money { Money }
 import ./replay
 import ./settlement { Settlement, Step }
 import ./terms { Term }
-import ./year { Books }
+import ./validity
 
 // What's still to be paid after that many steps.
 pub fn running_amount(settled: Settlement, count: Size) -> Money {
@@ -259,7 +260,7 @@ proof fn items_add_up(steps: [Step], items: [Item]) {
 // Each entry is counted under just its own claims, and a set-off's two sides cancel.
 proof fn claims_add_up(entries: [Entry], claims: [Claim]) {
   require claims.all_distinct(filed => filed.number)
-  require every entry in entries { year.is_for_claims(entry, claims) }
+  require every entry in entries { validity.is_for_claims(entry, claims) }
   claim claims.sum(filed => ledger.paid_out_on(entries, filed.number))
     == ledger.paid_out_in_year(entries)
 

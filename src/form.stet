@@ -1,5 +1,6 @@
 // What's typed into a dialog, and how it revises the year. Nothing here draws anything.
 import time { Date }
+import ./books { Books }
 import ./claims { Claim, Item }
 import ./figures
 import ./ledger { Positive }
@@ -8,7 +9,7 @@ import ./name { Name }
 import ./payouts
 import ./terms { Allowance, Per, Rule, Term, Wear }
 import ./wording
-import ./year { Books, Year }
+import ./year { Year }
 
 pub table Field | label: Str     | placeholder: Str {
   title         | "Claim"        | "such as Flooded shop floor"

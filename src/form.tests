@@ -1,13 +1,14 @@
+import ./example
 import ./model { SmallTerm }
 import ./samples { day, named }
 
-fn shop() -> Year { year.example().year }
+fn shop() -> Year { example.flooded_shop().year }
 
 // Returns the example year, after the form is filled in with these texts.
 fn submitted(take form: Form, texts: [(Field, Str)]) -> Year {
   for (field, text) in texts { form.texts[field] = text }
   var revised = shop()
-  _ = form.revise(year.example(), edit revised)
+  _ = form.revise(example.flooded_shop(), edit revised)
   revised
 }
 

@@ -10,10 +10,11 @@ import terminal
 import time
 import extra/term_ui as ui
 import ./app { App }
+import ./books { Books }
 import ./form
 import ./time_zone
+import ./validity
 import ./view
-import ./year { Books }
 import ./year_file { YearFile }
 
 // Nothing writes a file but the save that first checks what's there.
@@ -43,7 +44,7 @@ fn load(path: Path) -> State {
   }
 
   saved = contents else {
-    var fresh = App.new(year.blank(time.date(Clock.now())))
+    var fresh = App.new(Books.blank(time.date(Clock.now())))
     fresh.go_to(:policy)
     fresh.open(form.for_policy(fresh.books.year))
     return State { app: fresh, file }
@@ -52,7 +53,7 @@ fn load(path: Path) -> State {
   books = Books.from_json(saved) catch e {
     reason: LogLine = match e {
       json.Error(problem) => "{problem}"
-      year.Problem(problem) => "{problem.message()}"
+      validity.Problem(problem) => "{problem.message()}"
     }
 
     fail Failure { message: "that file doesn't hold a valid year: {reason}" }

@@ -5,7 +5,9 @@ import system { FakeDisk, FakeEnv, FakeLog, FakeStdin, FakeStdout }
 import tasks
 import unix { FakeTerminal }
 import ./desk { Desk }
+import ./example
 import ./samples { claim_for, day, entry, example_with }
+import ./year
 
 with Env = FakeEnv.new(),
   Fs, Disk, FileInfo = FakeDisk.new(),
@@ -45,7 +47,7 @@ test "with no terminal, the program says so and exits with 1" {
 fn open_shop() {
   run_as_written()
   Env.arguments = ["shop.json"]
-  Fs.files["shop.json"] = year.example().year.to_json().into_bytes()
+  Fs.files["shop.json"] = example.flooded_shop().year.to_json().into_bytes()
 }
 
 fn saved_year() -> year.Year { Books.from_json(Fs.files["shop.json"]).year }
@@ -167,7 +169,7 @@ test "no key with Alt closes a form, or revises the year behind it" {
   Stdin.after(3s, "\x03")
   var state = load("shop.json")
   expect run_on_screen("shop.json", edit state) is :interrupted
-  expect state.app.form is not none and saved_year() == year.example().year
+  expect state.app.form is not none and saved_year() == example.flooded_shop().year
 }
 
 test "Esc by itself closes a form" {
@@ -175,7 +177,7 @@ test "Esc by itself closes a form" {
   Stdin.after(1s, each(half_filled_forms))
   Stdin.after(2s, "\x1b")
   Stdin.after(3s, "q")
-  expect main() == 0 and saved_year() == year.example().year
+  expect main() == 0 and saved_year() == example.flooded_shop().year
 }
 
 test "a revision that can't be drawn is taken back, and never gets into the file" {
@@ -199,7 +201,7 @@ test "a revision that can't be drawn is taken back, and never gets into the file
 // Puts a year from 2026-01-01 in the file, with a claim for River flood on each of these days.
 fn open_floods(dates: [(Int, Str)]) -> List<u8> {
   open_shop()
-  var floods = year.blank(day("2026-06-01")).year
+  var floods = Books.blank(day("2026-06-01")).year
   for (number, date) in dates { floods.put_claim(claim_for(number, "River flood", [], date)) }
   Fs.files["shop.json"] = floods.to_json().into_bytes()
   Fs.files["shop.json"]
@@ -244,7 +246,7 @@ test "an entry's form is dated the day that it's opened, in the user's time zone
   (rule, offset) = each(("EAST-14", 14h), ("WEST12", -12h), ("Nowhere/Special", 0s))
   open_shop()
   Env.vars["TZ"] = rule
-  var early = year.example().year
+  var early = example.flooded_shop().year
   (early.start, early.claims) = (day("1900-01-01"), early.claims[..1])
   early.claims[0].date = early.start
   Fs.files["shop.json"] = early.to_json().into_bytes()

@@ -1,12 +1,13 @@
 // Compares the replay with a slow model that's written from the rules in README.md. The model works
 // in whole cents, hands out odd cents one at a time, and calls nothing that the replay does.
+import ./books { Books }
 import ./claims { Claim, Item }
 import ./money { Amount, Hundredths, Money }
 import ./replay
 import ./samples { ceiling, claim_for, day, deductible, item, named, term }
 import ./settlement { Settlement }
 import ./terms { Allowance, Per, Rule, Term, Wear }
-import ./year { Books, Year }
+import ./year { Year }
 
 // With so few names and such small amounts, claims often share a term and use it up.
 type Category = stock | fixtures | cash

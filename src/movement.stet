@@ -1,13 +1,13 @@
 // Why a claim's balance has moved: what differs between its last payout's basis and its figures
 // now.
 import ./basis { Basis, Use }
+import ./books { Books }
 import ./breakdown { Line }
 import ./changes
 import ./figures
 import ./ledger { Entry }
 import ./money
 import ./wording
-import ./year { Books }
 
 fn last_payout(entries: [Entry], number: Int) -> read Entry? {
   entries.last_where(entry => entry.kind == :payout and entry.number == number)

@@ -1,13 +1,14 @@
 // When an entry can be made or deleted. These rules only apply at that moment, so a later revision
 // can leave a claim overpaid.
 import time { Date }
+import ./books { Books }
 import ./changes
 import ./claims { Claim }
 import ./figures
 import ./ledger { Entry, Kind, Positive }
 import ./money { Money }
 import ./name { Name }
-import ./year { Books, Year }
+import ./year { Year }
 
 // What sets the limit: a claim's balance, the year's, or what a claim has had paid out.
 pub type Bound = balance(number: Int, Money) | year_balance(Money) | paid_out(number: Int, Money)

@@ -1,3 +1,4 @@
+import ./example
 import ./samples { claim_for, day, entry, example_with, item, named, paid_year, revised_year }
 
 fn Books.after(self, number: Int, kind: Kind, amount: Positive, date: Str = "2026-12-01") -> Books {
@@ -9,7 +10,7 @@ fn Books.balances(self) -> List<Money> {
 }
 
 test "a payout is held to what's owed on its claim" {
-  books = year.example().after(1, :payout, 5000)
+  books = example.flooded_shop().after(1, :payout, 5000)
   expect books.after(1, :payout, 6581.20).balances()[0] == 0
   expect books.after(1, :payout, 6581.21) fails Refusal.over(Limit { most: 6581.20, .. })
 }
@@ -76,14 +77,14 @@ fn Books.after_cheque(self, number: Int, date: Str = "2026-12-01") -> Books {
 }
 
 test "a cheque's payouts are just those that could be made one by one" {
-  books = year.example()
+  books = example.flooded_shop()
   expect cheque_for(books, 3).total() == 34_823.94
   expect books.after_cheque(each(3, 4, 5)).year
     == books.after(4, :payout, 34_105.74).after(5, :payout, 718.20).year
 }
 
 test "an incident's claims are matched by name, and paid in order of date and then of number" {
-  var floods = year.blank(day("2026-06-01")).year
+  var floods = Books.blank(day("2026-06-01")).year
   floods.put_claim(claim_for(1, "st judes-flood", [item("stock", 1)], "2027-03-01"))
   floods.put_claim(claim_for(4, "St. Jude’s flood", [item("stock", 0.01)]))
   floods.put_claim(claim_for(3, "St Judesflood", [item("stock", 3)]))
@@ -94,7 +95,7 @@ test "an incident's claims are matched by name, and paid in order of date and th
 }
 
 test "a cheque's payouts can't be dated before the loss of any claim to be paid" {
-  books = year.example()
+  books = example.flooded_shop()
   expect books.after_cheque(4, "2026-10-02").year.entries.size == 2
   expect books.after_cheque(4, each("2026-10-01", "2026-01-01")) fails Refusal.before_loss(5, _)
 }

@@ -1,9 +1,11 @@
 // Makes entries and revisions in the interface, and in a slow model that's written from the rules
 // in README.md. The model works in whole cents, and keeps the whole year as it stood at each entry.
 import ./app { App, fill_in }
+import ./books { Books }
 import ./breakdown { Line }
 import ./changes { Pair }
 import ./claims { Claim }
+import ./example
 import ./figures
 import ./form
 import ./model
@@ -12,7 +14,6 @@ import ./movement
 import ./samples { day }
 import ./terms { Term }
 import ./wording
-import ./year { Books }
 
 // Money goes from one claim to another, and 0 stands for the insurer.
 type Transfer { from: Int, to: Int, cents: Int, terms: List<Term>, claims: List<Claim> }
@@ -255,7 +256,7 @@ test "entries, balances and what has changed since a payout agree with the model
   begins_paid: Bool,
   actions: Actions,
 ) {
-  var state = App.new(year.example()), past = List<Paper>()
+  var state = App.new(example.flooded_shop()), past = List<Paper>()
   var paper = Paper { terms: state.books.year.terms, claims: state.books.year.claims }
   in_full: List<(u8, Action)> = List.filled_by(5, c => (u8(c), Action.payout(:most)))
   for (pick, action) in (if begins_paid { in_full + actions } else { actions }) {

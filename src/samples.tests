@@ -1,13 +1,15 @@
 // Short ways for tests to write claims and terms.
 import time { Date }
 import ./basis { Basis }
+import ./books { Books }
 import ./claims { Claim, Item }
+import ./example
 import ./ledger { Entry, Kind, Positive }
 import ./money { Amount }
 import ./name { Name }
 import ./payouts
 import ./terms { Allowance, Per, Rule, Term }
-import ./year { Books, Year }
+import ./year { Year }
 
 pub fn named(text: Str) -> Name { Name.read(text) else panic("that's a name") }
 
@@ -38,18 +40,18 @@ pub fn entry(number: Int, kind: Kind, amount: Positive) -> Entry {
 
 // The year 2026, with these claims and one term: a deductible of 2,500.00 per incident.
 pub fn under_deductible(filed: [Claim]) -> Books {
-  var shop = year.blank(day("2026-01-01")).year
+  var shop = Books.blank(day("2026-01-01")).year
   shop.put_term(term(1, deductible(2500, :incident)))
   for each in filed { shop.put_claim(each) }
   Books.of(shop)
 }
 
 // The example with these entries, which needn't make a valid year.
-pub fn example_with(entries: [Entry]) -> Year { Year { ..year.example().year, entries } }
+pub fn example_with(entries: [Entry]) -> Year { Year { ..example.flooded_shop().year, entries } }
 
 // The example, after one payout in full on each claim that pays anything.
 pub fn paid_year() -> Books {
-  var books = year.example()
+  var books = example.flooded_shop()
   in_full: List<(Int, Positive)> = [(1, 11_581.20), (2, 666), (4, 34_105.74), (5, 718.20)]
   for (number, amount) in in_full {
     books = Books.of(payouts.record(books, number, :payout, day("2026-12-01"), amount, none))
@@ -68,7 +70,7 @@ pub fn revised_year() -> Books {
 // A year with no terms and 300 claims for Fire. Claim 1 is owed 1,000.00, and each of the others is
 // overpaid 1.00.
 pub fn many_overpaid() -> Year {
-  var many = year.blank(day("2026-06-01")).year
+  var many = Books.blank(day("2026-06-01")).year
   many.put_claim(claim_for(1, "Fire", [item("stock", 1000)]))
   for number in 2..=300 {
     many.put_claim(claim_for(number, "FIRE", []))

@@ -1,8 +1,9 @@
 import sim
+import ./books { Books }
 import ./desk { Desk, clear, down, end, escape, left, right, up }
+import ./example
 import ./samples { day }
 import ./terms { Term }
-import ./year { Books }
 
 // Single keys would seldom fill in a form, so some of these are whole revisions.
 const moves: List<Text> = [
@@ -66,8 +67,8 @@ test "whatever is pressed, what's shown is what would be saved, and it can all b
   choices: Choices,
 ) {
   first = match start {
-    :blank => year.blank(day("2026-06-01"))
-    :example => year.example()
+    :blank => Books.blank(day("2026-06-01"))
+    :example => example.flooded_shop()
     :revised => samples.revised_year()
   }
 

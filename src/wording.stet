@@ -1,11 +1,11 @@
 // Puts terms and steps into words that the processor can repeat to a policyholder.
+import ./books { Books }
 import ./figures
 import ./ledger { Entry }
 import ./money { Money }
 import ./payouts { Bound, Cheque, Hold, Limit }
 import ./settlement { Settlement }
 import ./terms { Term }
-import ./year { Books }
 
 // The name of a term's reduction, which is the policy's own if one was entered.
 pub fn title(term: Term) -> Text {

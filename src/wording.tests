@@ -1,14 +1,14 @@
 import ./claims { Claim, Item }
+import ./example
 import ./model { SmallClaim, SmallTerm, WideClaim, WideTerm }
 import ./money { Percent }
 import ./samples { ceiling, claim_for, day, deductible, item, term }
 import ./terms { Per }
-import ./year
 
-fn explained(c: Size, t: Size) -> Text { explain(year.example(), c, t) }
+fn explained(c: Size, t: Size) -> Text { explain(example.flooded_shop(), c, t) }
 
 test "terms are named for what they do, unless the policy names them" {
-  expect year.example().year.terms.map(term => title(term)) == [
+  expect example.flooded_shop().year.terms.map(term => title(term)) == [
     "Exclusion of cash",
     "Wear on fixtures",
     "Wear on equipment",
@@ -59,7 +59,7 @@ test "coinsurance is said to remove its percentage of the total that's said to c
 
 // A year whose ceiling for that category is stated before its deductible.
 fn ceiling_first(category: Str, fire: [Item]) -> Books {
-  var shop = year.blank(day("2026-06-01")).year
+  var shop = Books.blank(day("2026-06-01")).year
   shop.put_term(term(1, ceiling(10_000, :year), category))
   shop.put_term(term(2, deductible(2500, :incident)))
   shop.put_claim(claim_for(1, "Fire", fire, "2026-03-01"))

@@ -1,8 +1,10 @@
+import ../books { Books }
 import ../desk { Desk, after, clear, down, end, escape, left, right, with_entries }
+import ../example
 import ../model { WideClaim, WideTerm }
 import ../money
 import ../samples { entry, item, paid_year }
-import ../year { Books, Year }
+import ../year { Year }
 
 // Raises the burst pipe's loss of stock from 14,000.
 const revise_pipe = "\te\t\t" + clear + "16000\r"
@@ -111,9 +113,9 @@ test "the screen has each line of the breakdown in its place" (
 }
 
 test "a reason that's taller than the screen can be scrolled past" {
-  var revised = year.example().year
+  var revised = example.flooded_shop().year
   revised.claims[4].items.append(List.filled(400, item("fixtures", 1, age: 1)))
-  var at = comparing(year.example().year, Books.of(revised), (80, 24))
+  var at = comparing(example.flooded_shop().year, Books.of(revised), (80, 24))
   expect not at.press("").contains("Payment 718.20")
   expect at.press(end).contains("Payment 718.20 1,049.40 +331.20")
 }

@@ -1,8 +1,9 @@
 // Paying out a whole incident with one cheque, on screen 5.
+import ../books { Books }
 import ../desk { Desk, after, clear, down, escape, up, with_entries }
+import ../example
 import ../samples { claim_for, day, entry, item, named, revised_year, under_deductible }
 import ../wording
-import ../year { Books }
 import ./payout_keys { dated, pay_flood, set_off, to_flood, to_pipe }
 
 const flood_payouts: List<Text> = ["payout of 34,105.74 on claim 4", "payout of 718.20 on claim 5"]
@@ -37,7 +38,7 @@ test "a cheque's payouts are one revision, and then each is an ordinary payout" 
   var at = Desk.new()
   _ = at.press("5" + pay_flood)
   paid = at.state.books.year
-  expect at.press("u").contains("Undid") and at.state.books.year == year.example().year
+  expect at.press("u").contains("Undid") and at.state.books.year == example.flooded_shop().year
   expect at.press("r").contains("Redid") and at.state.books.year == paid
 
   at = at.reopened()

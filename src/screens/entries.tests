@@ -1,7 +1,7 @@
 // Making and deleting payouts, recoveries and set-offs on screen 5.
+import ../books { Books }
 import ../desk { Desk, after, clear, down, escape, up, with_entries }
 import ../samples { entry, paid_year, revised_year }
-import ../year { Books }
 import ./payout_keys { dated, pay_rest, set_off, to_flood, to_pipe }
 
 test "if no amount is possible, the key says why and opens no form" {

@@ -1,13 +1,14 @@
 // The dialog in which things are entered and revised.
 import extra/term_ui as ui
 import ../app { App }
+import ../books { Books }
 import ../figures
 import ../form { Field, Form, TermKind }
 import ../hints
 import ../payouts
 import ../terms { Per }
 import ../wording
-import ../year { Books, Year }
+import ../year { Year }
 import ./parts
 
 const label_width = 14

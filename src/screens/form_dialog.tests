@@ -1,4 +1,5 @@
 import ../desk { Desk, after, clear, escape, right }
+import ../example
 import ../money
 import ../samples { claim_for, day, item, under_deductible }
 import ../terms
@@ -73,7 +74,7 @@ test "an incident that's pasted with a direction mark is refused" {
   var at = Desk.new()
   expect at.press("nSign\t2026-11-01\tRiver flood\u{200e}\r")
     .contains("Incident: Enter a name, in printable characters.")
-  expect at.state.form is not none and at.state.books.year == year.example().year
+  expect at.state.form is not none and at.state.books.year == example.flooded_shop().year
 }
 
 test "a category that's pasted with a soft hyphen doesn't escape its wear" {
@@ -81,7 +82,7 @@ test "a category that's pasted with a soft hyphen doesn't escape its wear" {
 }
 
 test "a category without its hyphen doesn't escape its exclusion, and stays as it was typed" {
-  var at = Desk.new(year.blank(day("2026-06-01")))
+  var at = Desk.new(Books.blank(day("2026-06-01")))
   _ = at.press("3n" + right.repeat(4) + "\tsecond-hand stock\r")
   screen = at.press("1nLeak\t2026-06-01\tLeak\r" + "Atlases\tSecond hand stock\t900\r")
   expect screen.contains("Atlases Second hand stock 0 900.00 0.00")

@@ -1,6 +1,6 @@
 // Files that an earlier version saved.
+import ../books { Books }
 import ../desk { Desk }
-import ../year { Books }
 
 // This was saved when a term for "all" applied to nothing.
 const paid_in_full: [u8] = embed "paid-under-all.json"

@@ -3,12 +3,12 @@
 import extra/term_ui as ui
 import extra/term_ui { TableColumn }
 import ../app { App }
+import ../books { Books }
 import ../figures
 import ../ledger { Entry }
 import ../money
 import ../movement
 import ../wording
-import ../year { Books }
 import ./change_table
 import ./parts { number_column }
 

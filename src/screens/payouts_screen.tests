@@ -18,7 +18,7 @@ test "with no entries, each claim is owed its payment" {
 }
 
 test "a year with no claims has nothing to list" {
-  var at = Desk.new(year.blank(day("2026-06-01")))
+  var at = Desk.new(Books.blank(day("2026-06-01")))
   expect at.press("5pibsd").contains("Enter a claim first.")
 }
 

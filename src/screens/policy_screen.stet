@@ -2,11 +2,11 @@
 import extra/term_ui as ui
 import extra/term_ui { TableColumn }
 import ../app { App }
+import ../books { Books }
 import ../figures
 import ../form
 import ../money
 import ../wording
-import ../year { Books }
 import ./parts { Row, number_column }
 
 pub fn show(edit state: App) {

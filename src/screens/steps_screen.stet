@@ -5,13 +5,13 @@
 import extra/term_ui as ui
 import extra/tui { Run }
 import ../app { App }
+import ../books { Books }
 import ../claims { Item }
 import ../figures
 import ../money { Money }
 import ../settlement { Settlement, Step }
 import ../terms { Term }
 import ../wording
-import ../year { Books }
 import ./parts
 
 pub fn show(edit state: App) {
