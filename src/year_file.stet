@@ -11,11 +11,18 @@ pub type YearFile { known: Frozen<List<u8>>? = none, in_doubt: Frozen<List<u8>>?
 
 const time_to_wait = 2s
 
+// After a failed save, how often the disk is asked whether the file changed during it.
+const most_looks = 3
+const time_between_looks = 100ms
+
 // Also returns the file's contents, or none if it doesn't exist yet.
 pub fn YearFile.open(path: Path) -> (YearFile, List<u8>?) {
-  contents = io.read(path) catch io.Error { reason: :missing, .. } { return (YearFile {}, none) }
-
+  contents = read_if_there(path) else return (YearFile {}, none)
   (YearFile { known: Frozen.of(contents) }, contents)
+}
+
+fn read_if_there(path: Path) -> List<u8>? {
+  io.read(path) catch io.Error { reason: :missing, .. } { return none }
 }
 
 // A file that already has these contents may have them from another window, whose payout would be
@@ -43,12 +50,12 @@ pub fn YearFile.save(edit self, path: Path, contents: Str) {
   @known = bytes
 }
 
-// If the disk still can't say after a few tries, this is false. A needless warning is better than
+// If the disk still can't say at the last look, this is false. A needless warning is better than
 // taking another window's save for this one's.
 fn is_seen_to_differ(path: Path, before: io.Stat?) -> Bool {
-  for _ in 0..3 {
+  for _ in 0..most_looks {
     now = io.stat(path) catch _ {
-      _ = tasks.sleep(100ms)
+      _ = tasks.sleep(time_between_looks)
       continue
     }
 
@@ -58,9 +65,9 @@ fn is_seen_to_differ(path: Path, before: io.Stat?) -> Bool {
   false
 }
 
+// The write in doubt went through if the file has just what it wrote.
 fn YearFile.settle_doubt(edit self, path: Path) {
-  if @in_doubt is none { return }
-  found = YearFile.open(path).0.known
-  if found == @in_doubt { @known = found }
+  written = @in_doubt else return
+  if read_if_there(path) is some(found) and found == written.value { @known = written }
   @in_doubt = none
 }

@@ -148,7 +148,7 @@ test "whatever stops a save, the same year from another window afterwards isn't 
 test "another window's save isn't taken for one that failed when the file couldn't be looked at" {
   var mine = YearFile.open("year").0, theirs = YearFile.open("year").0
   FileInfo.stat.answer_next(FileInfo.stat(:path("year"), true))
-  for _ in 0..3 { FileInfo.stat.answer_next(:failed(:other)) }
+  for _ in 0..most_looks { FileInfo.stat.answer_next(:failed(:other)) }
   Fs.free_bytes = 0
   expect mine.save("year", "second") fails io.Error { reason: :full, .. }
 
