@@ -237,8 +237,7 @@ fn reason(id: Int, before: Books, old_c: Size, after: Books, new_c: Size) -> Tex
       reasons.push("The claim's date is now {new_claim.date}, not {old_claim.date}.")
     }
 
-    if rule.shared()?.per == :incident
-        and old_claim.incident.match_key() != new_claim.incident.match_key() {
+    if rule.shared()?.per == :incident and not old_claim.incident.matches(new_claim.incident) {
       reasons.push("The claim's incident is now {new_claim.incident}, not {old_claim.incident}.")
     }
 

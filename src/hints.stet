@@ -42,13 +42,13 @@ fn typed_name(open: Form, field: Field) -> Name? {
 // The known name that comes after the typed one, or else the first.
 pub fn next_name(year: Year, field: Field, typed: Str) -> Text? {
   names = known_names(year, field)
-  key = Name.read(typed)?.match_key()
-  after = if names.find_where(each => each.match_key() == key) is some(at) {
-    names.get(at + 1)
+  at = if Name.read(typed) is some(name) {
+    names.find_where(each => each.matches(name))
   } else {
     none
   }
 
+  after = if at is some(found) { names.get(found + 1) } else { none }
   (after else names.first())?.text
 }
 
@@ -60,22 +60,19 @@ pub fn hint(year: Year, open: Form, field: Field) -> Text? {
   }
 
   if field == :applies_to {
-    count = year.claims.sum(
-      filed => filed.items.count(item => item.category.match_key() == typed.match_key())
-    )
+    count = year.claims.sum(filed => filed.items.count(item => item.category.matches(typed)))
     return "The year has {count.with_noun("item", "items")} in this category."
   }
 
   if field == :category {
     titles = year.terms
-      .filter(term => term.limited_to()?.match_key() == typed.match_key())
+      .filter(term => term.limited_to() is some(category) and category.matches(typed))
       .map(term => wording.title(term))
     return if titles.is_empty() { "No term names this category." } else { titles.join(", ") }
   }
 
   others = year.claims.filter(
-    filed => filed.incident.match_key() == typed.match_key()
-      and open.subject != :claim(filed.number)
+    filed => filed.incident.matches(typed) and open.subject != :claim(filed.number)
   )
   if others.is_empty() { return "No other claim has this incident." }
   "The same incident as {others.map(filed => "claim {filed.number}").join(", ")}."

@@ -3,10 +3,13 @@
 // a second deductible.
 import unicode
 
-// The text is kept as it was typed, for showing and saving.
+// The text is kept as it was typed, for showing and saving. So `==` says whether two names were
+// typed alike, and `matches` says whether they're the same name.
 pub type Name { pub readonly text: Text, key: Text }
 
-// Two names are the same if this is.
+pub fn Name.matches(self, other: Name) -> Bool { @key == other.key }
+
+// Two names match just when this is equal. It's for sets of names, and for claims.
 pub fn Name.match_key(self) -> Str { @key }
 
 pub Name is Shown {
@@ -26,12 +29,13 @@ pub Name is FromText {
 
     text = spaced.words().list().join(" ")
     if text.is_empty() { return none }
-    Name { key: without_accents(without_punctuation(key_for(text))), text }
+    Name { key: without_accents(without_punctuation(folded(text))), text }
   }
 }
 
-// Invisible characters come with pasted text. They stay in the text, which some scripts need.
-fn key_for(text: Str) -> Text {
+// Drops capitals, extra spaces and invisible characters, which is the first step to a key. The
+// invisible ones come with pasted text, and stay in a name's text, since some scripts need them.
+fn folded(text: Str) -> Text {
   var visible = ""
   for char in text.chars {
     if not unicode.is_default_ignorable(char) { visible.push_char(char) }
@@ -49,7 +53,8 @@ fn without_punctuation(key: Str) -> Text {
     rest.push_char(if char is '.' | ',' or is_dash(char) { ' ' } else { char })
   }
 
-  if rest == key or rest.is_blank() { key } else { key_for(rest) }
+  // What was taken out can leave spaces together or at an end, as in "St. Jude", so fold it again.
+  if rest == key or rest.is_blank() { key } else { folded(rest) }
 }
 
 // Unicode files the minus signs and the swung dash apart from its other dashes.

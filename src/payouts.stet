@@ -175,7 +175,7 @@ pub fn cheque_for(books: Books, number: Int) -> Cheque {
 
     invariant overpayments == overpayments_among(books.year.claims[..position], books, incident)
 
-    if filed.incident.match_key() != incident.match_key() { continue }
+    if not filed.incident.matches(incident) { continue }
     balance = figures.account(books, position).balance
     if balance > 0 { dues.push(Due { position, amount: balance }) }
     if balance < 0 {

@@ -95,7 +95,7 @@ pub fn replay(terms: [Term], claims: [Claim]) -> List<Settlement> {
 // Whether two claims draw on the same deductible or ceiling of this term.
 pub fn share(term: Term, one: Claim, other: Claim) -> Bool {
   allowance = term.rule.shared() else return false
-  allowance.per == :year or one.incident.match_key() == other.incident.match_key()
+  allowance.per == :year or one.incident.matches(other.incident)
 }
 
 // How much the earlier claims have used up, of what `filed` can draw on under the term at position

@@ -28,10 +28,12 @@ pub fn Term.new(id: Int, take name: Name?, category: Name?, rule: Rule) -> Term 
   Term { id, name, category: one_category(category), rule }
 }
 
+const every_item: Name = Name.read("all") else panic("that's a name")
+
 // The one category that a term which states this applies to, or none if it applies to every item.
 // This is the only code that looks for the word "all".
 pub fn one_category(stated: Name?) -> read Name? {
-  if stated is some(category) and category.match_key() != "all" { category } else { none }
+  if stated is some(category) and not category.matches(every_item) { category } else { none }
 }
 
 pub fn Term.limited_to(self) -> read Name? { one_category(@category) }
@@ -46,12 +48,16 @@ pub fn Term.applies_to(self, item: Item) -> Bool {
       or @category?.match_key() == item.category.match_key())
 
   category = @limited_to() else return true
-  category.match_key() == item.category.match_key()
+  category.matches(item.category)
 }
 
 // Whether the two differ in no more than their ids and names.
 pub fn Term.says_the_same_as(self, other: Term) -> Bool {
-  @rule == other.rule and @limited_to()?.match_key() == other.limited_to()?.match_key()
+  @rule == other.rule and match (@limited_to(), other.limited_to()) {
+    (some(ours), some(theirs)) => ours.matches(theirs)
+    (none, none) => true
+    else => false
+  }
 }
 
 pub fn Wear.at_age(self, age: u16) -> Percent { min(@yearly * age, @at_most) }
