@@ -1,5 +1,5 @@
-// Makes entries and revisions in the interface, and in a slow model that's written from the rules
-// in README.md. The model works in whole cents, and keeps the whole year as it stood at each entry.
+// Makes entries and revisions in the interface, and in a slow model of the rules in README.md and
+// NOTES.md. The model works in whole cents, and keeps the whole year as it stood at each entry.
 import ./app { App, fill_in }
 import ./books { Books }
 import ./breakdown { Line }

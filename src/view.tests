@@ -53,6 +53,17 @@ fn Desk.play(edit self, choices: [u8]) {
   for choice in choices { _ = @press(moves[choice % moves.size]) }
 }
 
+test "README.md's example runs as it's shown" {
+  var at = Desk.new()
+  expect at.press(down.repeat(3) + "\r" + " ".repeat(6)).contains(
+    "Claim 1 already used 10,550.29, which leaves 19,449.71. "
+      + "Of the 33,302.72 that comes to this term, it removes 13,853.01."
+  )
+  _ = at.press(escape)
+  expect at.press("\x1b[Hd").contains("Payment 34,105.74 44,656.03")
+  expect at.press("u").contains("Undid") and at.state.books.year == example.flooded_shop().year
+}
+
 test "any screen can be drawn at any size" (columns: u8, rows: u8) {
   var at = Desk.new(size: (Int(columns), Int(rows)))
   for keys in ["d", "1", "2" + end, "5", "3", "n"] { _ = at.press(keys) }
