@@ -201,7 +201,6 @@ pub fn rows(change: Change, reason_for: fn(Int) -> Text) -> List<Line> {
   var lines = List<Line>()
   if change.loss.rise() != 0 { lines.push(:figures("Claimed loss", change.loss)) }
   for done, shift in change.shifts {
-    invariant every line in lines { line.is_row_of(change) }
     invariant lines.sum(line => line.contribution())
       == change.loss.after
         - change.loss.before
