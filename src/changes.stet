@@ -60,6 +60,9 @@ pub fn compare(before: [Settlement], after: [Settlement]) -> List<Change> {
       after[..done].any(each => each.claim.number == change.number)
     }
 
+    // The prover can find this, but only by a long search.
+    invariant every each in after[..done] { is_covered(found, before, after, each.claim.number) }
+
     prove with_number(after, now.claim.number) == now
     was = before.first_where(each => each.claim.number == now.claim.number)
     if change_between(now.claim.number, was, now) is some(change) { found.push(change) }
