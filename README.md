@@ -123,8 +123,8 @@ NOTES.md has the rules that must always hold, and the smaller rules that aren't 
 never panics or always finishes.
 
 - The payment and the reductions add up to the loss to the cent, and no item is paid more than its
-  loss or less than nothing. Each term removes what's said above, in its stated order, and spreads
-  that in proportion to within a cent.
+  loss or less than nothing. Each term removes the amount that's described above, in its stated order.
+  What it removes from a total is spread over the items in proportion, to within a cent.
 - The payments under a ceiling never exceed it. A deductible is taken exactly once for each item,
   claim, incident or year, or all that came to it if that's less.
 - A later claim never changes how an earlier one is settled, and no entry changes a payment.
@@ -152,8 +152,10 @@ proofs rely on the first two of these.
 - So is taking what you type and select to the proved code, and putting its figures into words on the
   screen. That includes the reasons, which two versions of the year are compared, and that each
   changed claim and reduction gets a line of its own.
-- Which item gets an odd cent is only tested, and so are undo, redo and what a form starts with.
-- Reading and saving the file are tested through a kill, a power cut, a panic and a failing disk, and
-  with two windows on one file.
+- Which item gets an odd cent is only tested. So are undo, redo, what a form starts with, and that it
+  revises its own claim or term correctly.
+- Reading and saving the file are only tested, including that it gets all of a cheque's payouts or
+  none. Saving is tried through a kill, a power cut, a panic and a failing disk, and with two windows
+  on one file.
 
 Amounts, percentages, dates and claim numbers are checked as they're typed or loaded.
